@@ -1,0 +1,84 @@
+// The two crease rules, at a single meeting point.
+//
+// A point is given as two lists of one size, which go clockwise round it: the labels of its
+// creases, and the wedges of cloth between them. Wedge i lies between crease i and the crease after
+// it. A wedge is measured in whole steps of 45 degrees, so no comparison of angles is ever rounded.
+
+pub const degrees_per_step = 45
+
+pub type Label = blank | ridge | valley
+
+pub fn after(i: Int, count: Int) -> Int {
+  if i + 1 == count { 0 } else { i + 1 }
+}
+
+pub fn before(i: Int, count: Int) -> Int {
+  if i == 0 { count - 1 } else { i - 1 }
+}
+
+pub fn ridges(labels: [Label]) -> Int { labels.count(label => label == :ridge) }
+
+pub fn valleys(labels: [Label]) -> Int { labels.count(label => label == :valley) }
+
+// The first rule, which is Maekawa's theorem.
+pub fn differ_by_two(labels: [Label]) -> Bool { (ridges(labels) - valleys(labels)).abs() == 2 }
+
+// A wedge that only ties with a neighbor isn't narrow.
+pub fn is_narrow(wedges: [Int], i: Int) -> Bool {
+  wedges[i] < wedges[before(i, wedges.size)] and wedges[i] < wedges[after(i, wedges.size)]
+}
+
+pub table are_opposite(a: Label, b: Label) -> Bool {
+  :ridge  | :valley => true
+  :valley | :ridge  => true
+  _       | _       => false
+}
+
+// The second rule, which folders call "big, little, big".
+pub fn narrow_wedges_are_mixed(wedges: [Int], labels: [Label]) -> Bool {
+  every i in 0..wedges.size {
+    not is_narrow(wedges, i) or are_opposite(labels[i], labels[after(i, wedges.size)])
+  }
+}
+
+// Whether every crease at the point is labeled, and both rules hold.
+pub fn obeys(wedges: [Int], labels: [Label]) -> Bool {
+  not labels.has(:blank) and differ_by_two(labels) and narrow_wedges_are_mixed(wedges, labels)
+}
+
+// This says the rules again in the brief's words, with none of the helpers above.
+pub proof fn obeys_means_both_rules(wedges: [Int], labels: [Label]) {
+  require wedges.size == labels.size
+
+  spec n = labels.size
+  spec lead = labels.count(it => it == :ridge) - labels.count(it => it == :valley)
+  spec is_labeled = every label in labels { label != :blank }
+  spec has_one_of_each = every i in 0..n {
+    if wedges[i] < wedges[(i + n - 1) % n] and wedges[i] < wedges[(i + 1) % n] {
+      labels[i] != labels[(i + 1) % n]
+    }
+  }
+
+  claim obeys(wedges, labels) == (is_labeled and (lead == 2 or lead == -2) and has_one_of_each)
+}
+
+// Whether `fuller` has every label that `labels` has. It may fill in the blanks.
+pub fn extends(fuller: [Label], labels: [Label]) -> Bool {
+  fuller.size == labels.size
+    and every i in 0..labels.size { labels[i] == :blank or fuller[i] == labels[i] }
+}
+
+pub fn relabeled(labels: [Label], at: Int, label: Label) -> List<Label> {
+  var changed: List<Label> = labels
+  changed[at] = label
+  changed
+}
+
+// Whether the blanks can be filled in so that both rules hold.
+pub fn can_obey(wedges: [Int], labels: [Label]) -> Bool {
+  claim result == any full: List<Label> { extends(full, labels) and obeys(wedges, full) }
+
+  at = labels.find(:blank) else return obeys(wedges, labels)
+  can_obey(wedges, relabeled(labels, at, :ridge))
+    or can_obey(wedges, relabeled(labels, at, :valley))
+}
