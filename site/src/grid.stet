@@ -1,0 +1,62 @@
+// The square grid that creases run along. x goes right and y goes down, as in SVG.
+
+// These go clockwise, 45 degrees apart.
+pub table Direction | dx: Int | dy: Int | words: Str {
+  north             | 0       | -1      | "north"
+  north_east        | 1       | -1      | "northeast"
+  east              | 1       | 0       | "east"
+  south_east        | 1       | 1       | "southeast"
+  south             | 0       | 1       | "south"
+  south_west        | -1      | 1       | "southwest"
+  west              | -1      | 0       | "west"
+  north_west        | -1      | -1      | "northwest"
+}
+
+pub fn Direction.turned(self, steps: Int) -> Direction {
+  Direction.all[(Int(self) + steps).floor_mod(8)]
+}
+
+pub fn Direction.opposite(self) -> Direction { @turned(4) }
+
+// The wedges between directions that are in clockwise order, in steps of 45 degrees.
+pub fn wedges_between(directions: [Direction]) -> List<Int> {
+  List.filled_by(directions.size, i => {
+    next = if i + 1 < directions.size { Int(directions[i + 1]) } else { Int(directions[0]) + 8 }
+    next - Int(directions[i])
+  })
+}
+
+pub data Spot { x: Int, y: Int }
+
+pub fn Spot.step(self, direction: Direction) -> Spot {
+  Spot { x: @x + direction.dx, y: @y + direction.dy }
+}
+
+pub fn column_name(x: Int) -> Text { "{Char(u8('A' + x))}" }
+
+// Spots are named as on a map, with A1 at the top left.
+pub fn Spot.name(self) -> Text { "{column_name(@x)}{@y + 1}" }
+
+// `size` is the number of squares along one side of the napkin.
+pub fn Spot.is_on_cloth(self, size: Int) -> Bool { 0 <= @x <= size and 0 <= @y <= size }
+
+pub fn Spot.is_inner(self, size: Int) -> Bool { 0 < @x < size and 0 < @y < size }
+
+pub fn all_spots(size: Int) -> List<Spot> {
+  List.filled_by((size + 1) * (size + 1), i => Spot { x: i % (size + 1), y: i / (size + 1) })
+}
+
+pub fn inner_spots(size: Int) -> List<Spot> { all_spots(size).filter(spot => spot.is_inner(size)) }
+
+// A piece of crease that's one step long, along a side or a diagonal of one square.
+pub data Stroke { from: Spot, direction: Direction }
+
+pub fn Stroke.to(self) -> Spot { @from.step(@direction) }
+
+pub fn Stroke.reversed(self) -> Stroke { Stroke { from: @to(), direction: @direction.opposite() } }
+
+// The other diagonal of the same square, or none if this stroke isn't a diagonal.
+pub fn Stroke.crossing(self) -> Stroke? {
+  if Int(@direction) % 2 == 0 { return none }
+  Stroke { from: @from.step(@direction.turned(-1)), direction: @direction.turned(2) }
+}
