@@ -59,3 +59,8 @@ pub fn settle(pattern: Pattern, labels: [Label]) -> List<Label> {
 
   spread(pattern, labels, List.filled_by(pattern.points.size, at => at))
 }
+
+// What would follow if this step were taken.
+pub fn suppose(pattern: Pattern, labels: [Label], step: Step) -> List<Label> {
+  spread(pattern, relabeled(labels, step.crease, step.label), pattern.ends_of(step.crease))
+}

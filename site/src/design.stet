@@ -17,12 +17,12 @@ fn directions_in(star: Star) -> List<Direction> { Direction.all.filter(it => sta
 // How often these wedges should be chosen. Narrow wedges are favored, because each one gives the
 // player another deduction, and so saves a starting label.
 fn appeal(wedges: [Int]) -> F64 {
-  if wedges.is_empty() { return 6.0 }
+  if wedges.is_empty() { return 10.0 }
   if not flatness.could_fold_flat(wedges) { return 0.0 }
-  if any i in 0..wedges.size { rules.is_narrow(wedges, i) } { return 6.0 }
+  if any i in 0..wedges.size { rules.is_narrow(wedges, i) } { return 14.0 }
   match wedges.size {
-    2 => 6.0
-    8 => 3.0
+    2 => 10.0
+    8 => 2.0
     else => 1.0
   }
 }
@@ -54,7 +54,7 @@ fn Draft.crease(edit self, stroke: Stroke) {
 }
 
 fn Draft.with_star(self, spot: Spot, star: Star) -> Draft {
-  var draft = self
+  var draft = copy self
   for direction in Direction.all {
     for stroke in @symmetry.images(Stroke { from: spot, direction }, @size) {
       if star & bit(direction) != 0 { draft.crease(stroke) } else { draft.keep_smooth(stroke) }

@@ -1,0 +1,65 @@
+// Chooses a pattern's starting labels. This only proposes them, and `Puzzle.of` decides.
+import random { Rng }
+
+import ./deduction { Step }
+import ./flatness
+import ./pattern { Pattern }
+import ./rules { Label, relabeled }
+
+// Each starting label is the most telling of this many that are picked at random.
+const steps_compared = 6
+
+fn is_promising(pattern: Pattern, labels: [Label]) -> Bool {
+  pattern.points.all(point => {
+    here = point.labels(labels)
+    if here.has(:blank) {
+      rules.can_obey(point.wedges, here)
+    } else {
+      flatness.folds_flat(point.wedges, here)
+    }
+  })
+}
+
+fn telling_step(pattern: Pattern, known: [Label], edit rng: Rng) -> Step? {
+  var steps = List<Step>()
+  for crease, label in known {
+    if label == :blank {
+      steps.extend([Step { crease, label: :ridge }, Step { crease, label: :valley }])
+    }
+  }
+
+  rng.shuffle(edit steps)
+  var blanks_left = List<(Step, Int)>()
+  for step in steps {
+    then = deduction.suppose(pattern, known, step)
+    if is_promising(pattern, then) { blanks_left.push((step, then.count(it => it == :blank))) }
+    if blanks_left.size == steps_compared { break }
+  }
+
+  blanks_left.min_by(it => it.1).map(it => it.0)
+}
+
+// Adds labels until deduction leaves no blank. Returns none at a dead end.
+pub fn enough(pattern: Pattern, edit rng: Rng) -> List<Label>? {
+  var givens = List.filled(pattern.creases.size, Label.blank)
+  var known = givens
+  while known.has(:blank) {
+    step = try telling_step(pattern, known, edit rng)
+    givens[step.crease] = step.label
+    known = deduction.suppose(pattern, known, step)
+  }
+
+  givens
+}
+
+// Takes away each label that deduction can recover from the others.
+pub fn trimmed(pattern: Pattern, givens: [Label]) -> List<Label> {
+  var kept: List<Label> = givens
+  for crease, label in givens {
+    if label == :blank { continue }
+    fewer = relabeled(kept, crease, :blank)
+    if not deduction.settle(pattern, fewer).has(:blank) { kept = fewer }
+  }
+
+  kept
+}

@@ -1,0 +1,12 @@
+import ./helpers { labels_of, twin_points }
+
+test "three labels are enough for the twin points, whichever are picked" (seed: u16) {
+  var rng = random.new(seed)
+  chosen = enough(twin_points(), edit rng) else panic("a dead end")
+  expect chosen.count(label => label != :blank) == 3
+  expect twin_points().is_solved_by(deduction.settle(twin_points(), chosen))
+}
+
+test "trimming keeps one label from each chain of creases" {
+  expect trimmed(twin_points(), labels_of("RVVRVVV")) == labels_of(".V.R..V")
+}

@@ -1,0 +1,52 @@
+// The napkins on offer. A kind and a number always make the same puzzle, so nothing is stored.
+import random { Rng }
+
+import ./design { design }
+import ./givens
+import ./pattern { Pattern }
+import ./puzzle { Puzzle }
+
+pub const last_number = 100
+
+pub table Kind | title: Str | size: Int | least_points: Int | most_points: Int {
+  cocktail     | "Cocktail" | 4         | 4                 | 8
+  luncheon     | "Luncheon" | 6         | 11                | 18
+  dinner       | "Dinner"   | 8         | 22                | 33
+}
+
+pub type Number = Int where 1 <= it <= last_number
+
+pub data Napkin { kind: Kind, number: Number }
+
+// Whether every crease reaches an inner point, and all of those are joined by creases.
+fn is_one_piece(pattern: Pattern) -> Bool {
+  var reached = Set<Int>(), waiting: List<Int> = [0]
+  while waiting.pop() is some(crease) {
+    if reached.has(crease) { continue }
+    reached.add(crease)
+    for at in pattern.ends_of(crease) { waiting.extend(pattern.points[at].creases) }
+  }
+
+  reached.size == pattern.creases.size
+}
+
+// The brief has only a few creases labeled at the start, which is taken to mean a third at most.
+fn has_few_givens(puzzle: Puzzle) -> Bool {
+  puzzle.givens.count(label => label != :blank) * 3 <= puzzle.givens.size
+}
+
+fn Kind.attempt(self, edit rng: Rng) -> Puzzle? {
+  pattern = try design(@size, edit rng)
+  if not (@least_points <= pattern.points.size <= @most_points and is_one_piece(pattern)) {
+    return none
+  }
+
+  Puzzle.of(pattern, givens.trimmed(pattern, try givens.enough(pattern, edit rng)))
+}
+
+pub fn Napkin.puzzle(self) -> Puzzle {
+  var rng = random.stream(@number, Int(@kind))
+  loop {
+    if @kind.attempt(edit rng) is some(puzzle) and has_few_givens(puzzle) { return puzzle }
+  }
+}
