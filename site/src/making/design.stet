@@ -1,10 +1,10 @@
 // Makes up a crease pattern, by choosing what meets at each inner spot in turn.
 import random { Rng }
 
-import ./flatness
-import ./grid { Direction, Spot, Stroke }
-import ./pattern { Pattern }
-import ./rules
+import ../logic/flatness
+import ../logic/grid { Direction, Spot, Stroke }
+import ../logic/pattern { Pattern }
+import ../logic/rules
 import ./symmetry { Symmetry }
 
 // A set of directions, with a bit for each.

@@ -1,4 +1,4 @@
-import ./helpers { labels_of, twin_points }
+import ../logic/helpers { labels_of, twin_points }
 
 test "three labels are enough for the twin points, whichever are picked" (seed: u16) {
   var rng = random.new(seed)

@@ -1,10 +1,10 @@
 // Chooses a pattern's starting labels. This only proposes them, and `Puzzle.of` decides.
 import random { Rng }
 
-import ./deduction { Step }
-import ./flatness
-import ./pattern { Pattern }
-import ./rules { Label, relabeled }
+import ../logic/deduction { Step }
+import ../logic/flatness
+import ../logic/pattern { Pattern }
+import ../logic/rules { Label, relabeled }
 
 // Each starting label is the most telling of this many that are picked at random.
 const steps_compared = 6

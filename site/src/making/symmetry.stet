@@ -1,5 +1,5 @@
 // The symmetries that make a pattern look as if someone had folded it on purpose.
-import ./grid { Direction, Spot, Stroke }
+import ../logic/grid { Direction, Spot, Stroke }
 
 pub type Symmetry = pinwheel | book | kite | half_turn
 

@@ -1,5 +1,5 @@
-import ./grid { Spot }
-import ./rules { Label }
+import ../logic/grid { Spot }
+import ../logic/rules { Label }
 
 // The creases that touch a spot, as their compass bearings in degrees and their labels. This goes
 // by the creases' ends alone, and uses neither the pattern's points nor the code for the rules.

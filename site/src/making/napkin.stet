@@ -3,8 +3,8 @@ import random { Rng }
 
 import ./design { design }
 import ./givens
-import ./pattern { Pattern }
-import ./puzzle { Puzzle }
+import ../logic/pattern { Pattern }
+import ../logic/puzzle { Puzzle }
 
 pub const last_number = 100
 
