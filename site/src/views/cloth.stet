@@ -1,0 +1,24 @@
+// The napkin itself, under its creases.
+import ../logic/grid { Spot }
+
+// The napkin's side in the drawing's units. Every size of grid divides it evenly.
+pub const side = 960
+
+pub fn place(spot: Spot, size: Int) -> (Int, Int) { (spot.x * side / size, spot.y * side / size) }
+
+pub view Cloth(size: Int) {
+  <g aria-hidden="true">
+    <pattern id="weave" width="6" height="6" patternUnits="userSpaceOnUse">
+      <path class="weave" d="M0 1.5H3M3 4.5H6M4.5 0V3M1.5 3V6"/>
+    </pattern>
+    <rect class="linen" width={side} height={side}/>
+    <rect width={side} height={side} fill="url(#weave)"/>
+    <rect class="hem" x="16" y="16" width={side - 32} height={side - 32}/>
+    for line in 0..=size {
+      at = line * side / size
+      <path class="grid" d="M{at} 0V{side}M0 {at}H{side}"/>
+      <text x={at} y="-24">{grid.column_name(line)}</text>
+      <text x="-26" y={at}>"{line + 1}"</text>
+    }
+  </g>
+}
