@@ -1,7 +1,7 @@
-import ./making/napkin { Napkin }
-import ./views/board { Board }
+import widgets/toasts
 
-live puzzle = Napkin { kind: :dinner, number: 1 }.puzzle()
+import ./play
+import ./views/board { Board }
 
 view Page() {
   <main class="dark">
@@ -11,6 +11,11 @@ view Page() {
         <p>"You shook out the head waiter’s best fold. Which way did each crease go?"</p>
       </hgroup>
     </header>
-    <Board pattern={@puzzle.pattern} labels={@puzzle.givens}/>
+    <Board/>
+    <p class="progress">
+      flat = play.standings.count(standing => standing == :flat)
+      "{play.current.blanks().with_noun("crease", "creases")} left · {flat} of {play.standings.size} points flat"
+    </p>
+    <toasts.ToastList/>
   </main>
 }

@@ -1,8 +1,60 @@
 import test_tabs { css, open_tab }
 
-test "the page draws each crease and each point" with test_tabs {
+import ./steps { crease, point, progress, solve_first_napkin, state_of }
+
+with test_tabs
+
+test "the first napkin has twelve creases, four of them pinned" {
   tab = open_tab("/")
-  pattern = Napkin { kind: :dinner, number: 1 }.puzzle().pattern
-  expect tab.count(css(".crease")) == pattern.creases.size
-  expect tab.count(css(".point")) == pattern.points.size
+  expect tab.count(css(".board .crease")) == 12 and tab.count(css(".board .pin")) == 4
+  expect tab.count(css(".board .ridge")) == 2 and tab.count(css(".board .valley")) == 2
+  expect progress(tab) == "8 creases left · 0 of 4 points flat"
+}
+
+test "a crease and a point are drawn where their names say" {
+  tab = open_tab("/")
+  expect tab.attribute(crease("D1–D3"), "transform") == "matrix(0 1 -1 0 720 0)"
+  expect tab.attribute(css(".board [aria-label^='D1–D3'] .thread"), "d") == "M0 0H480"
+  expect tab.attribute(point("C4"), "transform") == "translate(480 720)"
+}
+
+test "clicks take a crease through ridge, valley and blank" {
+  tab = open_tab("/")
+  for expected in ["ridge", "valley", "blank"] {
+    tab.click(crease("C1–C2"))
+    expect state_of(tab, crease("C1–C2")) == expected
+  }
+}
+
+test "a right click goes the other way" {
+  tab = open_tab("/")
+  for expected in ["valley", "ridge", "blank"] {
+    tab.right_click(crease("C1–C2"))
+    expect state_of(tab, crease("C1–C2")) == expected
+  }
+}
+
+test "a pinned crease doesn't change, and the page says why" {
+  tab = open_tab("/")
+  tab.click(crease("C2–D3"))
+  expect state_of(tab, crease("C2–D3")) == "valley, pinned"
+  expect tab.is_visible("That crease is pinned. It was labeled before you began.")
+}
+
+test "a point shows when it's broken, and when it lies flat" {
+  tab = open_tab("/")
+  tab.click(crease("C1–C2"))
+  expect state_of(tab, point("C2")) == "breaks a rule"
+  tab.click(crease("C1–C2"))
+  expect state_of(tab, point("C2")) == "open"
+  tab.click(crease("A2–C2"))
+  expect state_of(tab, point("C2")) == "lies flat"
+  expect progress(tab) == "6 creases left · 1 of 4 points flat"
+}
+
+test "a stray click doesn't spoil a finished napkin" {
+  tab = open_tab("/")
+  solve_first_napkin(tab)
+  tab.click(crease("C1–C2"))
+  expect progress(tab) == "0 creases left · 4 of 4 points flat"
 }

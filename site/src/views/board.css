@@ -1,1 +1,7 @@
-.board { display: block; width: 100%; overflow: visible; user-select: none }
+.board { display: block; width: 100%; overflow: visible; user-select: none; touch-action: manipulation }
+
+.stud { fill: var(--paper); stroke: var(--faded); stroke-width: 3; transition: fill 200ms, scale 200ms }
+.sign { fill: none; stroke: white; stroke-width: 3.5; stroke-linecap: round; stroke-linejoin: round }
+.open .stud { scale: 0.8 }
+.flat .stud { fill: var(--good); stroke: var(--paper) }
+.broken .stud, .jammed .stud { fill: var(--trouble); stroke: var(--paper); scale: 1.3 }

@@ -1,19 +1,41 @@
 // The unfolded napkin, with its creases and meeting points.
-import ../logic/pattern { Pattern }
-import ../logic/rules { Label }
+import ../logic/pattern { Point }
+import ../play
 import ./cloth { Cloth, place, side }
+import ./crease { CreaseButton }
 
-pub view Board(pattern: Pattern, labels: [Label]) {
+pub view Board() {
+  size = play.pattern.size
+
   <svg class="board" viewBox="-44 -44 {side + 64} {side + 64}" role="group" aria-label="Napkin">
-    <Cloth size={pattern.size}/>
-    for at, crease in pattern.creases key at {
-      (x1, y1) = place(crease.from, pattern.size)
-      (x2, y2) = place(crease.to, pattern.size)
-      <g class="crease {labels[at].name}"><path class="thread" d="M{x1} {y1}L{x2} {y2}"/></g>
+    <Cloth size={size}/>
+    for at, line in play.pattern.creases key at {
+      <CreaseButton
+        crease={at}
+        name={line.name()}
+        from={place(line.from, size)}
+        to={place(line.to, size)}
+      />
     }
-    for at, point in pattern.points key at {
-      (x, y) = place(point.spot, pattern.size)
-      <circle class="point" cx={x} cy={y} r="12"/>
-    }
+    for at, point in play.pattern.points key at { <PointMarker at={at} point={point}/> }
   </svg>
+}
+
+view PointMarker(at: Int, point: Point) {
+  (x, y) = place(point.spot, play.pattern.size)
+  standing = play.standings[at]
+
+  <g
+    class="point {standing.name}"
+    transform="translate({x} {y})"
+    role="img"
+    aria-label="Point {point.spot.name()}: {standing.words}"
+  >
+    <circle class="stud" r="15"/>
+    match standing {
+      :open => {}
+      :flat => <path class="sign" d="M-6 0l4 5l8 -10"/>
+      :broken | :jammed => <path class="sign" d="M0 -8V1M0 7V8"/>
+    }
+  </g>
 }

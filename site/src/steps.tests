@@ -1,0 +1,24 @@
+// Steps and questions that the page tests share.
+//
+// Most of those tests play the first cocktail napkin, whose answer here was worked out by hand. Its
+// starting labels are the valleys C2–D3 and C2–B3, and the ridges B3–C4 and D3–E3.
+import test_tabs { BrowserTab, css }
+
+pub const first_ridges: List<Text> = ["A2–C2", "D1–D3", "D3–C4", "C4–C5"]
+pub const first_valleys: List<Text> = ["C1–C2", "A3–B3", "B3–B5", "C4–E4"]
+
+pub fn crease(name: Str) -> Text { css(".board .crease[aria-label^='{name}:']") }
+
+pub fn point(name: Str) -> Text { css(".point[aria-label^='Point {name}:']") }
+
+// What a screen reader is told about a crease or a point, after its name.
+pub fn state_of(tab: BrowserTab, target: Str) -> Text {
+  words = tab.attribute(target, "aria-label") else panic("no label")
+  words.cut_text(": ").1 else panic("no state")
+}
+
+pub fn progress(tab: BrowserTab) -> Text { tab.texts(css(".progress")).join("") }
+
+pub fn solve_first_napkin(tab: BrowserTab) {
+  for name in first_ridges + first_valleys + first_valleys { tab.click(crease(name)) }
+}

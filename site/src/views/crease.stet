@@ -1,0 +1,40 @@
+import ../play
+
+// The part of a crease that takes clicks tapers at each end, so that it never overlaps that of a
+// crease 45 degrees away.
+fn click_area(length: F64) -> Text {
+  slope = 0.41
+  taper = min(length / 2.0, 90.0)
+  reach = taper * slope
+  "M0 0L{taper} {reach}H{length - taper}L{length} 0L{length - taper} {-reach}H{taper}Z"
+}
+
+// One crease, which the player can click to label. It's drawn along the x axis, and turned into
+// place.
+pub view CreaseButton(crease: Int, name: Str, from: (Int, Int), to: (Int, Int)) {
+  (dx, dy) = (F64(to.0 - from.0), F64(to.1 - from.1))
+  length = (dx * dx + dy * dy).sqrt()
+  label = play.current.labels[crease]
+  is_given = play.current.is_given(crease)
+
+  <g
+    class="crease {label.name}"
+    class.given={is_given}
+    class.locked={is_given or play.is_solved}
+    transform="matrix({dx / length} {dy / length} {-dy / length} {dx / length} {from.0} {from.1})"
+    role="button"
+    tabindex="0"
+    aria-label="{name}: {label.name}{if is_given { ", pinned" } else { "" }}"
+    on.click={play.cycle(crease, is_backward: event.shift)}
+    on.contextmenu.prevent={play.cycle(crease, is_backward: true)}
+    on.keydown.enter={play.cycle(crease)}
+    on.keydown.space.prevent={play.cycle(crease)}
+  >
+    <path class="click-area" d={click_area(length)}/>
+    <path class="glow" d="M0 0H{length}"/>
+    <path class="thread" d="M0 0H{length}"/>
+    if is_given {
+      <path class="pin" d="M{length / 2.0} -13l15 13l-15 13l-15 -13Z"/>
+    }
+  </g>
+}
