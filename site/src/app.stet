@@ -2,6 +2,7 @@ import widgets/toasts
 
 import ./play
 import ./views/board { Board }
+import ./views/close_up { CloseUp }
 
 view Page() {
   <main class="dark">
@@ -11,11 +12,18 @@ view Page() {
         <p>"You shook out the head waiter’s best fold. Which way did each crease go?"</p>
       </hgroup>
     </header>
-    <Board/>
-    <p class="progress">
-      flat = play.standings.count(standing => standing == :flat)
-      "{play.current.blanks().with_noun("crease", "creases")} left · {flat} of {play.standings.size} points flat"
-    </p>
+    <div>
+      <Board/>
+      <Progress/>
+    </div>
+    <aside class="menu-card light"><CloseUp/></aside>
     <toasts.ToastList/>
   </main>
+}
+
+view Progress() {
+  blanks = play.current.blanks().with_noun("crease", "creases")
+  flat = play.standings.count(standing => standing == :flat)
+
+  <p class="progress">"{blanks} left · {flat} of {play.standings.size} points flat"</p>
 }

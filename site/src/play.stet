@@ -7,6 +7,9 @@ import ./making/napkin { Napkin }
 
 pub var current = Game(Napkin { kind: :cocktail, number: 1 }.puzzle())
 
+// The position of the point that the close-up shows.
+pub var selected = 0
+
 pub live pattern = @current.puzzle.pattern
 pub live standings = @current.standings()
 pub live is_solved = @current.is_solved()
@@ -19,7 +22,18 @@ table next_label(label: Label, is_backward: Bool) -> Label {
   _       | _     => :blank
 }
 
+pub fn select(point: Int) { @selected = point }
+
+// Of a crease's two ends, the player has probably reasoned from the one with fewer blanks.
+fn bring_into_close_up(crease: Int) {
+  ends = @pattern.ends_of(crease)
+  if ends.has(@selected) { return }
+  fullest = ends.min_by(at => @pattern.points[at].labels(@current.labels).count(it => it == :blank))
+  @selected = fullest else return
+}
+
 pub fn cycle(crease: Int, is_backward: Bool = false) {
+  bring_into_close_up(crease)
   if @is_solved { return }
   if @current.is_given(crease) {
     toasts.show("That crease is pinned. It was labeled before you began.")

@@ -28,6 +28,11 @@ pub fn is_narrow(wedges: [Int], i: Int) -> Bool {
   wedges[i] < wedges[before(i, wedges.size)] and wedges[i] < wedges[after(i, wedges.size)]
 }
 
+// The creases on the two sides of each narrow wedge.
+pub fn narrow_sides(wedges: [Int]) -> List<(Int, Int)> {
+  List.filled_by(wedges.size, i => (i, after(i, wedges.size))).filter(it => is_narrow(wedges, it.0))
+}
+
 pub table are_opposite(a: Label, b: Label) -> Bool {
   :ridge  | :valley => true
   :valley | :ridge  => true

@@ -25,3 +25,22 @@ pub fn Standing.of(wedges: [Int], labels: [Label]) -> Standing {
   if labels.has(:blank) { return :open }
   if flatness.folds_flat(wedges, labels) { :flat } else { :jammed }
 }
+
+// How one rule stands, leaving the other aside.
+pub type Verdict = undecided | holds | broken
+
+pub fn count_verdict(labels: [Label]) -> Verdict {
+  if not labels.has(:blank) {
+    return if rules.differ_by_two(labels) { :holds } else { :broken }
+  }
+
+  has_too_many = max(rules.ridges(labels), rules.valleys(labels)) > labels.size / 2 + 1
+  if has_too_many { :broken } else { :undecided }
+}
+
+pub fn wedge_verdict(wedges: [Int], labels: [Label]) -> Verdict {
+  if rules.narrow_wedges_are_mixed(wedges, labels) { return :holds }
+  has_a_pair =
+    rules.narrow_sides(wedges).any(((a, b)) => labels[a] != :blank and labels[a] == labels[b])
+  if has_a_pair { :broken } else { :undecided }
+}

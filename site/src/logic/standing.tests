@@ -7,3 +7,13 @@ test "a point can be open, broken, jammed or flat" {
   expect Standing.of(foot, labels_of("RRRV")) == :jammed
   expect Standing.of(foot, labels_of("RVRR")) == :flat
 }
+
+test "the count isn't said to hold while a blank could still change it" {
+  expect count_verdict(labels_of("RR..")) == :undecided
+  expect count_verdict(labels_of("VVVV..")) == :undecided
+  expect count_verdict(labels_of("VVVVV.")) == :broken
+}
+
+test "the wedge rule holds wherever no wedge is narrow" {
+  expect wedge_verdict([1, 1, 3, 3], labels_of("RRR.")) == :holds
+}

@@ -5,3 +5,8 @@
 .open .stud { scale: 0.8 }
 .flat .stud { fill: var(--good); stroke: var(--paper) }
 .broken .stud, .jammed .stud { fill: var(--trouble); stroke: var(--paper); scale: 1.3 }
+
+.point { cursor: pointer; outline: none; -webkit-tap-highlight-color: transparent }
+.halo { fill: #f3d58366; stroke: #b98a22; stroke-width: 4; opacity: 0; transition: opacity 120ms }
+.point:hover .halo { opacity: 0.45 }
+.point[aria-pressed="true"] .halo { opacity: 1 }

@@ -28,9 +28,14 @@ view PointMarker(at: Int, point: Point) {
   <g
     class="point {standing.name}"
     transform="translate({x} {y})"
-    role="img"
+    role="button"
+    tabindex="-1"
+    aria-pressed={at == play.selected}
     aria-label="Point {point.spot.name()}: {standing.words}"
+    on.click={play.select(at)}
+    on.keydown.enter={play.select(at)}
   >
+    <circle class="halo" r="32"/>
     <circle class="stud" r="15"/>
     match standing {
       :open => {}

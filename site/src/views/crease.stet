@@ -11,7 +11,13 @@ fn click_area(length: F64) -> Text {
 
 // One crease, which the player can click to label. It's drawn along the x axis, and turned into
 // place.
-pub view CreaseButton(crease: Int, name: Str, from: (Int, Int), to: (Int, Int)) {
+pub view CreaseButton(
+  crease: Int,
+  name: Str,
+  from: (Int, Int),
+  to: (Int, Int),
+  is_tab_stop: Bool = false,
+) {
   (dx, dy) = (F64(to.0 - from.0), F64(to.1 - from.1))
   length = (dx * dx + dy * dy).sqrt()
   label = play.current.labels[crease]
@@ -23,7 +29,7 @@ pub view CreaseButton(crease: Int, name: Str, from: (Int, Int), to: (Int, Int)) 
     class.locked={is_given or play.is_solved}
     transform="matrix({dx / length} {dy / length} {-dy / length} {dx / length} {from.0} {from.1})"
     role="button"
-    tabindex="0"
+    tabindex={if is_tab_stop { 0 } else { -1 }}
     aria-label="{name}: {label.name}{if is_given { ", pinned" } else { "" }}"
     on.click={play.cycle(crease, is_backward: event.shift)}
     on.contextmenu.prevent={play.cycle(crease, is_backward: true)}

@@ -1,0 +1,16 @@
+.close-up { display: grid; gap: 0.5rem }
+header { display: flex; align-items: center; justify-content: space-between }
+h2 { font-size: 1.4rem; font-weight: 400 }
+
+.standing { padding: 0.1rem 0.75rem; border-radius: 1rem; background: var(--linen); font-style: italic }
+.standing.flat { background: var(--good); color: white }
+.standing.broken, .standing.jammed { background: var(--trouble); color: white }
+
+.figures { display: grid; grid-template-columns: 3fr 2fr; gap: 0.75rem; align-items: center }
+.disc { width: 100%; user-select: none; touch-action: manipulation }
+.wedge path { fill: var(--linen) }
+.narrowest path { fill: #f3d583 }
+.rim { fill: none; stroke: var(--rule); stroke-width: 3 }
+.hub { fill: var(--paper); stroke: var(--faded); stroke-width: 3 }
+text { fill: var(--faded); font-size: 26px; text-anchor: middle; dominant-baseline: central }
+.narrowest text { fill: var(--ink); font-weight: 700 }
