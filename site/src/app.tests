@@ -58,3 +58,11 @@ test "a stray click doesn't spoil a finished napkin" {
   tab.click(crease("C1–C2"))
   expect progress(tab) == "0 creases left · 4 of 4 points flat"
 }
+
+test "the cloth's shading follows the labels" {
+  tab = open_tab("/")
+  corner = css(".facet[points*='960,0']")
+  unlabeled = tab.attribute(corner, "fill")
+  tab.click(crease("D1–D3"))
+  expect tab.count(css(".facet")) == 9 and tab.attribute(corner, "fill") != unlabeled
+}

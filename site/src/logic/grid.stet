@@ -32,6 +32,12 @@ pub fn Spot.step(self, direction: Direction) -> Spot {
   Spot { x: @x + direction.dx, y: @y + direction.dy }
 }
 
+// The other spot has to be in the same row, column or diagonal.
+pub fn Spot.direction_to(self, other: Spot) -> Direction {
+  heading = ((other.x - @x).clamp(-1, 1), (other.y - @y).clamp(-1, 1))
+  Direction.all.first_where(it => (it.dx, it.dy) == heading) else panic("the spots are the same")
+}
+
 pub fn column_name(x: Int) -> Text { "{Char(u8('A' + x))}" }
 
 // Spots are named as on a map, with A1 at the top left.

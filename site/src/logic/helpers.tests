@@ -29,8 +29,7 @@ pub fn strokes_of(lines: Str) -> List<Stroke> {
     (first, some(last)) = line.cut('-') else panic("no dash")
     var from = spot_of(first)
     to = spot_of(last)
-    heading = ((to.x - from.x).clamp(-1, 1), (to.y - from.y).clamp(-1, 1))
-    direction = Direction.all.first_where(it => (it.dx, it.dy) == heading) else panic("no length")
+    direction = from.direction_to(to)
     while from != to {
       strokes.push(Stroke { from, direction })
       from = from.step(direction)

@@ -8,7 +8,7 @@ pub view Board() {
   size = play.pattern.size
 
   <svg class="board" viewBox="-44 -44 {side + 64} {side + 64}" role="group" aria-label="Napkin">
-    <Cloth size={size}/>
+    <Cloth pattern={play.pattern} labels={play.current.labels}/>
     for at, line in play.pattern.creases key at {
       <CreaseButton
         crease={at}

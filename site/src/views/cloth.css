@@ -3,3 +3,4 @@
 .hem { fill: none; stroke: #8d774f66; stroke-width: 2; stroke-dasharray: 7 5 }
 .grid { fill: none; stroke: #6b553014; stroke-width: 1.5 }
 text { fill: var(--chalk); font-size: 24px; text-anchor: middle; dominant-baseline: central }
+.facet { transition: fill 450ms }
