@@ -26,7 +26,7 @@ pub fn select(point: Int) { @selected = point }
 
 // Of a crease's two ends, the player has probably reasoned from the one with fewer blanks.
 fn bring_into_close_up(crease: Int) {
-  ends = @pattern.ends_of(crease)
+  ends = @pattern.ends[crease]
   if ends.has(@selected) { return }
   fullest = ends.min_by(at => @pattern.points[at].labels(@current.labels).count(it => it == :blank))
   @selected = fullest else return

@@ -44,7 +44,7 @@ fn spread(pattern: Pattern, labels: [Label], take waiting: List<Int>) -> List<La
   while waiting.pop() is some(at) {
     step = forced_at(pattern.points[at], known) else continue
     known[step.crease] = step.label
-    waiting.append(pattern.ends_of(step.crease))
+    waiting.extend(pattern.ends[step.crease])
   }
 
   known
@@ -62,5 +62,49 @@ pub fn settle(pattern: Pattern, labels: [Label]) -> List<Label> {
 
 // What would follow if this step were taken.
 pub fn suppose(pattern: Pattern, labels: [Label], step: Step) -> List<Label> {
-  spread(pattern, relabeled(labels, step.crease, step.label), pattern.ends_of(step.crease))
+  claim every answer: List<Label> {
+    if completes(pattern, answer, labels) and answer[step.crease] == step.label {
+      extends(answer, result)
+    }
+  }
+
+  spread(pattern, relabeled(labels, step.crease, step.label), pattern.ends[step.crease])
+}
+
+// Tries one blank crease both ways, and finds another that comes out the same each time.
+pub fn either_way(pattern: Pattern, labels: [Label], tried: Int) -> Step? {
+  claim if result is some(step) { labels[step.crease] == :blank and step.label != :blank }
+  claim if result is some(step) {
+    every answer: List<Label> {
+      if completes(pattern, answer, labels) { answer[step.crease] == step.label }
+    }
+  }
+
+  if labels[tried] != :blank { return none }
+  as_ridge = suppose(pattern, labels, Step { crease: tried, label: :ridge })
+  if as_ridge == relabeled(labels, tried, :ridge) { return none }
+  as_valley = suppose(pattern, labels, Step { crease: tried, label: :valley })
+  for crease, label in as_ridge {
+    if labels[crease] == :blank and label != :blank and as_valley[crease] == label {
+      return Step { crease, label }
+    }
+  }
+
+  none
+}
+
+// Adds all that follows from single points, and from trying one crease both ways.
+pub fn deduce(pattern: Pattern, labels: [Label]) -> List<Label> {
+  claim extends(result, labels)
+  claim every answer: List<Label> {
+    if completes(pattern, answer, labels) { extends(answer, result) }
+  }
+
+  known = settle(pattern, labels)
+  for tried in 0..known.size {
+    step = either_way(pattern, known, tried) else continue
+    return deduce(pattern, relabeled(known, step.crease, step.label))
+  }
+
+  known
 }

@@ -24,3 +24,15 @@ test "five of one kind settle a point with eight creases, and four don't" {
   expect settle(star, labels_of("RRRRR...")) == labels_of("RRRRRVVV")
   expect settle(star, labels_of("RRRR....")) == labels_of("RRRR....")
 }
+
+// B2 and D2 each have a narrow wedge beside B2–D2, so B2–C3 and D2–C3 both differ from that crease,
+// and match each other. The other two creases at C3 then have to differ.
+test "trying a crease both ways settles what no single point can" {
+  pattern = pattern_of(4, "B2-E5 D2-A5 B2-D2 B1-B2 D1-D2 B2-A3 D2-E3")
+  at = Map.of(List.filled_by(pattern.creases.size, i => i), i => (pattern.creases[i].name(), i))
+  labels = relabeled(List.filled(at.size, Label.blank), at["C3–A5"], :ridge)
+  expect settle(pattern, labels) == labels
+  expect either_way(pattern, labels, at["B2–D2"]) == Step { crease: at["C3–E5"], label: :valley }
+  expect either_way(pattern, labels, at["B1–B2"]) is none
+  expect deduce(pattern, labels) == relabeled(labels, at["C3–E5"], :valley)
+}

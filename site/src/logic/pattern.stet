@@ -19,6 +19,8 @@ pub type Pattern {
   pub readonly size: Int,
   pub readonly creases: List<Crease>,
   pub readonly points: List<Point>,
+  // For each crease, the positions of the inner points at its ends.
+  pub readonly ends: List<List<Int>>,
 }
 
 // The strokes of a pattern, each of which is kept in both directions.
@@ -63,14 +65,13 @@ pub fn Pattern.trace(size: Int, strokes: [Stroke]) -> Pattern? {
     }
   }
 
-  Pattern { size, creases: positions.keys(), points }
+  Pattern { size, creases: positions.keys(), ends: ends_of(points, positions.size), points }
 }
 
-// The positions of the inner points at this crease's ends.
-pub fn Pattern.ends_of(self, crease: Int) -> List<Int> {
-  var ends = List<Int>()
-  for at, point in @points {
-    if point.creases.has(crease) { ends.push(at) }
+fn ends_of(points: [Point], crease_count: Size) -> List<List<Int>> {
+  var ends = List.filled(crease_count, List<Int>())
+  for at, point in points {
+    for crease in point.creases { ends[crease].push(at) }
   }
 
   ends

@@ -18,8 +18,8 @@ test "creases that meet on the hem don't make an inner point" {
 }
 
 test "a crease knows the inner points at its ends" {
-  expect twin_points().ends_of(4) == [0, 1]
-  expect twin_points().ends_of(6) == [1]
+  expect twin_points().ends[4] == [0, 1]
+  expect twin_points().ends[6] == [1]
 }
 
 test "diagonals may cross at a spot, but not in the middle of a square" {

@@ -18,7 +18,7 @@ pub type Puzzle {
 
 // Returns none unless deduction settles every crease, and the result folds flat round each point.
 pub fn Puzzle.of(pattern: Pattern, givens: [Label]) -> Puzzle? {
-  answer = deduction.settle(pattern, givens)
+  answer = deduction.deduce(pattern, givens)
   if not pattern.is_solved_by(answer) or not pattern.folds_flat_at_each_point(answer) {
     return none
   }

@@ -2,22 +2,21 @@
 import random { Rng }
 
 import ../logic/deduction { Step }
-import ../logic/flatness
 import ../logic/pattern { Pattern }
 import ../logic/rules { Label, relabeled }
+import ../logic/standing { Standing }
 
 // Each starting label is the most telling of this many that are picked at random.
 const steps_compared = 6
 
-fn is_promising(pattern: Pattern, labels: [Label]) -> Bool {
-  pattern.points.all(point => {
-    here = point.labels(labels)
-    if here.has(:blank) {
-      rules.can_obey(point.wedges, here)
-    } else {
-      flatness.folds_flat(point.wedges, here)
-    }
-  })
+// Whether each point that gained a label is still open, or lies flat.
+fn is_promising(pattern: Pattern, before: [Label], after: [Label]) -> Bool {
+  every crease in 0..after.size {
+    before[crease] == after[crease] or pattern.ends[crease].all(at => {
+      point = pattern.points[at]
+      Standing.of(point.wedges, point.labels(after)) is :open | :flat
+    })
+  }
 }
 
 fn telling_step(pattern: Pattern, known: [Label], edit rng: Rng) -> Step? {
@@ -32,7 +31,10 @@ fn telling_step(pattern: Pattern, known: [Label], edit rng: Rng) -> Step? {
   var blanks_left = List<(Step, Int)>()
   for step in steps {
     then = deduction.suppose(pattern, known, step)
-    if is_promising(pattern, then) { blanks_left.push((step, then.count(it => it == :blank))) }
+    if is_promising(pattern, known, then) {
+      blanks_left.push((step, then.count(it => it == :blank)))
+    }
+
     if blanks_left.size == steps_compared { break }
   }
 
@@ -52,13 +54,13 @@ pub fn enough(pattern: Pattern, edit rng: Rng) -> List<Label>? {
   givens
 }
 
-// Takes away each label that deduction can recover from the others.
-pub fn trimmed(pattern: Pattern, givens: [Label]) -> List<Label> {
+// Takes away each label that `solve` can recover from the others.
+pub fn trimmed(givens: [Label], solve: fn([Label]) -> List<Label>) -> List<Label> {
   var kept: List<Label> = givens
   for crease, label in givens {
     if label == :blank { continue }
     fewer = relabeled(kept, crease, :blank)
-    if not deduction.settle(pattern, fewer).has(:blank) { kept = fewer }
+    if not solve(fewer).has(:blank) { kept = fewer }
   }
 
   kept

@@ -8,5 +8,6 @@ test "three labels are enough for the twin points, whichever are picked" (seed: 
 }
 
 test "trimming keeps one label from each chain of creases" {
-  expect trimmed(twin_points(), labels_of("RVVRVVV")) == labels_of(".V.R..V")
+  kept = trimmed(labels_of("RVVRVVV"), labels => deduction.settle(twin_points(), labels))
+  expect kept == labels_of(".V.R..V")
 }

@@ -1,6 +1,7 @@
 // The napkins on offer. A kind and a number always make the same puzzle, so nothing is stored.
 import random { Rng }
 
+import ../logic/deduction
 import ./design { design }
 import ./givens
 import ../logic/pattern { Pattern }
@@ -12,6 +13,7 @@ pub table Kind | title: Str | size: Int | least_points: Int | most_points: Int {
   cocktail     | "Cocktail" | 4         | 4                 | 8
   luncheon     | "Luncheon" | 6         | 11                | 18
   dinner       | "Dinner"   | 8         | 22                | 33
+  banquet      | "Banquet"  | 10        | 32                | 48
 }
 
 pub type Number = Int where 1 <= it <= last_number
@@ -24,7 +26,7 @@ fn is_one_piece(pattern: Pattern) -> Bool {
   while waiting.pop() is some(crease) {
     if reached.has(crease) { continue }
     reached.add(crease)
-    for at in pattern.ends_of(crease) { waiting.extend(pattern.points[at].creases) }
+    for at in pattern.ends[crease] { waiting.extend(pattern.points[at].creases) }
   }
 
   reached.size == pattern.creases.size
@@ -41,7 +43,12 @@ fn Kind.attempt(self, edit rng: Rng) -> Puzzle? {
     return none
   }
 
-  Puzzle.of(pattern, givens.trimmed(pattern, try givens.enough(pattern, edit rng)))
+  plain = givens.trimmed(try givens.enough(pattern, edit rng), it => deduction.settle(pattern, it))
+  if self != :banquet { return Puzzle.of(pattern, plain) }
+
+  // A banquet napkin has so few labels that single points no longer settle it.
+  fewer = givens.trimmed(plain, it => deduction.deduce(pattern, it))
+  if fewer == plain { none } else { Puzzle.of(pattern, fewer) }
 }
 
 pub fn Napkin.puzzle(self) -> Puzzle {

@@ -43,6 +43,7 @@ test "every napkin on offer can be made, and obeys both rules wherever creases t
       if rays.size > 2 { meetings += 1 }
     }
 
+    expect deduction.settle(puzzle.pattern, puzzle.givens).has(:blank) == (kind == :banquet)
     expect meetings == puzzle.pattern.points.size and meetings >= 4
     expect puzzle.givens.count(label => label == :blank) * 3 >= puzzle.givens.size * 2
   }
