@@ -37,3 +37,8 @@ body {
 .thread { fill: none; stroke: var(--blank); stroke-width: 3; stroke-linecap: round }
 .ridge > .thread { stroke: var(--ridge); stroke-width: 7 }
 .valley > .thread { stroke: var(--valley); stroke-width: 7; stroke-dasharray: 10 14 }
+
+[role="tablist"] { border-color: #ffffff26 }
+[role="tab"] { height: auto; padding-block: 0.3rem; color: var(--chalk) }
+[role="tab"][aria-selected="true"] { border-color: var(--brass); color: var(--brass) }
+[role="tabpanel"] { margin: 0; padding: 0 }

@@ -21,7 +21,17 @@ header {
 
 h1 { color: var(--paper); font-size: 2.1rem; font-style: italic; font-weight: 400; line-height: 1.1 }
 hgroup p { margin: 0; color: var(--chalk) }
-.progress { color: var(--chalk); text-align: center }
+
+footer {
+  display: flex;
+  flex-wrap: wrap;
+  gap: 0 1rem;
+  align-items: center;
+  justify-content: space-between;
+  padding-inline: 2%;
+}
+
+.progress { color: var(--chalk) }
 
 .menu-card {
   display: grid;
@@ -39,7 +49,7 @@ hgroup p { margin: 0; color: var(--chalk) }
 
 @media (width < 56rem) {
   main { grid-template-columns: minmax(0, 40rem); align-content: start; padding: 0.75rem 0.5rem }
-  header { justify-content: center; text-align: center }
+  header, footer { justify-content: center; text-align: center }
   h1 { font-size: 1.75rem }
   .menu-card { padding: 1.25rem }
 }

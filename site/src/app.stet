@@ -1,8 +1,10 @@
+import widgets/tabs
 import widgets/toasts
 
 import ./play
 import ./views/board { Board }
 import ./views/close_up { CloseUp }
+import ./views/picker { KindTabs, NumberStepper }
 
 view Page() {
   <main class="dark">
@@ -11,11 +13,12 @@ view Page() {
         <h1>"Creases in the Napkin"</h1>
         <p>"You shook out the head waiter’s best fold. Which way did each crease go?"</p>
       </hgroup>
+      <KindTabs/>
     </header>
-    <div>
-      <Board/>
-      <Progress/>
-    </div>
+    <tabs.Panel id="kinds">
+      <Board key={play.on_table.name()}/>
+      <footer><NumberStepper/> <Progress/></footer>
+    </tabs.Panel>
     <aside class="menu-card light"><CloseUp/></aside>
     <toasts.ToastList/>
   </main>

@@ -1,11 +1,13 @@
 // The game that's on the table, and all that the player can do to it.
+import router
 import widgets/toasts
 
 import ./logic/game { Game }
 import ./logic/rules { Label }
-import ./making/napkin { Napkin }
+import ./making/napkin { Kind, Napkin }
 
-pub var current = Game(Napkin { kind: :cocktail, number: 1 }.puzzle())
+pub var on_table = opening_napkin()
+pub var current = Game(@on_table.puzzle())
 
 // The position of the point that the close-up shows.
 pub var selected = 0
@@ -13,6 +15,27 @@ pub var selected = 0
 pub live pattern = @current.puzzle.pattern
 pub live standings = @current.standings()
 pub live is_solved = @current.is_solved()
+
+fn opening_napkin() -> Napkin {
+  Napkin.named(router.query("napkin") else "") else Napkin { kind: :cocktail, number: 1 }
+}
+
+task keep_address_current {
+  restart on @on_table
+
+  router.replace("?napkin={@on_table.name()}")
+}
+
+pub fn open(napkin: Napkin) {
+  if napkin == @on_table { return }
+  @on_table = napkin
+  @current = Game(napkin.puzzle())
+  @selected = 0
+}
+
+pub fn open_kind(kind: Kind) {
+  if kind != @on_table.kind { open(Napkin { kind, number: 1 }) }
+}
 
 table next_label(label: Label, is_backward: Bool) -> Label {
   :blank  | false => :ridge

@@ -22,3 +22,7 @@ pub fn progress(tab: BrowserTab) -> Text { tab.texts(css(".progress")).join("") 
 pub fn solve_first_napkin(tab: BrowserTab) {
   for name in first_ridges + first_valleys + first_valleys { tab.click(crease(name)) }
 }
+
+pub fn choose_kind(tab: BrowserTab, title: Str) { tab.click(css("[role=tab]", showing: title)) }
+
+pub fn napkin_name(tab: BrowserTab) -> Text { tab.texts(css(".napkin-name")).join("") }

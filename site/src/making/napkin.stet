@@ -20,6 +20,19 @@ pub type Number = Int where 1 <= it <= last_number
 
 pub data Napkin { kind: Kind, number: Number }
 
+// A name such as "dinner-7", for the page's address.
+pub fn Napkin.name(self) -> Text { "{@kind.name}-{@number}" }
+
+pub fn Napkin.named(name: Str) -> Napkin? {
+  (kind, some(number)) = name.cut('-') else return none
+  Napkin { kind: try Kind.from_name(kind), number: try Number.of(try number.to_int()) }
+}
+
+// The first number comes after the last.
+pub fn Napkin.moved(self, places: Int) -> Napkin {
+  Napkin { ..self, number: (@number - 1 + places).floor_mod(last_number) + 1 }
+}
+
 // Whether every crease reaches an inner point, and all of those are joined by creases.
 fn is_one_piece(pattern: Pattern) -> Bool {
   var reached = Set<Int>(), waiting: List<Int> = [0]

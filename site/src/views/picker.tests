@@ -1,0 +1,42 @@
+import test_tabs { BrowserTab, css, open_tab }
+
+import ../making/napkin { Napkin }
+import ../steps { choose_kind, napkin_name }
+
+with test_tabs
+
+fn expect_drawing_of(tab: BrowserTab, napkin: Napkin) {
+  puzzle = napkin.puzzle()
+  expect tab.count(css(".board .crease")) == puzzle.pattern.creases.size
+  expect tab.count(css(".board .point")) == puzzle.pattern.points.size
+  expect tab.count(css(".board .pin")) == puzzle.givens.count(label => label != :blank)
+}
+
+test "the tabs and arrows choose a napkin, and its address can be shared" {
+  tab = open_tab("/")
+  choose_kind(tab, "Dinner")
+  tab.click("Next napkin")
+  expect napkin_name(tab) == "Dinner No. 2" and tab.address() == "/?napkin=dinner-2"
+  expect_drawing_of(tab, Napkin { kind: :dinner, number: 2 })
+  expect_drawing_of(open_tab(tab.address(), browser: "friend"), Napkin { kind: :dinner, number: 2 })
+}
+
+test "the numbers go round" {
+  tab = open_tab("/")
+  tab.click("Previous napkin")
+  expect napkin_name(tab) == "Cocktail No. 100"
+  tab.click("Next napkin")
+  expect napkin_name(tab) == "Cocktail No. 1"
+}
+
+test "a mistyped address opens the first napkin" {
+  name = each("dinner", "dinner-0", "dinner-101", "supper-1", "")
+  expect napkin_name(open_tab("/?napkin={name}")) == "Cocktail No. 1"
+}
+
+test "a point that's selected on a large napkin doesn't outlive it" {
+  tab = open_tab("/?napkin=banquet-1")
+  tab.click(css(".point:last-of-type"))
+  choose_kind(tab, "Cocktail")
+  expect tab.texts(css(".close-up h2")) == ["Point C2"]
+}
