@@ -1,13 +1,22 @@
+import widgets/shortcuts
 import widgets/tabs
 import widgets/toasts
+import widgets/tooltips
 
+import ./commands
 import ./play
 import ./views/board { Board }
 import ./views/close_up { CloseUp }
 import ./views/picker { KindTabs, NumberStepper }
+import ./views/toolbar { Toolbar }
 
 view Page() {
-  <main class="dark">
+  var listener = shortcuts.Listener()
+
+  <main
+    class="dark"
+    on.keydown={commands.run(@listener.press(event, commands.all_keys()) else return)}
+  >
     <header>
       <hgroup>
         <h1>"Creases in the Napkin"</h1>
@@ -19,7 +28,11 @@ view Page() {
       <Board key={play.on_table.name()}/>
       <footer><NumberStepper/> <Progress/></footer>
     </tabs.Panel>
-    <aside class="menu-card light"><CloseUp/></aside>
+    <aside class="menu-card light">
+      <CloseUp/>
+      <Toolbar/>
+    </aside>
+    <tooltips.Tooltips/>
     <toasts.ToastList/>
   </main>
 }

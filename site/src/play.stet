@@ -1,8 +1,10 @@
 // The game that's on the table, and all that the player can do to it.
 import router
+import extra/undo
 import widgets/toasts
 
 import ./logic/game { Game }
+import ./logic/grid { Direction }
 import ./logic/rules { Label }
 import ./making/napkin { Kind, Napkin }
 
@@ -12,6 +14,10 @@ pub var current = Game(@on_table.puzzle())
 // The position of the point that the close-up shows.
 pub var selected = 0
 
+var history = undo.History<List<Label>>.new()
+
+pub live can_undo = @history.can_undo()
+pub live can_redo = @history.can_redo()
 pub live pattern = @current.puzzle.pattern
 pub live standings = @current.standings()
 pub live is_solved = @current.is_solved()
@@ -31,6 +37,7 @@ pub fn open(napkin: Napkin) {
   @on_table = napkin
   @current = Game(napkin.puzzle())
   @selected = 0
+  @history.clear()
 }
 
 pub fn open_kind(kind: Kind) {
@@ -46,6 +53,10 @@ table next_label(label: Label, is_backward: Bool) -> Label {
 }
 
 pub fn select(point: Int) { @selected = point }
+
+pub fn move_selection(direction: Direction) {
+  @selected = @pattern.neighbor(@selected, direction) else return
+}
 
 // Of a crease's two ends, the player has probably reasoned from the one with fewer blanks.
 fn bring_into_close_up(crease: Int) {
@@ -63,5 +74,37 @@ pub fn cycle(crease: Int, is_backward: Bool = false) {
     return
   }
 
-  @current.label(crease, next_label(@current.labels[crease], is_backward))
+  label = next_label(@current.labels[crease], is_backward)
+  change(game => game.label(crease, label))
+}
+
+// Cycles one of the selected point's creases, counting clockwise from north.
+pub fn cycle_spoke(spoke: Int) {
+  cycle(@pattern.points[@selected].creases.get(spoke) else return)
+}
+
+pub fn start_over() { change(game => game = Game(game.puzzle)) }
+
+// Makes a change that Undo can take back.
+fn change(make: fn(edit Game)) {
+  @history.record(@current.labels)
+  make(edit @current)
+}
+
+pub fn undo_step() {
+  var labels = copy @current.labels
+  if @history.undo(edit labels) { revisit(labels) }
+}
+
+pub fn redo_step() {
+  var labels = copy @current.labels
+  if @history.redo(edit labels) { revisit(labels) }
+}
+
+fn revisit(labels: [Label]) {
+  for crease, label in labels {
+    if label != @current.labels[crease] { bring_into_close_up(crease) }
+  }
+
+  @current.restore(labels)
 }

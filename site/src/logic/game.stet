@@ -19,6 +19,13 @@ pub fn Game.label(edit self, crease: Int, label: Label) {
   if not @is_given(crease) { @labels[crease] = label }
 }
 
+// Puts back labels from earlier. If they don't fit this puzzle, it starts over instead.
+pub fn Game.restore(edit self, labels: [Label]) {
+  @labels = if extends(labels, @puzzle.givens) { labels } else { @puzzle.givens }
+}
+
+pub fn Game.is_untouched(self) -> Bool { @labels == @puzzle.givens }
+
 pub fn Game.blanks(self) -> Int { @labels.count(label => label == :blank) }
 
 pub fn Game.standings(self) -> List<Standing> {

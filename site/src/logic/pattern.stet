@@ -77,6 +77,20 @@ fn ends_of(points: [Point], crease_count: Size) -> List<List<Int>> {
   ends
 }
 
+// The point that an arrow key leads to. Left and right go in reading order, as they do in text,
+// since always going to the nearest point would leave some that no key could reach.
+pub fn Pattern.neighbor(self, from: Int, direction: Direction) -> Int? {
+  if direction.dy == 0 { return (from + direction.dx).floor_mod(@points.size) }
+  var costs = List<(Int, Int)>()
+  for at, point in @points {
+    ahead = (point.spot.y - @points[from].spot.y) * direction.dy
+    aside = (point.spot.x - @points[from].spot.x).abs()
+    if ahead > 0 { costs.push((ahead + 2 * aside, at)) }
+  }
+
+  costs.min().map(it => it.1)
+}
+
 // Whether every crease is labeled, and both rules hold at every inner point.
 pub fn Pattern.is_solved_by(self, labels: [Label]) -> Bool {
   labels.size == @creases.size

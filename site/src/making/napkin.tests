@@ -31,6 +31,19 @@ fn expect_both_rules(rays: [(Int, Label)]) {
   }
 }
 
+fn points_reached_by_arrows(pattern: Pattern) -> Int {
+  var reached = Set<Int>(), waiting: List<Int> = [0]
+  while waiting.pop() is some(at) {
+    if reached.has(at) { continue }
+    reached.add(at)
+    waiting.extend(
+      [0, 2, 4, 6].filter_map(steps => pattern.neighbor(at, grid.Direction.all[steps]))
+    )
+  }
+
+  reached.size
+}
+
 test "every napkin on offer can be made, and obeys both rules wherever creases touch" {
   set_time_limit(120s)
   kind = Kind.all[each(0..Kind.all.size)]
@@ -44,6 +57,7 @@ test "every napkin on offer can be made, and obeys both rules wherever creases t
     }
 
     expect deduction.settle(puzzle.pattern, puzzle.givens).has(:blank) == (kind == :banquet)
+    expect points_reached_by_arrows(puzzle.pattern) == meetings
     expect meetings == puzzle.pattern.points.size and meetings >= 4
     expect puzzle.givens.count(label => label == :blank) * 3 >= puzzle.givens.size * 2
   }

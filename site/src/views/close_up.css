@@ -14,3 +14,4 @@ h2 { font-size: 1.4rem; font-weight: 400 }
 .hub { fill: var(--paper); stroke: var(--faded); stroke-width: 3 }
 text { fill: var(--faded); font-size: 26px; text-anchor: middle; dominant-baseline: central }
 .narrowest text { fill: var(--ink); font-weight: 700 }
+.key { font-size: 22px; font-style: italic }

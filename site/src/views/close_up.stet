@@ -48,6 +48,8 @@ view Disc(point: Point) {
         to={polar(F64(Int(direction)), radius)}
         is_tab_stop={true}
       />
+      (x, y) = polar(F64(Int(direction)), radius + 22.0)
+      <text class="key" x={x} y={y} aria-hidden="true">"{i + 1}"</text>
     }
     <circle class="hub" r="10"/>
   </svg>

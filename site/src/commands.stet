@@ -1,0 +1,35 @@
+// What the toolbar's buttons and the keyboard can ask for.
+import widgets/shortcuts
+
+import ./logic/grid { Direction }
+import ./play
+
+pub type Command = undo | redo | start_over | move(Direction) | cycle_spoke(Int)
+
+fn bind(id: Command, label: Str, keys: shortcuts.Keys) -> shortcuts.Command<Command> {
+  shortcuts.Command { id, label, keys }
+}
+
+pub fn named_keys() -> List<shortcuts.Command<Command>> {
+  [bind(:undo, "Undo", "mod+z"), bind(:redo, "Redo", "mod+shift+z")]
+}
+
+pub fn all_keys() -> List<shortcuts.Command<Command>> {
+  arrows = [
+    bind(:move(:north), "Point above", "up"),
+    bind(:move(:south), "Point below", "down"),
+    bind(:move(:west), "Point to the left", "left"),
+    bind(:move(:east), "Point to the right", "right"),
+  ]
+  named_keys() + arrows + List.filled_by(8, i => bind(:cycle_spoke(i), "Crease {i + 1}", "{i + 1}"))
+}
+
+pub fn run(command: Command) {
+  match command {
+    :undo => play.undo_step()
+    :redo => play.redo_step()
+    :start_over => play.start_over()
+    :move(direction) => play.move_selection(direction)
+    :cycle_spoke(spoke) => play.cycle_spoke(spoke)
+  }
+}

@@ -1,0 +1,1 @@
+.toolbar { display: flex; flex-wrap: wrap; gap: 0.25rem; align-items: center }
