@@ -1,15 +1,19 @@
 // The game that's on the table, and all that the player can do to it.
 import router
+import storage
 import extra/undo
 import widgets/toasts
 
+import ./drawer { Drawer }
 import ./logic/game { Game }
 import ./logic/grid { Direction }
 import ./logic/rules { Label }
 import ./making/napkin { Kind, Napkin }
 
+live saved = storage.slot("napkins", Drawer {}, on.outside_change: follow_other_tab())
+
 pub var on_table = opening_napkin()
-pub var current = Game(@on_table.puzzle())
+pub var current = resume(@on_table)
 
 // The position of the point that the close-up shows.
 pub var selected = 0
@@ -23,8 +27,28 @@ pub live standings = @current.standings()
 pub live is_solved = @current.is_solved()
 
 fn opening_napkin() -> Napkin {
-  Napkin.named(router.query("napkin") else "") else Napkin { kind: :cocktail, number: 1 }
+  Napkin.named(router.query("napkin") else "") else @saved.value.latest()
 }
+
+fn resume(napkin: Napkin) -> Game {
+  var game = Game(napkin.puzzle())
+  game.restore(@saved.value.labels_of(napkin))
+  game
+}
+
+fn save() {
+  (napkin, game) = (@on_table, @current)
+  @saved.change(it => it.put(napkin, game))
+}
+
+// Undo is cleared, since it would erase the other tab's work.
+fn follow_other_tab() {
+  before = @current.labels
+  @current.restore(@saved.value.labels_of(@on_table))
+  if @current.labels != before { @history.clear() }
+}
+
+pub fn solved_count(kind: Kind) -> Int { @saved.value.solved_count(kind) }
 
 task keep_address_current {
   restart on @on_table
@@ -35,13 +59,14 @@ task keep_address_current {
 pub fn open(napkin: Napkin) {
   if napkin == @on_table { return }
   @on_table = napkin
-  @current = Game(napkin.puzzle())
+  @current = resume(napkin)
   @selected = 0
   @history.clear()
+  save()
 }
 
 pub fn open_kind(kind: Kind) {
-  if kind != @on_table.kind { open(Napkin { kind, number: 1 }) }
+  if kind != @on_table.kind { open(@saved.value.latest_of(kind)) }
 }
 
 table next_label(label: Label, is_backward: Bool) -> Label {
@@ -83,12 +108,13 @@ pub fn cycle_spoke(spoke: Int) {
   cycle(@pattern.points[@selected].creases.get(spoke) else return)
 }
 
-pub fn start_over() { change(game => game = Game(game.puzzle)) }
+pub fn start_over() { change(game => game.start_over()) }
 
 // Makes a change that Undo can take back.
 fn change(make: fn(edit Game)) {
   @history.record(@current.labels)
   make(edit @current)
+  save()
 }
 
 pub fn undo_step() {
@@ -107,4 +133,5 @@ fn revisit(labels: [Label]) {
   }
 
   @current.restore(labels)
+  save()
 }

@@ -19,9 +19,11 @@ pub fn Game.label(edit self, crease: Int, label: Label) {
   if not @is_given(crease) { @labels[crease] = label }
 }
 
+pub fn Game.start_over(edit self) { @labels = @puzzle.givens }
+
 // Puts back labels from earlier. If they don't fit this puzzle, it starts over instead.
 pub fn Game.restore(edit self, labels: [Label]) {
-  @labels = if extends(labels, @puzzle.givens) { labels } else { @puzzle.givens }
+  if extends(labels, @puzzle.givens) { @labels = labels } else { @start_over() }
 }
 
 pub fn Game.is_untouched(self) -> Bool { @labels == @puzzle.givens }

@@ -4,9 +4,12 @@
 // creases, and the wedges of cloth between them. Wedge i lies between crease i and the crease after
 // it. A wedge is measured in whole steps of 45 degrees, so no comparison of angles is ever rounded.
 
+import json { Json }
+
 pub const degrees_per_step = 45
 
 pub type Label = blank | ridge | valley
+pub Label is Json
 
 pub fn after(i: Int, count: Int) -> Int {
   if i + 1 == count { 0 } else { i + 1 }

@@ -1,4 +1,5 @@
-// The napkins on offer. A kind and a number always make the same puzzle, so nothing is stored.
+// The napkins on offer. A kind and a number always make the same puzzle, so none is stored.
+import json { Json }
 import random { Rng }
 
 import ../logic/deduction
@@ -16,9 +17,12 @@ pub table Kind | title: Str | size: Int | least_points: Int | most_points: Int {
   banquet      | "Banquet"  | 10        | 32                | 48
 }
 
+pub Kind is Json
+
 pub type Number = Int where 1 <= it <= last_number
 
 pub data Napkin { kind: Kind, number: Number }
+pub Napkin is Json
 
 // A name such as "dinner-7", for the page's address.
 pub fn Napkin.name(self) -> Text { "{@kind.name}-{@number}" }

@@ -14,7 +14,13 @@ pub view KindTabs() {
     on.select={play.open_kind(value)}
   >
     view label(kind) {
-      <span class="kind">{kind.title} <small>" {kind.size} × {kind.size}"</small></span>
+      solved = play.solved_count(kind)
+      <span class="kind">
+        "{kind.title} "
+        <small>
+          if solved > 0 { "{solved} done" } else { "{kind.size} × {kind.size}" }
+        </small>
+      </span>
     }
   </tabs.Tabs>
 }

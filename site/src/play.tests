@@ -1,0 +1,67 @@
+import test_tabs { css, open_tab }
+
+import ./steps { choose_kind, crease, napkin_name, progress, solve_first_napkin, state_of }
+
+with test_tabs
+
+test "each napkin keeps its own labels, through a reload" {
+  tab = open_tab("/")
+  tab.click(crease("A2–C2"))
+  tab.click("Next napkin")
+  expect tab.is_disabled("Start over")
+  tab.reload()
+  tab.click("Previous napkin")
+  expect state_of(tab, crease("A2–C2")) == "ridge"
+}
+
+test "the page, and each kind of napkin, opens where it was left" {
+  tab = open_tab("/")
+  tab.click("Next napkin")
+  choose_kind(tab, "Luncheon")
+  tab.visit("/")
+  expect napkin_name(tab) == "Luncheon No. 1"
+  choose_kind(tab, "Cocktail")
+  expect napkin_name(tab) == "Cocktail No. 2"
+}
+
+test "a napkin that's finished twice is counted once, under its own kind" {
+  tab = open_tab("/")
+  solve_first_napkin(tab)
+  tab.click("Undo")
+  expect tab.texts(css(".kind small")) == ["4 × 4", "6 × 6", "8 × 8", "10 × 10"]
+  tab.click("Redo")
+  expect tab.texts(css(".kind small")) == ["1 done", "6 × 6", "8 × 8", "10 × 10"]
+}
+
+test "two tabs share their labels, and one can't undo the other's work" {
+  (first, second) = (open_tab("/"), open_tab("/"))
+  first.click(crease("A2–C2"))
+  second.click(crease("D1–D3"))
+  expect state_of(first, crease("D1–D3")) == "ridge"
+    and state_of(second, crease("A2–C2")) == "ridge"
+  expect first.is_disabled("Undo")
+}
+
+test "a tab with another napkin leaves this one's labels and undo alone" {
+  (first, second) = (open_tab("/"), open_tab("/?napkin=luncheon-1"))
+  first.click(crease("A2–C2"))
+  second.click("Next napkin")
+  expect state_of(first, crease("A2–C2")) == "ridge" and not first.is_disabled("Undo")
+}
+
+test "saved labels that don't fit the napkin are dropped" {
+  tab = open_tab("/")
+  tab.click(crease("A2–C2"))
+  text = tab.stored(:local, "napkins") else panic("nothing was saved")
+  tab.store(:local, "napkins", each("nonsense", text.replace("valley", "ridge")))
+  tab.reload()
+  expect progress(tab) == "8 creases left · 0 of 4 points flat"
+  expect state_of(tab, crease("C2–D3")) == "valley, pinned"
+}
+
+test "play goes on when nothing can be saved" {
+  tab = open_tab("/")
+  tab.set_storage_full(true)
+  solve_first_napkin(tab)
+  expect progress(tab) == "0 creases left · 4 of 4 points flat"
+}
