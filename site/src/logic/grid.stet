@@ -38,6 +38,8 @@ pub fn Spot.direction_to(self, other: Spot) -> Direction {
   Direction.all.first_where(it => (it.dx, it.dy) == heading) else panic("the spots are the same")
 }
 
+pub fn Spot.blocks_to(self, other: Spot) -> Int { (other.x - @x).abs() + (other.y - @y).abs() }
+
 pub fn column_name(x: Int) -> Text { "{Char(u8('A' + x))}" }
 
 // Spots are named as on a map, with A1 at the top left.

@@ -1,4 +1,6 @@
+import ../logic/game { Game }
 import ../logic/grid { Spot }
+import ../logic/hint { Hint }
 import ../logic/rules { Label }
 
 // The creases that touch a spot, as their compass bearings in degrees and their labels. This goes
@@ -44,11 +46,23 @@ fn points_reached_by_arrows(pattern: Pattern) -> Int {
   reached.size
 }
 
+fn expect_hints_reason_to_the_end(puzzle: Puzzle) {
+  var game = Game(puzzle)
+  while Hint.next(game, 0) is some(hint) {
+    expect hint.reason is not :told | :mistake
+    game.label(hint.step.crease, hint.step.label)
+  }
+
+  expect game.is_solved()
+}
+
+// The banquet napkins are slow to make, so this one test checks all that's asked of each napkin.
 test "every napkin on offer can be made, and obeys both rules wherever creases touch" {
   set_time_limit(120s)
   kind = Kind.all[each(0..Kind.all.size)]
   for number in 1..=last_number {
     puzzle = Napkin { kind, number }.puzzle()
+    expect_hints_reason_to_the_end(puzzle)
     var meetings = 0
     for spot in grid.inner_spots(kind.size) {
       rays = rays_at(puzzle, spot)

@@ -1,0 +1,34 @@
+import ./helpers { labels_of, pattern_of, twin_points }
+import ./puzzle { Puzzle }
+
+fn game_of(pattern: Pattern, givens: Str, labels: Str) -> Game {
+  var game = Game(Puzzle.of(pattern, labels_of(givens)) else panic("not a puzzle"))
+  game.restore(labels_of(labels))
+  game
+}
+
+fn twin_hint(labels: Str, near: Int) -> Hint? {
+  Hint.next(game_of(twin_points(), "R..R.V.", labels), near)
+}
+
+test "a hint starts at the point that the player is looking at" {
+  expect twin_hint("R..R.V.", 0)
+    == Hint { step: Step { crease: 1, label: :valley }, reason: :narrow_wedge, point: 0 }
+  expect twin_hint("R..R.V.", 1)?.step == Step { crease: 2, label: :valley }
+}
+
+test "a hint moves on when nothing more follows there" {
+  expect twin_hint("RVVR.V.", 1)
+    == Hint { step: Step { crease: 4, label: :valley }, reason: :wedge_cancels, point: 0 }
+}
+
+test "a wrong label comes first, even if no point is broken yet" {
+  expect twin_hint("R..R.VR", 0)
+    == Hint { step: Step { crease: 6, label: :valley }, reason: :mistake }
+}
+
+test "a point with no narrow wedge is settled by counting" {
+  expect Hint.next(game_of(pattern_of(2, "A2-C2 B1-B3"), "RRR.", "RRR."), 0)?.reason == :counting
+}
+
+test "a finished napkin has no hint" { expect twin_hint("RVVRVVV", 0) is none }
