@@ -36,8 +36,8 @@ footer {
 .menu-card {
   display: grid;
   gap: 1rem;
+  grid-template-rows: auto 1fr auto;
   align-self: stretch;
-  align-content: start;
   padding: 1.5rem 1.75rem;
   border-radius: 3px;
   outline: 3px double var(--rule);

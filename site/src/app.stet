@@ -9,6 +9,7 @@ import ./views/board { Board }
 import ./views/close_up { CloseUp }
 import ./views/picker { KindTabs, NumberStepper }
 import ./views/toolbar { Toolbar }
+import ./views/waiter { Waiter }
 
 view Page() {
   var listener = shortcuts.Listener()
@@ -30,6 +31,7 @@ view Page() {
     </tabs.Panel>
     <aside class="menu-card light">
       <CloseUp/>
+      <Waiter/>
       <Toolbar/>
     </aside>
     <tooltips.Tooltips/>

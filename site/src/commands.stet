@@ -4,14 +4,18 @@ import widgets/shortcuts
 import ./logic/grid { Direction }
 import ./play
 
-pub type Command = undo | redo | start_over | move(Direction) | cycle_spoke(Int)
+pub type Command = hint | undo | redo | move(Direction) | cycle_spoke(Int)
 
 fn bind(id: Command, label: Str, keys: shortcuts.Keys) -> shortcuts.Command<Command> {
   shortcuts.Command { id, label, keys }
 }
 
 pub fn named_keys() -> List<shortcuts.Command<Command>> {
-  [bind(:undo, "Undo", "mod+z"), bind(:redo, "Redo", "mod+shift+z")]
+  [
+    bind(:hint, "Get a hint, and again to take it", "h"),
+    bind(:undo, "Undo", "mod+z"),
+    bind(:redo, "Redo", "mod+shift+z"),
+  ]
 }
 
 pub fn all_keys() -> List<shortcuts.Command<Command>> {
@@ -28,7 +32,7 @@ pub fn run(command: Command) {
   match command {
     :undo => play.undo_step()
     :redo => play.redo_step()
-    :start_over => play.start_over()
+    :hint => play.ask_for_hint()
     :move(direction) => play.move_selection(direction)
     :cycle_spoke(spoke) => play.cycle_spoke(spoke)
   }

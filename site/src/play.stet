@@ -7,6 +7,7 @@ import widgets/toasts
 import ./drawer { Drawer }
 import ./logic/game { Game }
 import ./logic/grid { Direction }
+import ./logic/hint { Hint }
 import ./logic/rules { Label }
 import ./making/napkin { Kind, Napkin }
 
@@ -18,6 +19,7 @@ pub var current = resume(@on_table)
 // The position of the point that the close-up shows.
 pub var selected = 0
 
+pub var offered_hint: Hint? = none
 var history = undo.History<List<Label>>.new()
 
 pub live can_undo = @history.can_undo()
@@ -36,7 +38,9 @@ fn resume(napkin: Napkin) -> Game {
   game
 }
 
-fn save() {
+// Every change of the labels ends here. A hint about the old ones may no longer make sense.
+fn finish_change() {
+  @offered_hint = none
   (napkin, game) = (@on_table, @current)
   @saved.change(it => it.put(napkin, game))
 }
@@ -45,7 +49,9 @@ fn save() {
 fn follow_other_tab() {
   before = @current.labels
   @current.restore(@saved.value.labels_of(@on_table))
-  if @current.labels != before { @history.clear() }
+  if @current.labels == before { return }
+  @history.clear()
+  @offered_hint = none
 }
 
 pub fn solved_count(kind: Kind) -> Int { @saved.value.solved_count(kind) }
@@ -62,7 +68,7 @@ pub fn open(napkin: Napkin) {
   @current = resume(napkin)
   @selected = 0
   @history.clear()
-  save()
+  finish_change()
 }
 
 pub fn open_kind(kind: Kind) {
@@ -114,7 +120,7 @@ pub fn start_over() { change(game => game.start_over()) }
 fn change(make: fn(edit Game)) {
   @history.record(@current.labels)
   make(edit @current)
-  save()
+  finish_change()
 }
 
 pub fn undo_step() {
@@ -133,5 +139,23 @@ fn revisit(labels: [Label]) {
   }
 
   @current.restore(labels)
-  save()
+  finish_change()
+}
+
+// The first call explains a step, and the second takes it.
+pub fn ask_for_hint() {
+  if @offered_hint is some(offered) {
+    step = offered.step
+    bring_into_close_up(step.crease)
+    change(game => game.label(step.crease, step.label))
+    return
+  }
+
+  next = Hint.next(@current, @selected) else return
+  match next.reason {
+    :narrow_wedge(at) | :wedge_cancels(at) | :counting(at) => select(at)
+    :mistake | :either_way(_) | :told => bring_into_close_up(next.step.crease)
+  }
+
+  @offered_hint = next
 }

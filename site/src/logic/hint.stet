@@ -7,23 +7,22 @@ import ./rules
 pub type Reason =
   | mistake
   // The crease is one side of a narrow wedge, whose other side is labeled.
-  | narrow_wedge
+  | narrow_wedge(point: Int)
   // The point has a narrow wedge elsewhere, which adds nothing to the difference.
-  | wedge_cancels
-  | counting
+  | wedge_cancels(point: Int)
+  | counting(point: Int)
   | either_way(tried: Int)
   // This is a last resort, and reads the answer. No test has found a game that needs it.
   | told
 
-// `point` is where the reason can be seen, if it's all at one point.
-pub data Hint { step: Step, reason: Reason, point: Int? = none }
+pub data Hint { step: Step, reason: Reason }
 
-fn reason_at(point: Point, crease: Int) -> Reason {
-  (a, b) = rules.narrow_sides(point.wedges).first() else return :counting
+fn reason_at(at: Int, point: Point, crease: Int) -> Reason {
+  (a, b) = rules.narrow_sides(point.wedges).first() else return :counting(at)
   if crease == point.creases[a] or crease == point.creases[b] {
-    :narrow_wedge
+    :narrow_wedge(at)
   } else {
-    :wedge_cancels
+    :wedge_cancels(at)
   }
 }
 
@@ -59,7 +58,7 @@ fn from_one_point(game: Game, near: Int) -> Hint? {
   for at in nearest_first(game.puzzle.pattern, near) {
     point = game.puzzle.pattern.points[at]
     step = deduction.forced_at(point, game.labels) else continue
-    return Hint { step, reason: reason_at(point, step.crease), point: at }
+    return Hint { step, reason: reason_at(at, point, step.crease) }
   }
 
   none

@@ -13,13 +13,13 @@ fn twin_hint(labels: Str, near: Int) -> Hint? {
 
 test "a hint starts at the point that the player is looking at" {
   expect twin_hint("R..R.V.", 0)
-    == Hint { step: Step { crease: 1, label: :valley }, reason: :narrow_wedge, point: 0 }
+    == Hint { step: Step { crease: 1, label: :valley }, reason: :narrow_wedge(0) }
   expect twin_hint("R..R.V.", 1)?.step == Step { crease: 2, label: :valley }
 }
 
 test "a hint moves on when nothing more follows there" {
   expect twin_hint("RVVR.V.", 1)
-    == Hint { step: Step { crease: 4, label: :valley }, reason: :wedge_cancels, point: 0 }
+    == Hint { step: Step { crease: 4, label: :valley }, reason: :wedge_cancels(0) }
 }
 
 test "a wrong label comes first, even if no point is broken yet" {
@@ -28,7 +28,7 @@ test "a wrong label comes first, even if no point is broken yet" {
 }
 
 test "a point with no narrow wedge is settled by counting" {
-  expect Hint.next(game_of(pattern_of(2, "A2-C2 B1-B3"), "RRR.", "RRR."), 0)?.reason == :counting
+  expect Hint.next(game_of(pattern_of(2, "A2-C2 B1-B3"), "RRR.", "RRR."), 0)?.reason == :counting(0)
 }
 
 test "a finished napkin has no hint" { expect twin_hint("RVVRVVV", 0) is none }

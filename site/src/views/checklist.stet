@@ -4,11 +4,14 @@ import icons { Icon }
 import ../logic/rules { Label }
 import ../logic/standing { Standing, Verdict, count_verdict, wedge_verdict }
 
+pub fn tally(labels: [Label]) -> Text {
+  ridges = rules.ridges(labels).with_noun("ridge", "ridges")
+  "{ridges}, {rules.valleys(labels).with_noun("valley", "valleys")}"
+}
+
 fn count_detail(labels: [Label]) -> Text {
   half = labels.size / 2
-  ridges = rules.ridges(labels).with_noun("ridge", "ridges")
-  valleys = rules.valleys(labels).with_noun("valley", "valleys")
-  "{labels.size} creases split {half + 1} and {half - 1}. Here: {ridges}, {valleys}."
+  "{labels.size} creases split {half + 1} and {half - 1}. Here: {tally(labels)}."
 }
 
 fn wedge_detail(wedges: [Int], labels: [Label]) -> Text {

@@ -1,6 +1,6 @@
 .close-up { display: grid; gap: 0.5rem }
 header { display: flex; align-items: center; justify-content: space-between }
-h2 { font-size: 1.4rem; font-weight: 400 }
+h2 { margin: 0; font-size: 1.4rem; font-weight: 400 }
 
 .standing { padding: 0.1rem 0.75rem; border-radius: 1rem; background: var(--linen); font-style: italic }
 .standing.flat { background: var(--good); color: white }

@@ -20,3 +20,14 @@
 .pin { stroke: var(--paper); stroke-width: 2.5 }
 .ridge .pin { fill: var(--ridge) }
 .valley .pin { fill: var(--valley) }
+
+.hinted .glow { stroke: #f0b429; stroke-width: 30; opacity: 0.9 }
+.tried .glow { stroke: #9b7fd1; opacity: 0.6 }
+
+@media (prefers-reduced-motion: no-preference) {
+  .hinted .glow { animation: beckon 700ms ease-in-out 6 alternate }
+}
+
+@keyframes beckon {
+  to { opacity: 0.35 }
+}

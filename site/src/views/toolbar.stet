@@ -4,6 +4,21 @@ import ../play
 
 pub view Toolbar() {
   <div class="toolbar">
+    // This stays one button as its job changes, so that it keeps the keyboard's focus.
+    <button
+      class="primary"
+      on.click={
+        if play.is_solved { play.open(play.on_table.moved(1)) } else { play.ask_for_hint() }
+      }
+    >
+      if play.is_solved {
+        "Another napkin"
+      } else if play.offered_hint is none {
+        "Hint"
+      } else {
+        "Label it"
+      }
+    </button>
     <Tool
       label="Undo"
       icon={icons.undo_2}

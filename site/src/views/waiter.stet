@@ -1,0 +1,73 @@
+// What the head waiter has to say: how to begin, a hint, or a word of praise.
+import ../logic/hint { Hint }
+import ../play
+import ./checklist { tally }
+
+fn advice(hint: Hint) -> Text {
+  crease = play.pattern.creases[hint.step.crease].name()
+  conclusion = "{crease} is a {hint.step.label.name}"
+  match hint.reason {
+    :mistake => "A small slip, I’m afraid. {crease} should be a {hint.step.label.name}."
+    :narrow_wedge(at) => "The narrow wedge at {point_name(at)} needs one of each, so {conclusion}."
+    :wedge_cancels(at) =>
+      "The narrow wedge at {point_name(at)} takes one of each, so the other two creases there "
+        + "must match: {conclusion}."
+    :counting(at) =>
+      "{point_name(at)} has {tally_at(at)}. They can only end up two apart if {conclusion}."
+    :either_way(tried) =>
+      "No single point helps now. Try {play.pattern.creases[tried].name()} as a ridge, then as a "
+        + "valley, and follow what each forces. Either way, {conclusion}."
+    :told => "Between ourselves, {conclusion}."
+  }
+}
+
+fn point_name(at: Int) -> Text { play.pattern.points[at].spot.name() }
+
+fn tally_at(at: Int) -> Text { tally(play.pattern.points[at].labels(play.current.labels)) }
+
+pub view Waiter() {
+  <section class="waiter" aria-label="The head waiter">
+    <h2>"The head waiter"</h2>
+    <div class="remark" role="status">
+      if play.is_solved {
+        <p>
+          <strong>"Impeccable."</strong>
+          " Every crease is back, and the cloth lies flat around each of its " "{play.pattern.points.size} points."
+        </p>
+        <small>
+          "Whether the whole napkin folds flat at once is a harder question, and isn’t checked."
+        </small>
+      } else if play.offered_hint is some(hint) {
+        <p>{advice(hint)}</p>
+      } else if play.current.blanks() == 0 {
+        <p>"Every crease has a label, but not every point is happy. Look for a “!”."</p>
+      } else {
+        <p>
+          "Click a crease once for a ridge, and twice for a valley. Make both rules hold at every point."
+        </p>
+      }
+    </div>
+    if not play.is_solved and play.offered_hint is none { <Legend/> }
+  </section>
+}
+
+view Legend() {
+  <ul class="legend">
+    <li>
+      <svg class="ridge" viewBox="-6 -14 70 28" aria-hidden="true">
+        <path class="thread" d="M0 0H58"/>
+      </svg>
+      "ridge"
+    </li>
+    <li>
+      <svg class="valley" viewBox="-6 -14 70 28" aria-hidden="true">
+        <path class="thread" d="M0 0H58"/>
+      </svg>
+      "valley"
+    </li>
+    <li>
+      <svg viewBox="-16 -14 32 28" aria-hidden="true"><path d="M0 -11l13 11l-13 11l-13 -11Z"/></svg>
+      "pinned for you"
+    </li>
+  </ul>
+}

@@ -1,0 +1,71 @@
+import test_tabs { BrowserTab, css, open_tab }
+
+import ../steps { crease, napkin_name, point, progress, solve_first_napkin, state_of }
+
+with test_tabs
+
+fn remark(tab: BrowserTab) -> Text { tab.texts(css(".remark p")).join("") }
+
+test "a hint explains a step, marks its crease, and labels it only if asked" {
+  tab = open_tab("/")
+  tab.click(point("D3"))
+  tab.click("Hint")
+  expect remark(tab) == "The narrow wedge at D3 needs one of each, so D1–D3 is a ridge."
+  expect tab.name_of(css(".board .hinted")) == "D1–D3: blank"
+  tab.click("Label it")
+  expect state_of(tab, crease("D1–D3")) == "ridge" and tab.count(css(".hinted")) == 0
+  tab.click("Hint")
+  expect remark(tab).ends_with("the other two creases there must match: D3–C4 is a ridge.")
+}
+
+test "a hint points out a slip, and can mend it" {
+  tab = open_tab("/")
+  tab.click(crease("C4–E4"))
+  tab.press("h")
+  expect remark(tab) == "A small slip, I’m afraid. C4–E4 should be a valley."
+  tab.press("h")
+  expect state_of(tab, crease("C4–E4")) == "valley"
+}
+
+test "a hint is withdrawn when the labels or the napkin change" {
+  tab = open_tab("/")
+  tab.click(crease("A2–C2"))
+  tab.click("Hint")
+  expect tab.is_visible("Label it")
+  tab.click(each("Undo", "Start over", "Next napkin", "B3–B5: blank"))
+  expect not tab.is_visible("Label it") and tab.count(css(".hinted")) == 0
+}
+
+test "hints lead through a banquet napkin, with a trial on the way" {
+  set_time_limit(120s)
+  tab = open_tab("/?napkin=banquet-1")
+  var trials = 0
+  for blanks in reverse 1..=tab.count(css(".board .blank")) {
+    expect progress(tab).starts_with("{blanks} crease")
+    tab.press("h")
+    if remark(tab).starts_with("No single point") {
+      trials += 1
+      expect remark(tab).contains("Try {tab.name_of(css(".board .tried")).cut(':').0} as a ridge")
+    }
+
+    tab.press("h")
+  }
+
+  expect trials > 0 and remark(tab).starts_with("Impeccable.")
+}
+
+test "the finish claims flatness only around the points, and leads on" {
+  tab = open_tab("/")
+  solve_first_napkin(tab)
+  expect remark(tab)
+    == "Impeccable. Every crease is back, and the cloth lies flat around each of its 4 points."
+  expect tab.has_text(css(".remark small"), "isn’t checked")
+  tab.click("Another napkin")
+  expect napkin_name(tab) == "Cocktail No. 2" and not progress(tab).starts_with("0 ")
+}
+
+test "a napkin that's full but wrong isn't finished" {
+  tab = open_tab("/")
+  for name in steps.first_ridges + steps.first_valleys { tab.click(crease(name)) }
+  expect remark(tab) == "Every crease has a label, but not every point is happy. Look for a “!”."
+}
