@@ -83,7 +83,7 @@ fn Draft.strokes(self) -> List<Stroke> {
 // Works outward from the middle. Returns none if that runs into a spot where nothing fits.
 pub fn design(size: Int, edit rng: Rng) -> Pattern? {
   demands = List.filled((size + 1) * (size + 1), Demands {})
-  var draft = Draft { size, symmetry: try rng.choice(Symmetry.all), demands }
+  var draft = Draft { size, symmetry: try rng.choice(Symmetry.suited_to(size)), demands }
   inner = grid.inner_spots(size)
     .sorted_by(spot => (2 * spot.x - size).pow(2) + (2 * spot.y - size).pow(2))
   for spot in inner { draft = try draft.decide(spot, inner, edit rng) }

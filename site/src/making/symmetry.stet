@@ -3,6 +3,11 @@ import ../logic/grid { Direction, Spot, Stroke }
 
 pub type Symmetry = pinwheel | book | kite | half_turn
 
+// The eye can't find a half turn alone on a large napkin, but small ones need it for variety.
+pub fn Symmetry.suited_to(size: Int) -> List<Symmetry> {
+  Symmetry.all.filter(it => it != :half_turn or size <= 6)
+}
+
 fn quarter_turn(stroke: Stroke, size: Int) -> Stroke {
   Stroke {
     from: Spot { x: size - stroke.from.y, y: stroke.from.x },
