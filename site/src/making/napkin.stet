@@ -68,8 +68,24 @@ fn Kind.attempt(self, edit rng: Rng) -> Puzzle? {
   if fewer == plain { none } else { Puzzle.of(pattern, fewer) }
 }
 
+// Only about one attempt in 55 makes a banquet napkin, which kept the page waiting for a second
+// or more. These are the first seeds whose first attempt works. Any others would only be slower.
+const banquet_seeds = [
+  28, 43, 178, 201, 393, 412, 520, 576, 639, 640, 646, 652, 703, 795, 905, 915, 955, 1005, 1036,
+  1131, 1135, 1193, 1300, 1314, 1332, 1432, 1466, 1481, 1505, 1669, 1698, 1771, 1786, 1813, 1857,
+  1944, 2207, 2326, 2333, 2581, 2604, 2621, 2717, 2783, 2804, 2895, 3089, 3100, 3110, 3221, 3244,
+  3316, 3334, 3344, 3345, 3346, 3354, 3439, 3452, 3529, 3642, 3855, 3856, 3964, 3980, 3987, 4011,
+  4014, 4074, 4077, 4110, 4271, 4319, 4323, 4326, 4370, 4384, 4412, 4421, 4473, 4548, 4560, 4623,
+  4673, 4687, 4695, 4757, 4875, 4888, 4955, 5117, 5119, 5125, 5172, 5216, 5372, 5480, 5538, 5666,
+  5720,
+]
+
+fn Napkin.rng(self) -> Rng {
+  random.stream(if @kind == :banquet { banquet_seeds[@number - 1] } else { @number }, Int(@kind))
+}
+
 pub fn Napkin.puzzle(self) -> Puzzle {
-  var rng = random.stream(@number, Int(@kind))
+  var rng = @rng()
   loop {
     if @kind.attempt(edit rng) is some(puzzle) and has_few_givens(puzzle) { return puzzle }
   }

@@ -56,7 +56,7 @@ fn expect_hints_reason_to_the_end(puzzle: Puzzle) {
   expect game.is_solved()
 }
 
-// The banquet napkins are slow to make, so this one test checks all that's asked of each napkin.
+// Making 400 napkins takes a while, so this one test checks all that's asked of each.
 test "every napkin on offer can be made, and obeys both rules wherever creases touch" {
   set_time_limit(120s)
   kind = Kind.all[each(0..Kind.all.size)]
@@ -81,4 +81,12 @@ test "a napkin is the same each time, and differs from the next" {
   first = Napkin { kind: :luncheon, number: 1 }
   expect first.puzzle() == first.puzzle()
   expect first.puzzle() != Napkin { ..first, number: 2 }.puzzle()
+}
+
+test "a banquet napkin is made at the first attempt" {
+  set_time_limit(120s)
+  for number in 1..=last_number {
+    var rng = Napkin { kind: :banquet, number }.rng()
+    expect Kind.banquet.attempt(edit rng) is some(puzzle) and has_few_givens(puzzle)
+  }
 }
