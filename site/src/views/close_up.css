@@ -15,3 +15,17 @@ h2 { margin: 0; font-size: 1.4rem; font-weight: 400 }
 text { fill: var(--faded); font-size: 26px; text-anchor: middle; dominant-baseline: central }
 .narrowest text { fill: var(--ink); font-weight: 700 }
 .key { font-size: 22px; font-style: italic }
+
+.promise {
+  display: grid;
+  place-items: center;
+  aspect-ratio: 1;
+  padding: 0.9rem;
+  border: 2px dotted var(--rule);
+  border-radius: 50%;
+  color: var(--faded);
+  font-size: 0.9rem;
+  font-style: italic;
+  line-height: 1.25;
+  text-align: center;
+}

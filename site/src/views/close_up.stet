@@ -4,6 +4,7 @@ import ../logic/rules
 import ../play
 import ./checklist { Checklist }
 import ./crease { CreaseButton }
+import ./swatch { Swatch }
 
 const radius = 170.0
 
@@ -25,7 +26,14 @@ pub view CloseUp() {
       <h2>"Point {point.spot.name()}"</h2>
       <span class="standing {standing.name}">{standing.words}</span>
     </header>
-    <div class="figures"><Disc key={play.selected} point={point}/></div>
+    <div class="figures" key="{play.on_table.name()} {play.selected}">
+      <Disc point={point}/>
+      if standing == :flat {
+        <Swatch directions={point.directions} labels={labels}/>
+      } else {
+        <p class="promise">"Get this point to lie flat, and watch it fold."</p>
+      }
+    </div>
     <Checklist wedges={point.wedges} labels={labels} standing={standing}/>
   </section>
 }

@@ -1,0 +1,72 @@
+// Turns one moment of a fold into flat shapes to paint, from back to front.
+import vectors { vec2, vec3 }
+
+import ../logic/rules
+import ./folding { Vector }
+
+pub type Place = vectors.Vec2<F64>
+
+// One wedge, as it's seen. `rim` runs from its own crease to the next.
+pub data Leaf { wedge: Int, rim: List<Place>, is_face_up: Bool, brightness: F64 }
+
+const tilt = 0.55
+const rim_pieces = 16
+
+// In the picture, x goes right, y goes down, and z comes toward someone who sits to the south.
+fn as_seen(tip: Vector) -> Vector {
+  (sin, cos) = (F64(tilt).sin(), F64(tilt).cos())
+  vec3(tip.x, -tip.y * cos - tip.z * sin, tip.z * cos - tip.y * sin)
+}
+
+data Sector { wedge: Int, from: Vector, to: Vector }
+
+fn Sector.rim(self) -> List<Vector> {
+  List.filled_by(rim_pieces + 1, i => @from.mix(@to, F64(i) / F64(rim_pieces)).normalize_or_zero())
+}
+
+// How far a spot is in front of this sector, or none if they don't overlap in the picture.
+fn Sector.clearance(self, spot: Vector) -> F64? {
+  area = @from.xy().cross(@to.xy())
+  (of_from, of_to) = (spot.xy().cross(@to.xy()) / area, @from.xy().cross(spot.xy()) / area)
+  if of_from > 0.0 and of_to > 0.0 { spot.z - of_from * @from.z - of_to * @to.z } else { none }
+}
+
+fn Sector.lead_over(self, other: Sector) -> F64 {
+  @rim().filter_map(spot => other.clearance(spot)).sum()
+}
+
+fn Sector.covers(self, other: Sector) -> Bool { @lead_over(other) - other.lead_over(self) > 0.0001 }
+
+fn Sector.leaf(self) -> Leaf {
+  normal = @from.cross(@to).normalize_or_zero()
+  Leaf {
+    wedge: @wedge,
+    rim: @rim().map(spot => spot.xy()),
+    is_face_up: normal.z > 0.0,
+    brightness: normal.dot(vec3(-0.36, -0.48, 0.8)).abs(),
+  }
+}
+
+pub fn leaves_of(tips: [Vector]) -> List<Leaf> {
+  var unpainted = List.filled_by(tips.size, wedge => {
+    Sector { wedge, from: as_seen(tips[wedge]), to: as_seen(tips[rules.after(wedge, tips.size)]) }
+  })
+
+  var painted = List<Leaf>()
+  loop {
+    covered = unpainted.map(sector => unpainted.count(other => sector.covers(other)))
+    hindmost = covered.find_where(count => count == covered.min()) else return painted
+    painted.push(unpainted.remove(hindmost).leaf())
+  }
+}
+
+// The middle and the side of a square that holds these leaves, and the point that they hang from.
+pub fn frame_round(leaves: [Leaf]) -> (Place, F64) {
+  var low = vec2(0.0, 0.0), high = vec2(0.0, 0.0)
+  for place in leaves.flat_map(leaf => leaf.rim) {
+    low = low.min(place)
+    high = high.max(place)
+  }
+
+  (low.mix(high, 0.5), (high - low).max_abs_component())
+}

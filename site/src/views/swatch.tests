@@ -1,0 +1,37 @@
+import test_tabs { BrowserTab, css, open_tab, wait }
+
+import ../steps { crease }
+
+with test_tabs
+
+const slider = "Fold the cloth around this point"
+
+fn flatten_first_point() -> BrowserTab {
+  tab = open_tab("/")
+  for name in ["C1–C2", "C1–C2", "A2–C2"] { tab.click(crease(name)) }
+  tab
+}
+
+test "a point folds itself once it lies flat, and stops showing when it doesn't" {
+  tab = flatten_first_point()
+  open = tab.attribute(css(".swatch svg"), "viewBox")
+  wait(2s)
+  expect tab.value(slider) == "100" and tab.count(css(".swatch polygon")) == 4
+  expect tab.attribute(css(".swatch svg"), "viewBox") != open
+  tab.click(crease("A2–C2"))
+  expect tab.count(css(".swatch")) == 0
+}
+
+test "the slider takes over in the middle of a fold" {
+  tab = flatten_first_point()
+  wait(800ms)
+  tab.type(slider, "20")
+  wait(2s)
+  expect tab.value(slider) == "20"
+}
+
+test "an arrow key on the slider doesn't move the close-up away" {
+  tab = flatten_first_point()
+  tab.press_in(slider, "left")
+  expect tab.texts(css(".close-up h2")) == ["Point C2"]
+}
