@@ -48,3 +48,14 @@ test "an arrow key on the tabs changes the napkin, and doesn't move the close-up
   fresh = open_tab("/?napkin=luncheon-1", browser: "other")
   expect tab.texts(css(".close-up h2")) == fresh.texts(css(".close-up h2"))
 }
+
+test "keys don't reach the napkin while the help is open" {
+  tab = open_tab("/")
+  tab.click("How to play")
+  expect tab.is_visible("What “lies flat” means")
+  tab.press("1")
+  tab.click("Back to the table")
+  expect state_of(tab, crease("C1–C2")) == "blank"
+  tab.press("1")
+  expect state_of(tab, crease("C1–C2")) == "ridge"
+}

@@ -1,8 +1,11 @@
 import icons { Icon }
 
 import ../play
+import ./help { Help }
 
 pub view Toolbar() {
+  var shows_help = false
+
   <div class="toolbar">
     // This stays one button as its job changes, so that it keeps the keyboard's focus.
     <button
@@ -37,7 +40,9 @@ pub view Toolbar() {
       disabled={play.current.is_untouched()}
       on.click={play.start_over()}
     />
+    <Tool label="How to play" icon={icons.circle_question_mark} on.click={@shows_help = true}/>
   </div>
+  if @shows_help { <Help on.close={@shows_help = false}/> }
 }
 
 view Tool(label: Str, icon: icons.Drawing, ...button) {
