@@ -38,7 +38,7 @@ body {
 .ridge > .thread { stroke: var(--ridge); stroke-width: 7 }
 .valley > .thread { stroke: var(--valley); stroke-width: 7; stroke-dasharray: 10 14 }
 
-[role="tablist"] { border-color: #ffffff26 }
+[role="tablist"] { border: 0; box-shadow: none }
 [role="tab"] { height: auto; padding-block: 0.3rem; color: var(--chalk) }
-[role="tab"][aria-selected="true"] { border-color: var(--brass); color: var(--brass) }
+[role="tab"][aria-selected="true"] { color: var(--brass) }
 [role="tabpanel"] { margin: 0; padding: 0 }

@@ -1,12 +1,12 @@
 /* The napkin is as large as the window's height allows, and the card stands beside it. */
 main {
   display: grid;
-  grid-template-columns: minmax(0, max(28rem, 100dvh - 10rem)) minmax(22rem, 27rem);
+  grid-template-columns: minmax(0, max(28rem, 100dvh - 10rem)) minmax(22rem, clamp(28rem, 52dvh, 36rem));
   gap: 0.75rem 2.5rem;
-  place-content: center;
+  place-content: start center;
   align-items: start;
   min-height: 100dvh;
-  padding: 0.75rem 1.5rem;
+  padding: 1.25rem 1.5rem 0.75rem;
   background: none;
 }
 
@@ -47,8 +47,17 @@ footer {
   color: var(--ink);
 }
 
+/* This leaves room for the cutlery. */
+@media (width >= 78rem) {
+  main { column-gap: clamp(4rem, 9.5dvh, 6vw); padding-inline-start: clamp(4rem, 8.5dvh, 5.5vw) }
+}
+
+@media (width >= 56rem) and (height < 47rem) {
+  .menu-card { gap: 0.5rem; padding-block: 1.1rem; font-size: 0.95rem }
+}
+
 @media (width < 56rem) {
-  main { grid-template-columns: minmax(0, 40rem); align-content: start; padding: 0.75rem 0.5rem }
+  main { grid-template-columns: minmax(0, 40rem); padding: 0.75rem 0.5rem }
   header, footer { justify-content: center; text-align: center }
   h1 { font-size: 1.75rem }
   .menu-card { padding: 1.25rem }

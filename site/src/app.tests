@@ -66,3 +66,18 @@ test "the cloth's shading follows the labels" {
   tab.click(crease("D1–D3"))
   expect tab.count(css(".facet")) == 9 and tab.attribute(corner, "fill") != unlabeled
 }
+
+test "the page fits a phone, and a tap labels the crease that's under the finger" {
+  tab = test_tabs.open_blank_tab()
+  tab.add_touch_screen()
+  tab.resize(360, 740)
+  tab.visit("/")
+  tab.tap(crease("D3–C4"))
+  expect state_of(tab, crease("D3–C4")) == "ridge"
+  expect not tab.overflows_horizontally(css("html"))
+}
+
+test "clicking at random never breaks the page" {
+  set_time_limit(120s)
+  open_tab("/").run_random_steps(80)
+}

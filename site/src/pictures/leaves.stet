@@ -10,7 +10,7 @@ pub type Place = vectors.Vec2<F64>
 pub data Leaf { wedge: Int, rim: List<Place>, is_face_up: Bool, brightness: F64 }
 
 const tilt = 0.55
-const rim_pieces = 16
+const rim_pieces = 32
 
 // In the picture, x goes right, y goes down, and z comes toward someone who sits to the south.
 fn as_seen(tip: Vector) -> Vector {

@@ -10,3 +10,16 @@
 .halo { fill: #f3d58366; stroke: #b98a22; stroke-width: 4; opacity: 0; transition: opacity 120ms }
 .point:hover .halo { opacity: 0.45 }
 .point[aria-pressed="true"] .halo { opacity: 1 }
+
+/* On a finished napkin the studs turn to brass, and a ripple runs across them. */
+.solved .flat .stud { fill: #b0821c }
+.ripple { fill: #f3d58399; stroke: #b0821c; opacity: 0; pointer-events: none }
+
+@media (prefers-reduced-motion: no-preference) {
+  .ripple { animation: ripple 1100ms ease-out }
+}
+
+@keyframes ripple {
+  from { opacity: 1 }
+  to { scale: 7 }
+}

@@ -3,11 +3,19 @@ import ../logic/pattern { Point }
 import ../play
 import ./cloth { Cloth, place, side }
 import ./crease { CreaseButton }
+import ./cutlery { Cutlery }
 
 pub view Board() {
   size = play.pattern.size
 
-  <svg class="board" viewBox="-44 -44 {side + 64} {side + 64}" role="group" aria-label="Napkin">
+  <svg
+    class="board"
+    class.solved={play.is_solved}
+    viewBox="-44 -44 {side + 64} {side + 64}"
+    role="group"
+    aria-label="Napkin"
+  >
+    <Cutlery/>
     <Cloth pattern={play.pattern} labels={play.current.labels}/>
     for at, line in play.pattern.creases key at {
       <CreaseButton
@@ -36,6 +44,9 @@ view PointMarker(at: Int, point: Point) {
     on.keydown.enter={play.select(at)}
   >
     <circle class="halo" r="32"/>
+    if play.is_solved {
+      <circle class="ripple" r="15" style.animation-delay="{(x + y) / 2}ms"/>
+    }
     <circle class="stud" r="15"/>
     match standing {
       :open => {}

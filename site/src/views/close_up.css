@@ -6,7 +6,7 @@ h2 { margin: 0; font-size: 1.4rem; font-weight: 400 }
 .standing.flat { background: var(--good); color: white }
 .standing.broken, .standing.jammed { background: var(--trouble); color: white }
 
-.figures { display: grid; grid-template-columns: 3fr 2fr; gap: 0.75rem; align-items: center }
+.figures { display: grid; grid-template-columns: 3fr 2fr; gap: 0.25rem; align-items: center }
 .disc { width: 100%; user-select: none; touch-action: manipulation }
 .wedge path { fill: var(--linen) }
 .narrowest path { fill: #f3d583 }
@@ -28,4 +28,9 @@ text { fill: var(--faded); font-size: 26px; text-anchor: middle; dominant-baseli
   font-style: italic;
   line-height: 1.25;
   text-align: center;
+}
+
+@media (width >= 56rem) and (height < 47rem) {
+  .close-up { gap: 0.25rem }
+  .figures { width: min(100%, 21.5rem); margin-inline: auto }
 }

@@ -31,6 +31,17 @@ pub view Cloth(pattern: Pattern, labels: [Label]) {
     <pattern id="weave" width="6" height="6" patternUnits="userSpaceOnUse">
       <path class="weave" d="M0 1.5H3M3 4.5H6M4.5 0V3M1.5 3V6"/>
     </pattern>
+    // A blur would be smoother than these layers, but is slow to repaint at each change.
+    for spread in 0..18 by 3 {
+      <rect
+        class="shadow"
+        x={4 - spread}
+        y={9 - spread}
+        width={side + 2 * spread}
+        height={side + 2 * spread}
+        rx={spread}
+      />
+    }
     <rect class="linen" width={side} height={side}/>
     <Relief pattern={pattern} labels={labels}/>
     <rect width={side} height={side} fill="url(#weave)"/>

@@ -7,7 +7,7 @@ pub view Help(on.close) {
   <dialog.Dialog class="help light" aria-label="How to play" on.close={on.close()}>
     <h2 tabindex="-1" autofocus>"How to play"</h2>
     <p>
-      "Each crease was folded either up, as a " <b class="ridge">"ridge"</b> ", or down, as a "
+      "Each crease either stands up as a " <b class="ridge">"ridge"</b> " or dips as a "
       <b class="valley">"valley"</b> ". A few are pinned for you. Click the others to label them, "
       "on the napkin or in the close-up. A right click goes straight to a valley."
     </p>

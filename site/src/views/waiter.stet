@@ -41,6 +41,10 @@ pub view Waiter() {
         <p>{advice(hint)}</p>
       } else if play.current.blanks() == 0 {
         <p>"Every crease has a label, but not every point is happy. Look for a “!”."</p>
+      } else if play.on_table.kind == :banquet {
+        <p>
+          "A banquet fold. When no single point helps, try a crease both ways, and see what comes out the same."
+        </p>
       } else {
         <p>
           "Click a crease once for a ridge, and twice for a valley. Make both rules hold at every point."
