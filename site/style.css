@@ -42,3 +42,6 @@ body {
 [role="tab"] { height: auto; padding-block: 0.3rem; color: var(--chalk) }
 [role="tab"][aria-selected="true"] { color: var(--brass) }
 [role="tabpanel"] { margin: 0; padding: 0 }
+
+/* In their usual corner, toasts would cover the buttons. */
+.toasts { --toasts-inset: 0.75rem 0.75rem auto auto }

@@ -37,6 +37,8 @@ test "a right click goes the other way" {
 test "a pinned crease doesn't change, and the page says why" {
   tab = open_tab("/")
   tab.click(crease("C2–D3"))
+  tab.click(crease("C2–D3"))
+  expect tab.count(css(".toast")) == 1
   expect state_of(tab, crease("C2–D3")) == "valley, pinned"
   expect tab.is_visible("That crease is pinned. It was labeled before you began.")
 }

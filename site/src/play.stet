@@ -97,11 +97,19 @@ fn bring_into_close_up(crease: Int) {
   @selected = fullest else return
 }
 
+// This waits for its toast to go, so that a double click doesn't show two.
+action explain_pin() {
+  skip if running
+
+  toasts.show("That crease is pinned. It was labeled before you began.", duration: 3s)
+  await sleep(3s)
+}
+
 pub fn cycle(crease: Int, is_backward: Bool = false) {
   bring_into_close_up(crease)
   if @is_solved { return }
   if @current.is_given(crease) {
-    toasts.show("That crease is pinned. It was labeled before you began.")
+    explain_pin()
     return
   }
 
