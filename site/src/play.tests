@@ -65,3 +65,11 @@ test "play goes on when nothing can be saved" {
   solve_first_napkin(tab)
   expect progress(tab) == "0 creases left · 4 of 4 points flat"
 }
+
+test "a hint is withdrawn when another tab changes the labels" {
+  (first, second) = (open_tab("/"), open_tab("/"))
+  first.click("Hint")
+  expect first.is_visible("Label it")
+  second.click(crease("C1–C2"))
+  expect first.is_visible("Hint")
+}

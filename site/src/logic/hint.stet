@@ -12,7 +12,7 @@ pub type Reason =
   | wedge_cancels(point: Int)
   | counting(point: Int)
   | either_way(tried: Int)
-  // This is a last resort, and reads the answer. No test has found a game that needs it.
+  // This reads the answer. It's a last resort, in case lucky guesses leave no trial that works.
   | told
 
 pub data Hint { step: Step, reason: Reason }

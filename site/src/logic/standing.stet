@@ -12,9 +12,8 @@ pub table Standing | words: Str {
 }
 
 pub fn Standing.of(wedges: [Int], labels: [Label]) -> Standing {
-  claim if result == :flat {
-    rules.obeys(wedges, labels) and flatness.folds_flat(wedges, labels)
-  }
+  claim (result == :flat) == flatness.folds_flat(wedges, labels)
+  claim if result == :flat { rules.obeys(wedges, labels) }
 
   // Nobody is told of a mistake while there's still a way to obey both rules here.
   claim (result == :broken) == every full: List<Label> {

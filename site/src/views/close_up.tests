@@ -21,6 +21,7 @@ test "the close-up shows the selected point's wedges, clockwise, with the narrow
 
 test "a crease in the close-up is the same crease as on the napkin" {
   tab = open_tab("/")
+  expect tab.attribute("Crease 1, north: blank", "transform") == "matrix(0 -1 1 0 0 0)"
   tab.click("Crease 4, west: blank")
   expect state_of(tab, crease("A2–C2")) == "ridge"
   tab.click(crease("A2–C2"))
@@ -54,4 +55,15 @@ test "each rule is judged by itself" {
   expect verdicts(tab) == ["holds", "broken"]
   expect details(tab)
     == ["4 creases split 3 and 1. Here: 1 ridge, 3 valleys.", "The gold wedge has two valleys."]
+}
+
+test "a point that obeys both rules but can't fold isn't called flat" {
+  tab = open_tab("/?napkin=luncheon-3")
+  tab.click(point("D6"))
+  expect tab.texts(css(".wedge")) == ["45°", "45°", "135°", "135°"]
+  for key in "1 2 3 4 4".words() { tab.press(key) }
+  expect verdicts(tab) == ["holds", "holds"] and tab.count(css(".narrowest")) == 0
+  expect state_of(tab, point("D6")) == "jams" and tab.texts(css(".standing")) == ["jams"]
+  expect tab.has_text(css(".trouble"), "pass through itself") and tab.count(css(".swatch")) == 0
+  expect steps.progress(tab).ends_with("· 0 of 16 points flat")
 }

@@ -18,6 +18,14 @@ test "a hint explains a step, marks its crease, and labels it only if asked" {
   expect remark(tab).ends_with("the other two creases there must match: D3–C4 is a ridge.")
 }
 
+test "a hint at a point with no narrow wedge gives the count" {
+  tab = open_tab("/?napkin=luncheon-3")
+  tab.click(point("D6"))
+  for key in "1 2 2 3 h".words() { tab.press(key) }
+  expect remark(tab)
+    == "D6 has 2 ridges, 1 valley. They can only end up two apart if D6–C7 is a ridge."
+}
+
 test "a hint points out a slip, and can mend it" {
   tab = open_tab("/")
   tab.click(crease("C4–E4"))
