@@ -27,7 +27,7 @@ It's written in Stet, whose pages are experimental. It has only been tried in Ch
 3. The rules count angles in whole steps of 45°, so nothing is rounded.
 4. At most a third of the creases are labeled at the start, and deduction settles the rest. Up to
    dinner size, it's enough to look at one point at a time. A banquet napkin also needs a crease to
-   be tried both ways, to see what comes out the same.
+   be tried both ways, to see which of them leads to a broken rule.
 5. The page claims flatness only around single points, and never for the whole napkin.
 
 The two crease rules don't quite guarantee that a point folds flat. With wedges of 45°, 45°, 135°

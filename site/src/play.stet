@@ -162,7 +162,7 @@ pub fn ask_for_hint() {
   next = Hint.next(@current, @selected) else return
   match next.reason {
     :narrow_wedge(at) | :wedge_cancels(at) | :counting(at) => select(at)
-    :mistake | :either_way(_) | :told => bring_into_close_up(next.step.crease)
+    :mistake | :dead_end | :told => bring_into_close_up(next.step.crease)
   }
 
   @offered_hint = next

@@ -11,8 +11,9 @@ pub type Reason =
   // The point has a narrow wedge elsewhere, which adds nothing to the difference.
   | wedge_cancels(point: Int)
   | counting(point: Int)
-  | either_way(tried: Int)
-  // This reads the answer. It's a last resort, in case lucky guesses leave no trial that works.
+  // The other label would force labels that break a rule.
+  | dead_end
+  // This reads the answer. It's a last resort, which none of the napkins on offer needs.
   | told
 
 pub data Hint { step: Step, reason: Reason }
@@ -64,19 +65,27 @@ fn from_one_point(game: Game, near: Int) -> Hint? {
   none
 }
 
-// Picks the trial whose two creases are closest, since that's the easiest to follow.
-fn from_a_trial(game: Game) -> Hint? {
-  proved require is_on_track(game)
+// How many creases would be labeled by the time this step broke a rule, or none if it never would.
+fn length_of_dead_end(game: Game, step: Step) -> Int? {
+  then = deduction.suppose(game.puzzle.pattern, game.labels, step)
+  if game.puzzle.pattern.points.all(it => rules.can_obey(it.wedges, it.labels(then))) {
+    return none
+  }
+
+  then.count(label => label != :blank)
+}
+
+// Picks the shortest, since that's the easiest to follow.
+fn from_a_dead_end(game: Game) -> Hint? {
   claim if result is some(hint) { helps(game, hint.step) }
 
-  pattern = game.puzzle.pattern
-  var best: Hint? = none, least_gap = Int.max_value()
-  for tried, crease in pattern.creases {
-    step = deduction.either_way(pattern, game.labels, tried) else continue
-    gap = crease.from.blocks_to(pattern.creases[step.crease].from)
-    if gap < least_gap {
-      best = Hint { step, reason: :either_way(tried) }
-      least_gap = gap
+  var best: Hint? = none, shortest = Int.max_value()
+  for crease, label in game.puzzle.answer {
+    if game.labels[crease] != :blank { continue }
+    length = length_of_dead_end(game, Step { crease, label: rules.other(label) }) else continue
+    if length < shortest {
+      best = Hint { step: Step { crease, label }, reason: :dead_end }
+      shortest = length
     }
   }
 
@@ -90,7 +99,7 @@ pub fn Hint.next(game: Game, near: Int) -> Hint? {
 
   if first_mistake(game) is some(hint) { return hint }
   if from_one_point(game, near) is some(hint) { return hint }
-  if from_a_trial(game) is some(hint) { return hint }
+  if from_a_dead_end(game) is some(hint) { return hint }
   crease = try game.labels.find(:blank)
   Hint { step: Step { crease, label: game.puzzle.answer[crease] }, reason: :told }
 }

@@ -1,3 +1,4 @@
+import ../making/napkin { Napkin }
 import ./helpers { labels_of, pattern_of, twin_points }
 import ./puzzle { Puzzle }
 
@@ -32,3 +33,25 @@ test "a point with no narrow wedge is settled by counting" {
 }
 
 test "a finished napkin has no hint" { expect twin_hint("RVVRVVV", 0) is none }
+
+test "where a hint says that the other label breaks a rule, following it up does" {
+  var game = Game(Napkin { kind: :banquet, number: each(1..=12) }.puzzle()), dead_ends = 0
+  while Hint.next(game, 0) is some(hint) {
+    if hint.reason == :dead_end {
+      dead_ends += 1
+      then = followed_up(game, hint.step.crease, rules.other(hint.step.label))
+      expect then.standings().has(:broken)
+    }
+
+    game.label(hint.step.crease, hint.step.label)
+  }
+
+  expect dead_ends > 0
+}
+
+fn followed_up(game: Game, crease: Int, label: rules.Label) -> Game {
+  var then = game
+  then.label(crease, label)
+  then.restore(deduction.settle(then.puzzle.pattern, then.labels))
+  then
+}

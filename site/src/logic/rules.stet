@@ -36,6 +36,12 @@ pub fn narrow_sides(wedges: [Int]) -> List<(Int, Int)> {
   List.filled_by(wedges.size, i => (i, after(i, wedges.size))).filter(it => is_narrow(wedges, it.0))
 }
 
+pub table other(label: Label) -> Label {
+  :ridge  => :valley
+  :valley => :ridge
+  :blank  => :blank
+}
+
 pub table are_opposite(a: Label, b: Label) -> Bool {
   :ridge  | :valley => true
   :valley | :ridge  => true

@@ -22,7 +22,6 @@
 .valley .pin { fill: var(--valley) }
 
 .hinted .glow { stroke: #f0b429; stroke-width: 30; opacity: 0.9 }
-.tried .glow { stroke: #9b7fd1; opacity: 0.6 }
 
 @media (prefers-reduced-motion: no-preference) {
   .hinted .glow { animation: beckon 700ms ease-in-out 6 alternate }

@@ -26,7 +26,6 @@ pub view CreaseButton(
   <g
     class="crease {label.name}"
     class.hinted={play.offered_hint?.step.crease == crease}
-    class.tried={play.offered_hint?.reason == :either_way(crease)}
     class.locked={is_given or play.is_solved}
     transform="matrix({dx / length} {dy / length} {-dy / length} {dx / length} {from.0} {from.1})"
     role="button"

@@ -19,7 +19,7 @@ pub view Help(on.close) {
     <p>
       "Each napkin has one answer, and you never have to guess. Up to dinner size, there’s always "
       "a point that settles a crease. At a banquet, you’ll sometimes have to try a crease both "
-      "ways, and see what comes out the same."
+      "ways, and follow each until one breaks a rule."
     </p>
     <h3>"What “lies flat” means"</h3>
     <p>

@@ -1,5 +1,6 @@
 // What the head waiter has to say: how to begin, a hint, or a word of praise.
 import ../logic/hint { Hint }
+import ../logic/rules
 import ../play
 import ./checklist { tally }
 
@@ -14,9 +15,9 @@ fn advice(hint: Hint) -> Text {
         + "must match: {conclusion}."
     :counting(at) =>
       "{point_name(at)} has {tally_at(at)}. They can only end up two apart if {conclusion}."
-    :either_way(tried) =>
-      "No single point helps now. Try {play.pattern.creases[tried].name()} as a ridge, then as a "
-        + "valley, and follow what each forces. Either way, {conclusion}."
+    :dead_end =>
+      "No single point helps now. Try {crease} as a {rules.other(hint.step.label).name}, follow "
+        + "what that forces, and a rule breaks. So {conclusion}."
     :told => "Between ourselves, {conclusion}."
   }
 }
@@ -43,7 +44,7 @@ pub view Waiter() {
         <p>"Every crease has a label, but not every point is happy. Look for a “!”."</p>
       } else if play.on_table.kind == :banquet {
         <p>
-          "A banquet fold. When no single point helps, try a crease both ways, and see what comes out the same."
+          "A banquet fold. When no single point helps, try a crease both ways, and see which breaks a rule."
         </p>
       } else {
         <p>

@@ -53,7 +53,7 @@ test "hints lead through a banquet napkin, with a trial on the way" {
     tab.press("h")
     if remark(tab).starts_with("No single point") {
       trials += 1
-      expect remark(tab).contains("Try {tab.name_of(css(".board .tried")).cut(':').0} as a ridge")
+      expect remark(tab).contains("Try {tab.name_of(css(".board .hinted")).cut(':').0} as a ")
     }
 
     tab.press("h")
