@@ -16,6 +16,8 @@ test "a crease and a point are drawn where their names say" {
   expect tab.attribute(crease("D1–D3"), "transform") == "matrix(0 1 -1 0 720 0)"
   expect tab.attribute(css(".board [aria-label^='D1–D3'] .thread"), "d") == "M0 0H480"
   expect tab.attribute(point("C4"), "transform") == "translate(480 720)"
+  expect tab.texts(css(".board text[x='480']")) == ["C"]
+  expect tab.texts(css(".board text[y='720']")) == ["4"]
 }
 
 test "clicks take a crease through ridge, valley and blank" {

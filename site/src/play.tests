@@ -17,11 +17,12 @@ test "each napkin keeps its own labels, through a reload" {
 test "the page, and each kind of napkin, opens where it was left" {
   tab = open_tab("/")
   tab.click("Next napkin")
+  tab.click("Next napkin")
   choose_kind(tab, "Luncheon")
   tab.visit("/")
   expect napkin_name(tab) == "Luncheon No. 1"
   choose_kind(tab, "Cocktail")
-  expect napkin_name(tab) == "Cocktail No. 2"
+  expect napkin_name(tab) == "Cocktail No. 3"
 }
 
 test "a napkin that's finished twice is counted once, under its own kind" {

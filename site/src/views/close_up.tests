@@ -16,6 +16,7 @@ test "the close-up shows the selected point's wedges, clockwise, with the narrow
   tab.click(point("D3"))
   expect tab.texts(css(".close-up h2")) == ["Point D3"]
   expect tab.texts(css(".wedge")) == ["90°", "135°", "90°", "45°"]
+  expect tab.texts(css(".wedge text[x='-46'][y='-110']")) == ["45°"]
   expect tab.attribute(css(".narrowest path"), "d") == "M0 0L-120 -120A170 170 0 0 1 0 -170Z"
 }
 

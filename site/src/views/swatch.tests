@@ -18,6 +18,9 @@ test "a point folds itself once it lies flat, and stops showing when it doesn't"
   wait(2s)
   expect tab.value(slider) == "100" and tab.count(css(".swatch polygon")) == 4
   expect tab.attribute(css(".swatch svg"), "viewBox") != open
+
+  // Each of the one ridge and three valleys is drawn on both of its wedges.
+  expect tab.count(css(".swatch .ridge")) == 2 and tab.count(css(".swatch .valley")) == 6
   tab.click(crease("A2–C2"))
   expect tab.count(css(".swatch")) == 0
 }
