@@ -3,6 +3,9 @@
 @palette { color: #1f5a48; gray: warm }
 
 :root {
+  /* The napkin grows with the window, so on a large screen the words grow with it. */
+  font-size: max(100%, min(2dvh, 1.2vw));
+
   --font-heading: "Iowan Old Style", "Palatino Linotype", Palatino, Georgia, "Liberation Serif", serif;
   --font-sans: var(--font-heading);
   --font-size: 1.0625rem;
