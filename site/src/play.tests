@@ -50,6 +50,19 @@ test "a tab with another napkin leaves this one's labels and undo alone" {
   expect state_of(first, crease("A2–C2")) == "ridge" and not first.is_disabled("Undo")
 }
 
+// This is written out, and not saved by the test, since players already have text of this shape.
+const earlier_save = `{"sheets":[{"napkin":{"kind":"cocktail","number":1},"is_solved":false,`
+  + `"labels":["valley","blank","ridge","valley","valley","blank","ridge","blank","ridge","blank",`
+  + `"blank","ridge"]}]}`
+
+test "labels that an earlier version saved come back on the same creases" {
+  tab = test_tabs.open_blank_tab()
+  tab.store(:local, "napkins", earlier_save)
+  tab.visit("/")
+  labeled = steps.creases_shown(tab).filter(it => it.ends_with("ridge") or it.ends_with("valley"))
+  expect labeled == ["C1–C2: valley", "A2–C2: ridge", "C4–C5: ridge"]
+}
+
 test "saved labels that don't fit the napkin are dropped" {
   tab = open_tab("/")
   tab.click(crease("A2–C2"))

@@ -17,6 +17,14 @@ pub fn state_of(tab: BrowserTab, target: Str) -> Text {
   words.cut_text(": ").1 else panic("no state")
 }
 
+// Every crease on the napkin, in the order that they're drawn, as in "C2–D3: valley, pinned".
+pub fn creases_shown(tab: BrowserTab) -> List<Text> {
+  List.filled_by(
+    tab.count(css(".board .crease")),
+    at => tab.name_of(css(".board > :nth-child({at + 1} of .crease)")),
+  )
+}
+
 pub fn progress(tab: BrowserTab) -> Text { tab.texts(css(".progress")).join("") }
 
 pub fn solve_first_napkin(tab: BrowserTab) {

@@ -2,6 +2,7 @@ import ../logic/game { Game }
 import ../logic/grid { Spot }
 import ../logic/hint { Hint }
 import ../logic/rules { Label }
+import ./published
 
 // The creases that touch a spot, as their compass bearings in degrees and their labels. This goes
 // by the creases' ends alone, and uses neither the pattern's points nor the code for the rules.
@@ -81,6 +82,16 @@ test "a napkin is the same each time, and differs from the next" {
   first = Napkin { kind: :luncheon, number: 1 }
   expect first.puzzle() == first.puzzle()
   expect first.puzzle() != Napkin { ..first, number: 2 }.puzzle()
+}
+
+test "every napkin is the one that was published under its number" {
+  set_time_limit(120s)
+  kind = Kind.all[each(0..Kind.all.size)]
+  for number in 1..=last_number {
+    napkin = Napkin { kind, number }
+    published.expect_same(napkin.name(), published.creases_of(napkin.puzzle()))
+    expect Napkin.named(napkin.name()) == napkin
+  }
 }
 
 test "a banquet napkin is made at the first attempt" {

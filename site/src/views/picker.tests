@@ -1,7 +1,8 @@
 import test_tabs { BrowserTab, css, open_tab }
 
 import ../making/napkin { Napkin }
-import ../steps { choose_kind, napkin_name }
+import ../making/published
+import ../steps { choose_kind, creases_shown, napkin_name }
 
 with test_tabs
 
@@ -19,6 +20,13 @@ test "the tabs and arrows choose a napkin, and its address can be shared" {
   expect napkin_name(tab) == "Dinner No. 2" and tab.address() == "/?napkin=dinner-2"
   expect_drawing_of(tab, Napkin { kind: :dinner, number: 2 })
   expect_drawing_of(open_tab(tab.address(), browser: "friend"), Napkin { kind: :dinner, number: 2 })
+}
+
+// The page makes its napkins in JavaScript, where the tests in making/ run as native code.
+test "an address opens the napkin that was published under it" {
+  set_time_limit(120s)
+  name = "{each("cocktail", "luncheon", "dinner", "banquet")}-{each(1, 37, 100)}"
+  published.expect_same(name, creases_shown(open_tab("/?napkin={name}")))
 }
 
 test "the numbers go round" {
