@@ -2,7 +2,7 @@
 //
 // Most of those tests play the first cocktail napkin, whose answer here was worked out by hand. Its
 // starting labels are the valleys C2–D3 and C2–B3, and the ridges B3–C4 and D3–E3.
-import test_tabs { BrowserTab, css }
+import test_tabs { BrowserTab, css, open_tab }
 
 pub const first_ridges: List<Text> = ["A2–C2", "D1–D3", "D3–C4", "C4–C5"]
 pub const first_valleys: List<Text> = ["C1–C2", "A3–B3", "B3–B5", "C4–E4"]
@@ -29,6 +29,15 @@ pub fn progress(tab: BrowserTab) -> Text { tab.texts(css(".progress")).join("") 
 
 pub fn solve_first_napkin(tab: BrowserTab) {
   for name in first_ridges + first_valleys + first_valleys { tab.click(crease(name)) }
+}
+
+// Labels D6, whose wedges are 45°, 45°, 135° and 135°, so that its one valley is between the wide
+// two.
+pub fn open_jammed_point() -> BrowserTab {
+  tab = open_tab("/?napkin=luncheon-3")
+  tab.click(point("D6"))
+  for key in "1 2 3 4 4".words() { tab.press(key) }
+  tab
 }
 
 pub fn choose_kind(tab: BrowserTab, title: Str) { tab.click(css("[role=tab]", showing: title)) }

@@ -59,10 +59,8 @@ test "each rule is judged by itself" {
 }
 
 test "a point that obeys both rules but can't fold isn't called flat" {
-  tab = open_tab("/?napkin=luncheon-3")
-  tab.click(point("D6"))
+  tab = steps.open_jammed_point()
   expect tab.texts(css(".wedge")) == ["45°", "45°", "135°", "135°"]
-  for key in "1 2 3 4 4".words() { tab.press(key) }
   expect verdicts(tab) == ["holds", "holds"] and tab.count(css(".narrowest")) == 0
   expect state_of(tab, point("D6")) == "jams" and tab.texts(css(".standing")) == ["jams"]
   expect tab.has_text(css(".trouble"), "pass through itself") and tab.count(css(".swatch")) == 0
