@@ -77,3 +77,9 @@ test "a napkin that's full but wrong isn't finished" {
   for name in steps.first_ridges + steps.first_valleys { tab.click(crease(name)) }
   expect remark(tab) == "Every crease has a label, but not every point is happy. Look for a “!”."
 }
+
+test "the legend draws a ridge and a valley as the napkin does" {
+  tab = open_tab("/")
+  label = each("ridge", "valley")
+  expect tab.texts(css(".legend li:has(.{label} > .thread)")) == [label]
+}
