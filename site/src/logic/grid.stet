@@ -16,10 +16,39 @@ pub fn Direction.turned(self, steps: Int) -> Direction {
   Direction.all[(Int(self) + steps).floor_mod(8)]
 }
 
+// A step really is 45 degrees clockwise. That turn takes (x, y) to (x - y, x + y), and stretches
+// it.
+claim every direction: Direction {
+  next = direction.turned(1)
+  stretch = direction.dx.abs() + direction.dy.abs()
+  stretch > 0
+    and direction.dx - direction.dy == stretch * next.dx
+    and direction.dx + direction.dy == stretch * next.dy
+}
+
 pub fn Direction.opposite(self) -> Direction { @turned(4) }
+
+// Whether these go clockwise from north, with none of them twice.
+pub spec fn are_clockwise(directions: [Direction]) -> Bool {
+  every later in 0..directions.size {
+    every earlier in 0..later { Int(directions[earlier]) < Int(directions[later]) }
+  }
+}
+
+// Whether each wedge is the whole number of steps that turns its direction into the next one.
+pub spec fn lie_between(wedges: [Int], directions: [Direction]) -> Bool {
+  wedges.size == directions.size and every i in 0..wedges.size {
+    next = directions[if i + 1 == directions.size { 0 } else { i + 1 }]
+    1 <= wedges[i] <= 8 and (Int(directions[i]) + wedges[i]) % 8 == Int(next)
+  }
+}
 
 // The wedges between directions that are in clockwise order, in steps of 45 degrees.
 pub fn wedges_between(directions: [Direction]) -> List<Int> {
+  proved require are_clockwise(directions)
+  claim lie_between(result, directions)
+  claim directions.is_empty() or result.sum() == 8
+
   List.filled_by(directions.size, i => {
     next = if i + 1 < directions.size { Int(directions[i + 1]) } else { Int(directions[0]) + 8 }
     next - Int(directions[i])
@@ -30,6 +59,13 @@ pub data Spot { x: Int, y: Int }
 
 pub fn Spot.step(self, direction: Direction) -> Spot {
   Spot { x: @x + direction.dx, y: @y + direction.dy }
+}
+
+// Whether one or more steps in this direction lead to the other spot.
+pub spec fn Spot.faces(self, other: Spot, direction: Direction) -> Bool {
+  (dx, dy) = (other.x - @x, other.y - @y)
+  steps = max(dx.abs(), dy.abs())
+  steps > 0 and dx == steps * direction.dx and dy == steps * direction.dy
 }
 
 // The other spot has to be in the same row, column or diagonal.

@@ -8,9 +8,31 @@ pub data Crease { from: Spot, to: Spot }
 
 pub fn Crease.name(self) -> Text { "{@from.name()}–{@to.name()}" }
 
+// Whether the crease has an end at this spot, and runs from there in just this direction.
+spec fn Crease.leaves(self, spot: Spot, direction: Direction) -> Bool {
+  (@from == spot and spot.faces(@to, direction)) or (@to == spot and spot.faces(@from, direction))
+}
+
 // An inner meeting point. Its three lists go clockwise together, and `creases` has positions in the
 // pattern's list of creases.
-pub data Point { spot: Spot, directions: List<Direction>, wedges: List<Int>, creases: List<Int> }
+pub type Point {
+  pub readonly spot: Spot,
+  pub readonly directions: List<Direction>,
+  pub readonly wedges: List<Int>,
+  pub readonly creases: List<Int>,
+}
+  claim @wedges.size == @directions.size and @creases.size == @directions.size
+  claim grid.are_clockwise(@directions)
+  // The wedges are whole steps of 45 degrees from each crease to the next, and make one full turn.
+  claim grid.lie_between(@wedges, @directions) and @wedges.sum() == 8
+
+// Whether each of the point's positions is in range, and is that of a crease that really leaves the
+// point in the direction that's listed with it.
+spec fn Point.is_met_by(self, creases: [Crease]) -> Bool {
+  every i, at in @creases {
+    0 <= at < creases.size and creases[at].leaves(@spot, @directions[i])
+  }
+}
 
 // Picks this point's labels out of those for the whole napkin.
 pub fn Point.labels(self, labels: [Label]) -> List<Label> { @creases.map(crease => labels[crease]) }
@@ -21,6 +43,18 @@ pub type Pattern {
   pub readonly points: List<Point>,
   // For each crease, the positions of the inner points at its ends.
   pub readonly ends: List<List<Int>>,
+}
+  claim every point in @points { point.spot.is_inner(@size) }
+  claim every point in @points { point.is_met_by(@creases) }
+  claim @ends.size == @creases.size and are_ends_at(@ends, @points)
+
+// Whether each crease's ends are just the points that list it.
+spec fn are_ends_at(ends: [List<Int>], points: [Point]) -> Bool {
+  every crease in 0..ends.size {
+    every at: Int {
+      ends[crease].has(at) == (0 <= at < points.size and points[at].creases.has(crease))
+    }
+  }
 }
 
 // The strokes of a pattern, each of which is kept in both directions.
@@ -36,8 +70,15 @@ fn Sketch.ends_creases_at(self, spot: Spot) -> Bool {
 
 // A crease is the same whichever end it's followed from, since its ends are put in reading order.
 fn Sketch.follow(self, from: Spot, direction: Direction) -> Crease {
+  claim result.leaves(from, direction)
+
   var to = from.step(direction)
-  while not @ends_creases_at(to) { to = to.step(direction) }
+  while not @ends_creases_at(to) {
+    invariant from.faces(to, direction)
+
+    to = to.step(direction)
+  }
+
   if (from.y, from.x) < (to.y, to.x) { Crease { from, to } } else { Crease { from: to, to: from } }
 }
 
@@ -52,14 +93,12 @@ pub fn Pattern.trace(size: Int, strokes: [Stroke]) -> Pattern? {
 
   var positions = Map<Crease, Int>(), points = List<Point>()
   for spot in grid.all_spots(size) {
+    invariant are_numbered_in_order(positions)
+    invariant every point in points { point.is_met_by(positions.keys()) }
+
     directions = sketch.directions_at(spot)
     if directions.is_empty() or not sketch.ends_creases_at(spot) { continue }
-    var creases = List<Int>()
-    for direction in directions {
-      next_position = positions.size
-      creases.push(positions.get_or_insert(sketch.follow(spot, direction), next_position))
-    }
-
+    creases = numbered(directions.map(direction => sketch.follow(spot, direction)), edit positions)
     if spot.is_inner(size) {
       points.push(Point { spot, wedges: grid.wedges_between(directions), directions, creases })
     }
@@ -68,10 +107,46 @@ pub fn Pattern.trace(size: Int, strokes: [Stroke]) -> Pattern? {
   Pattern { size, creases: positions.keys(), ends: ends_of(points, positions.size), points }
 }
 
+spec fn are_numbered_in_order(positions: Map<Crease, Int>) -> Bool {
+  every crease, at in positions { 0 <= at < positions.size and positions.keys()[at] == crease }
+}
+
+// Each crease's position. One that hasn't been seen before gets the next.
+fn numbered(creases: [Crease], edit positions: Map<Crease, Int>) -> List<Int> {
+  proved require are_numbered_in_order(positions)
+  claim are_numbered_in_order(positions)
+  claim positions.size >= old positions.size
+  claim every at in 0..old positions.size { positions.keys()[at] == (old positions).keys()[at] }
+  claim result.size == creases.size
+    and every i in 0..creases.size { positions.get(creases[i]) == result[i] }
+
+  var found = List<Int>()
+  for crease in creases {
+    next_position = positions.size
+    found.push(positions.get_or_insert(crease, next_position))
+  }
+
+  found
+}
+
 fn ends_of(points: [Point], crease_count: Size) -> List<List<Int>> {
+  claim result.size == crease_count and are_ends_at(result, points)
+
   var ends = List.filled(crease_count, List<Int>())
   for at, point in points {
-    for crease in point.creases { ends[crease].push(at) }
+    invariant ends.size == crease_count and are_ends_at(ends, points[..at])
+
+    for i, crease in point.creases {
+      invariant ends.size == crease_count and every other in 0..crease_count {
+        every end: Int {
+          ends[other].has(end)
+            == ((0 <= end < at and points[end].creases.has(other))
+              or (end == at and point.creases[..i].has(other)))
+        }
+      }
+
+      ends[crease].push(at)
+    }
   }
 
   ends
