@@ -87,7 +87,17 @@ pub fn Spot.is_on_cloth(self, size: Int) -> Bool { 0 <= @x <= size and 0 <= @y <
 pub fn Spot.is_inner(self, size: Int) -> Bool { 0 < @x < size and 0 < @y < size }
 
 pub fn all_spots(size: Int) -> List<Spot> {
-  List.filled_by((size + 1) * (size + 1), i => Spot { x: i % (size + 1), y: i / (size + 1) })
+  claim every spot: Spot {
+    if spot.is_on_cloth(size) { result.has(spot) }
+  }
+
+  spots =
+    List.filled_by((size + 1) * (size + 1), i => Spot { x: i % (size + 1), y: i / (size + 1) })
+  prove every spot: Spot {
+    if spot.is_on_cloth(size) { spots[spot.y * (size + 1) + spot.x] == spot }
+  }
+
+  spots
 }
 
 pub fn inner_spots(size: Int) -> List<Spot> { all_spots(size).filter(spot => spot.is_inner(size)) }

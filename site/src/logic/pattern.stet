@@ -60,11 +60,56 @@ spec fn are_ends_at(ends: [List<Int>], points: [Point]) -> Bool {
 // The strokes of a pattern, each of which is kept in both directions.
 type Sketch { size: Int, strokes: Set<Stroke> }
 
+spec fn Sketch.has(self, spot: Spot, direction: Direction) -> Bool {
+  @strokes.has(Stroke { from: spot, direction })
+}
+
+// Whether one of the strokes leaves this spot in this direction, whichever end it was drawn from.
+pub spec fn is_drawn(strokes: [Stroke], spot: Spot, direction: Direction) -> Bool {
+  any stroke in strokes {
+    (stroke.from == spot and stroke.direction == direction)
+      or (stroke.to() == spot and stroke.direction.opposite() == direction)
+  }
+}
+
+// Whether strokes meet, bend or stop at this spot, and don't just run straight through it.
+pub spec fn is_meeting(strokes: [Stroke], spot: Spot) -> Bool {
+  any one: Direction {
+    is_drawn(strokes, spot, one) and any other: Direction {
+      is_drawn(strokes, spot, other) != (other == one or other == one.opposite())
+    }
+  }
+}
+
+fn Sketch.new(size: Int, strokes: [Stroke]) -> Sketch {
+  claim result.size == size
+  claim every spot: Spot {
+    every direction: Direction {
+      result.has(spot, direction) == is_drawn(strokes, spot, direction)
+    }
+  }
+
+  Sketch { size, strokes: Set.of(strokes + strokes.map(stroke => stroke.reversed())) }
+}
+
 fn Sketch.directions_at(self, spot: Spot) -> List<Direction> {
+  claim grid.are_clockwise(result)
+  claim every direction: Direction { result.has(direction) == @has(spot, direction) }
+
   Direction.all.filter(direction => @strokes.has(Stroke { from: spot, direction }))
 }
 
+spec fn Sketch.runs_through(self, spot: Spot) -> Bool {
+  spot.is_inner(@size) and any one: Direction {
+    every other: Direction {
+      @has(spot, other) == (other == one or other == one.opposite())
+    }
+  }
+}
+
 fn Sketch.ends_creases_at(self, spot: Spot) -> Bool {
+  claim result == not @runs_through(spot)
+
   not spot.is_inner(@size) or grid.wedges_between(@directions_at(spot)) != [4, 4]
 }
 
@@ -85,16 +130,47 @@ fn Sketch.follow(self, from: Spot, direction: Direction) -> Crease {
 // Joins strokes into creases. Returns none if one leaves the cloth, or if two cross in the middle
 // of a square, since no rule would be checked where they met.
 pub fn Pattern.trace(size: Int, strokes: [Stroke]) -> Pattern? {
-  sketch = Sketch { size, strokes: Set.of(strokes + strokes.map(stroke => stroke.reversed())) }
+  claim if result is some(pattern) {
+    pattern.size == size and every point in pattern.points {
+      every direction: Direction {
+        point.directions.has(direction) == is_drawn(strokes, point.spot, direction)
+      }
+    }
+  }
+
+  claim if result is some(pattern) {
+    every spot: Spot {
+      pattern.points.any(point => point.spot == spot)
+        == (spot.is_inner(size) and is_meeting(strokes, spot))
+    }
+  }
+
+  sketch = Sketch(size, strokes)
   for stroke in sketch.strokes {
     if not stroke.from.is_on_cloth(size) { return none }
     if stroke.crossing() is some(other) and sketch.strokes.has(other) { return none }
   }
 
   var positions = Map<Crease, Int>(), points = List<Point>()
-  for spot in grid.all_spots(size) {
+  spots = grid.all_spots(size)
+  for done, spot in spots {
     invariant are_numbered_in_order(positions)
     invariant every point in points { point.is_met_by(positions.keys()) }
+    invariant every point in points {
+      every direction: Direction {
+        point.directions.has(direction) == is_drawn(strokes, point.spot, direction)
+      }
+    }
+
+    invariant every point in points {
+      point.spot.is_inner(size) and is_meeting(strokes, point.spot)
+    }
+
+    invariant every seen in spots[..done] {
+      if seen.is_inner(size) and is_meeting(strokes, seen) {
+        points.any(point => point.spot == seen)
+      }
+    }
 
     directions = sketch.directions_at(spot)
     if directions.is_empty() or not sketch.ends_creases_at(spot) { continue }
