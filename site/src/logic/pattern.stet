@@ -2,6 +2,7 @@
 import ./flatness
 import ./grid { Direction, Spot, Stroke }
 import ./rules { Label }
+import ./sketch { Sketch, is_drawn, is_meeting, one_crease_each_way }
 
 // A crease runs straight, from a meeting point or the hem to the next one.
 pub data Crease { from: Spot, to: Spot }
@@ -9,7 +10,7 @@ pub data Crease { from: Spot, to: Spot }
 pub fn Crease.name(self) -> Text { "{@from.name()}–{@to.name()}" }
 
 // Whether the crease has an end at this spot, and runs from there in just this direction.
-spec fn Crease.leaves(self, spot: Spot, direction: Direction) -> Bool {
+pub spec fn Crease.leaves(self, spot: Spot, direction: Direction) -> Bool {
   (@from == spot and spot.faces(@to, direction)) or (@to == spot and spot.faces(@from, direction))
 }
 
@@ -46,6 +47,14 @@ pub type Pattern {
 }
   claim every point in @points { point.spot.is_inner(@size) }
   claim every point in @points { point.is_met_by(@creases) }
+  // No crease escapes the rules: at each inner end, it's one of the creases of a point.
+  claim every at, crease in @creases {
+    every spot: Spot {
+      if (spot == crease.from or spot == crease.to) and spot.is_inner(@size) {
+        @points.any(point => point.spot == spot and point.creases.has(at))
+      }
+    }
+  }
   claim @ends.size == @creases.size and are_ends_at(@ends, @points)
 
 // Whether each crease's ends are just the points that list it.
@@ -57,79 +66,10 @@ spec fn are_ends_at(ends: [List<Int>], points: [Point]) -> Bool {
   }
 }
 
-// The strokes of a pattern, each of which is kept in both directions.
-type Sketch { size: Int, strokes: Set<Stroke> }
-
-spec fn Sketch.has(self, spot: Spot, direction: Direction) -> Bool {
-  @strokes.has(Stroke { from: spot, direction })
-}
-
-// Whether one of the strokes leaves this spot in this direction, whichever end it was drawn from.
-pub spec fn is_drawn(strokes: [Stroke], spot: Spot, direction: Direction) -> Bool {
-  any stroke in strokes {
-    (stroke.from == spot and stroke.direction == direction)
-      or (stroke.to() == spot and stroke.direction.opposite() == direction)
-  }
-}
-
-// Whether strokes meet, bend or stop at this spot, and don't just run straight through it.
-pub spec fn is_meeting(strokes: [Stroke], spot: Spot) -> Bool {
-  any one: Direction {
-    is_drawn(strokes, spot, one) and any other: Direction {
-      is_drawn(strokes, spot, other) != (other == one or other == one.opposite())
-    }
-  }
-}
-
-fn Sketch.new(size: Int, strokes: [Stroke]) -> Sketch {
-  claim result.size == size
-  claim every spot: Spot {
-    every direction: Direction {
-      result.has(spot, direction) == is_drawn(strokes, spot, direction)
-    }
-  }
-
-  Sketch { size, strokes: Set.of(strokes + strokes.map(stroke => stroke.reversed())) }
-}
-
-fn Sketch.directions_at(self, spot: Spot) -> List<Direction> {
-  claim grid.are_clockwise(result)
-  claim every direction: Direction { result.has(direction) == @has(spot, direction) }
-
-  Direction.all.filter(direction => @strokes.has(Stroke { from: spot, direction }))
-}
-
-spec fn Sketch.runs_through(self, spot: Spot) -> Bool {
-  spot.is_inner(@size) and any one: Direction {
-    every other: Direction {
-      @has(spot, other) == (other == one or other == one.opposite())
-    }
-  }
-}
-
-fn Sketch.ends_creases_at(self, spot: Spot) -> Bool {
-  claim result == not @runs_through(spot)
-
-  not spot.is_inner(@size) or grid.wedges_between(@directions_at(spot)) != [4, 4]
-}
-
-// A crease is the same whichever end it's followed from, since its ends are put in reading order.
-fn Sketch.follow(self, from: Spot, direction: Direction) -> Crease {
-  claim result.leaves(from, direction)
-
-  var to = from.step(direction)
-  while not @ends_creases_at(to) {
-    invariant from.faces(to, direction)
-
-    to = to.step(direction)
-  }
-
-  if (from.y, from.x) < (to.y, to.x) { Crease { from, to } } else { Crease { from: to, to: from } }
-}
-
 // Joins strokes into creases. Returns none if one leaves the cloth, or if two cross in the middle
 // of a square, since no rule would be checked where they met.
 pub fn Pattern.trace(size: Int, strokes: [Stroke]) -> Pattern? {
+  // There's a point just where strokes meet inside the cloth, and it has just those strokes.
   claim if result is some(pattern) {
     pattern.size == size and every point in pattern.points {
       every direction: Direction {
@@ -155,6 +95,7 @@ pub fn Pattern.trace(size: Int, strokes: [Stroke]) -> Pattern? {
   spots = grid.all_spots(size)
   for done, spot in spots {
     invariant are_numbered_in_order(positions)
+    invariant every crease, _ in positions { sketch.has_crease(crease) }
     invariant every point in points { point.is_met_by(positions.keys()) }
     invariant every point in points {
       every direction: Direction {
@@ -180,6 +121,22 @@ pub fn Pattern.trace(size: Int, strokes: [Stroke]) -> Pattern? {
     }
   }
 
+  prove every crease in positions.keys() {
+    every spot: Spot {
+      if (spot == crease.from or spot == crease.to) and spot.is_inner(size) {
+        points.any(point => point.spot == spot)
+      }
+    }
+  }
+
+  prove every point in points {
+    every crease, at in positions {
+      if point.spot == crease.from or point.spot == crease.to { point.creases.has(at) }
+    }
+  } by {
+    point_lists_crease(sketch, positions, point, crease, at)
+  }
+
   Pattern { size, creases: positions.keys(), ends: ends_of(points, positions.size), points }
 }
 
@@ -187,11 +144,50 @@ spec fn are_numbered_in_order(positions: Map<Crease, Int>) -> Bool {
   every crease, at in positions { 0 <= at < positions.size and positions.keys()[at] == crease }
 }
 
+// A crease is found again from its other end, and so keeps its position.
+proof fn point_lists_crease(
+  sketch: Sketch,
+  positions: Map<Crease, Int>,
+  point: Point,
+  crease: Crease,
+  at: Int,
+) {
+  require are_numbered_in_order(positions) and positions.get(crease) == at
+  require every other, _ in positions { sketch.has_crease(other) }
+  require point.is_met_by(positions.keys())
+  require every direction: Direction {
+    point.directions.has(direction) == sketch.has(point.spot, direction)
+  }
+
+  claim if point.spot == crease.from or point.spot == crease.to { point.creases.has(at) }
+
+  if point.spot == crease.from or point.spot == crease.to {
+    prove any direction: Direction {
+      crease.leaves(point.spot, direction) and sketch.has(point.spot, direction)
+    }
+
+    prove every i, direction in point.directions {
+      if crease.leaves(point.spot, direction) { positions.keys()[point.creases[i]] == crease }
+    } by {
+      if crease.leaves(point.spot, direction) {
+        one_crease_each_way(
+          sketch,
+          crease,
+          positions.keys()[point.creases[i]],
+          point.spot,
+          direction,
+        )
+      }
+    }
+  }
+}
+
 // Each crease's position. One that hasn't been seen before gets the next.
 fn numbered(creases: [Crease], edit positions: Map<Crease, Int>) -> List<Int> {
   proved require are_numbered_in_order(positions)
   claim are_numbered_in_order(positions)
   claim positions.size >= old positions.size
+  claim every crease, _ in positions { (old positions).has(crease) or creases.has(crease) }
   claim every at in 0..old positions.size { positions.keys()[at] == (old positions).keys()[at] }
   claim result.size == creases.size
     and every i in 0..creases.size { positions.get(creases[i]) == result[i] }
