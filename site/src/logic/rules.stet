@@ -82,6 +82,21 @@ pub fn extends(fuller: [Label], labels: [Label]) -> Bool {
     and every i in 0..labels.size { labels[i] == :blank or fuller[i] == labels[i] }
 }
 
+pub proof fn each_label_is_counted(labels: [Label]) {
+  claim ridges(labels) + valleys(labels) + labels.count(it => it == :blank) == labels.size
+
+  if labels.size > 0 { each_label_is_counted(labels[..labels.size - 1]) }
+}
+
+pub proof fn filling_in_only_adds(fuller: [Label], labels: [Label]) {
+  require extends(fuller, labels)
+  claim ridges(fuller) >= ridges(labels) and valleys(fuller) >= valleys(labels)
+
+  if labels.size > 0 {
+    filling_in_only_adds(fuller[..labels.size - 1], labels[..labels.size - 1])
+  }
+}
+
 pub fn relabeled(labels: [Label], at: Int, label: Label) -> List<Label> {
   var changed: List<Label> = labels
   changed[at] = label

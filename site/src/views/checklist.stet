@@ -2,7 +2,7 @@
 import icons { Icon }
 
 import ../logic/rules { Label }
-import ../logic/standing { Standing, Verdict, count_verdict, wedge_verdict }
+import ../logic/standing { Standing, Verdict, count_verdict, split, wedge_verdict }
 
 pub fn tally(labels: [Label]) -> Text {
   ridges = rules.ridges(labels).with_noun("ridge", "ridges")
@@ -10,8 +10,8 @@ pub fn tally(labels: [Label]) -> Text {
 }
 
 fn count_detail(labels: [Label]) -> Text {
-  half = labels.size / 2
-  "{labels.size} creases split {half + 1} and {half - 1}. Here: {tally(labels)}."
+  (more, fewer) = split(labels.size)
+  "{labels.size} creases split {more} and {fewer}. Here: {tally(labels)}."
 }
 
 fn wedge_detail(wedges: [Int], labels: [Label]) -> Text {

@@ -66,3 +66,73 @@ test "a point that obeys both rules but can't fold isn't called flat" {
   expect tab.has_text(css(".trouble"), "pass through itself") and tab.count(css(".swatch")) == 0
   expect steps.progress(tab).ends_with("· 0 of 16 points flat")
 }
+
+// The sixth crease is pinned as a valley.
+test "six creases split 4 and 2, and a fifth valley is one too many" {
+  tab = open_tab("/?napkin=dinner-6")
+  tab.click(point("B5"))
+  expect tab.texts(css(".wedge")) == ["45°", "90°", "45°", "45°", "90°", "45°"]
+  for key in "1 1 2 2 3 3".words() { tab.press(key) }
+  expect details(tab)
+    == ["6 creases split 4 and 2. Here: 0 ridges, 4 valleys.", "No wedge here is that narrow."]
+  expect verdicts(tab) == ["undecided", "holds"]
+  for key in "4 4".words() { tab.press(key) }
+  expect verdicts(tab) == ["broken", "holds"]
+}
+
+// The sixth crease is pinned as a ridge.
+test "eight creases split 5 and 3, and a sixth ridge is one too many" {
+  tab = open_tab("/?napkin=luncheon-10")
+  tab.click(point("D4"))
+  for key in "1 2 3 8".words() { tab.press(key) }
+  expect details(tab)[0] == "8 creases split 5 and 3. Here: 5 ridges, 0 valleys."
+  expect verdicts(tab) == ["undecided", "holds"]
+  tab.press("4")
+  expect verdicts(tab) == ["broken", "holds"] and tab.texts(css(".standing")) == ["breaks a rule"]
+  for key in "4 5 5 7 7".words() { tab.press(key) }
+  expect verdicts(tab) == ["holds", "holds"] and tab.texts(css(".standing")) == ["lies flat"]
+}
+
+test "the gold wedge's note follows the labels on its two sides" {
+  tab = open_tab("/?napkin=luncheon-3")
+  tab.click(point("C3"))
+  expect tab.texts(css(".wedge")) == ["135°", "90°", "45°", "90°"]
+  expect tab.texts(css(".narrowest")) == ["45°"]
+  for (key, note, verdict) in [
+    ("1", "no labels yet", "undecided"),
+    ("4", "a ridge so far", "undecided"),
+    ("3", "two ridges", "broken"),
+    ("3", "a ridge and a valley", "holds"),
+    ("4", "two valleys", "broken"),
+    ("4", "a valley so far", "undecided"),
+  ] {
+    tab.press(key)
+    expect details(tab)[1] == "The gold wedge has {note}." and verdicts(tab)[1] == verdict
+  }
+}
+
+// These are Lucide's drawings. The tick has two strokes that join, and the cross two that don't.
+test "a rule that holds has a tick, a broken one has a cross, and an undecided one has neither" {
+  tab = open_tab("/")
+  dashes = tab.attribute(css(".checklist li:first-child path"), "d") else panic("no icon")
+  for name in ["C1–C2", "A2–C2"] { tab.click(crease(name)) }
+  expect tab.texts(css(".checklist li.broken div"))[0]
+    .starts_with("Ridges and valleys differ in number by two.")
+  expect tab.texts(css(".checklist li.holds div"))[0]
+    .starts_with("A wedge narrower than both its neighbors has one of each.")
+  tick = tab.attribute(css(".checklist .holds path"), "d") else panic("no icon")
+  cross = tab.attribute(css(".checklist .broken path"), "d") else panic("no icon")
+  expect tick.ends_with("M16 9l-5.5 5.5L8 12") and cross.ends_with("M15 9l-6 6M9 9l6 6")
+  expect dashes != tick and dashes != cross
+}
+
+test "the note that the two rules clash shows only while neither has a cross" {
+  tab = open_tab("/")
+  expect tab.count(css(".trouble")) == 0
+  tab.click(crease("C1–C2"))
+  expect tab.count(css(".trouble")) == 1
+  for _ in 0..2 {
+    tab.click(crease("A2–C2"))
+    expect verdicts(tab).has("broken") and tab.count(css(".trouble")) == 0
+  }
+}
