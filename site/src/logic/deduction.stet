@@ -9,8 +9,14 @@ pub spec fn completes(pattern: Pattern, answer: [Label], labels: [Label]) -> Boo
   extends(answer, labels) and pattern.is_solved_by(answer)
 }
 
+// Whether both rules could still hold at the point, if its crease i had this label.
+spec fn can_be(point: Point, labels: [Label], i: Int, label: Label) -> Bool {
+  can_obey(point.wedges, relabeled(point.labels(labels), i, label))
+}
+
 // Finds a blank crease for which the rules at this one point allow just one label.
 pub fn forced_at(point: Point, labels: [Label]) -> Step? {
+  claim if result is some(step) { point.creases.has(step.crease) }
   claim if result is some(step) { labels[step.crease] == :blank and step.label != :blank }
   claim if result is some(step) {
     every answer: List<Label> {
@@ -18,6 +24,12 @@ pub fn forced_at(point: Point, labels: [Label]) -> Step? {
         answer[step.crease] == step.label
       }
     }
+  }
+
+  // It misses nothing, so a player is never told that no point helps while one does.
+  claim (result is none) == every i, crease in point.creases {
+    labels[crease] != :blank
+      or can_be(point, labels, i, :ridge) == can_be(point, labels, i, :valley)
   }
 
   here = point.labels(labels)

@@ -1,4 +1,4 @@
-import ./helpers { all_labelings, labels_of }
+import ./helpers { all_labelings, foldable_points, labels_of }
 
 // These are all the points that can fold flat at multiples of 45 degrees, but for turns and
 // mirrors.
@@ -62,6 +62,11 @@ test "pleating agrees with trying every stack of layers" {
       expect could_fold_flat(turned) == is_ever_flat
     }
   }
+}
+
+test "those are all the points that have fewer than eight creases" {
+  turns = small_points.flat_map(it => List.filled_by(it.size, turn => it[turn..] + it[..turn]))
+  for point in foldable_points() { expect point.wedges.size == 8 or turns.has(point.wedges) }
 }
 
 test "eight equal wedges fold flat in the 112 ways that are known" {

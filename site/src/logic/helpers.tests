@@ -1,5 +1,6 @@
+import ./flatness
 import ./grid { Direction, Spot, Stroke }
-import ./pattern { Pattern }
+import ./pattern { Pattern, Point }
 import ./rules { Label }
 
 // Reads labels such as "RV.", where a dot is a blank.
@@ -16,6 +17,14 @@ pub fn all_labelings(count: Size) -> List<List<Label>> {
   List.filled_by(1 << count, bits => {
     List.filled_by(count, i => if (bits >> i) & 1 == 1 { Label.ridge } else { Label.valley })
   })
+}
+
+// Every way to label this many creases, blanks and all.
+pub fn all_partial_labelings(count: Size) -> List<List<Label>> {
+  List.filled_by(
+    Int(3).pow(count),
+    digits => List.filled_by(count, i => Label.all[digits / Int(3).pow(i) % 3]),
+  )
 }
 
 pub fn spot_of(name: Str) -> Spot {
@@ -41,6 +50,18 @@ pub fn strokes_of(lines: Str) -> List<Stroke> {
 
 pub fn pattern_of(size: Int, lines: Str) -> Pattern {
   Pattern.trace(size, strokes_of(lines)) else panic("not a pattern")
+}
+
+// Every point that a napkin could have, facing every way.
+pub fn foldable_points() -> List<Point> {
+  List
+    .filled_by(256, bits => Direction.all.filter(it => (bits >> Int(it)) & 1 == 1))
+    .filter_map(directions => Pattern.trace(2, directions.map(direction => Stroke {
+      from: spot_of("B2"),
+      direction,
+    })))
+    .flat_map(pattern => pattern.points)
+    .filter(point => flatness.could_fold_flat(point.wedges))
 }
 
 // Two points that share a crease, each with one narrow wedge. The numbers are the creases.

@@ -34,8 +34,32 @@ spec fn helps(game: Game, step: Step) -> Bool {
 
 spec fn is_on_track(game: Game) -> Bool { rules.extends(game.puzzle.answer, game.labels) }
 
+spec fn is_stuck(game: Game) -> Bool {
+  every point in game.puzzle.pattern.points { deduction.forced_at(point, game.labels) is none }
+}
+
+// Whether following up this step leaves a point that can't obey both rules.
+spec fn is_dead_end(game: Game, step: Step) -> Bool {
+  then = deduction.suppose(game.puzzle.pattern, game.labels, step)
+  any point in game.puzzle.pattern.points { not rules.can_obey(point.wedges, point.labels(then)) }
+}
+
+// Whether the reason is true. Which of the two rules it credits at a point is left to the tests.
+spec fn is_justified(game: Game, hint: Hint) -> Bool {
+  points = game.puzzle.pattern.points
+  match hint.reason {
+    :mistake => game.labels[hint.step.crease] != :blank
+    :narrow_wedge(at) | :wedge_cancels(at) | :counting(at) =>
+      0 <= at < points.size and deduction.forced_at(points[at], game.labels) == hint.step
+    :dead_end => is_stuck(game)
+      and is_dead_end(game, Step { crease: hint.step.crease, label: rules.other(hint.step.label) })
+    :told => is_stuck(game)
+  }
+}
+
 fn first_mistake(game: Game) -> Hint? {
   claim if result is some(hint) { helps(game, hint.step) } else { is_on_track(game) }
+  claim if result is some(hint) { hint.reason == :mistake and is_justified(game, hint) }
 
   for crease, label in game.puzzle.answer {
     if game.labels[crease] != :blank and game.labels[crease] != label {
@@ -47,6 +71,8 @@ fn first_mistake(game: Game) -> Hint? {
 }
 
 fn nearest_first(pattern: Pattern, near: Int) -> List<Int> {
+  claim every at: Int { result.has(at) == (0 <= at < pattern.points.size) }
+
   List
     .filled_by(pattern.points.size, at => at)
     .sorted_by(at => pattern.points[at].spot.blocks_to(pattern.points[near].spot))
@@ -55,6 +81,7 @@ fn nearest_first(pattern: Pattern, near: Int) -> List<Int> {
 fn from_one_point(game: Game, near: Int) -> Hint? {
   proved require is_on_track(game)
   claim if result is some(hint) { helps(game, hint.step) }
+  claim if result is some(hint) { is_justified(game, hint) } else { is_stuck(game) }
 
   for at in nearest_first(game.puzzle.pattern, near) {
     point = game.puzzle.pattern.points[at]
@@ -67,6 +94,8 @@ fn from_one_point(game: Game, near: Int) -> Hint? {
 
 // How many creases would be labeled by the time this step broke a rule, or none if it never would.
 fn length_of_dead_end(game: Game, step: Step) -> Int? {
+  claim (result is not none) == is_dead_end(game, step)
+
   then = deduction.suppose(game.puzzle.pattern, game.labels, step)
   if game.puzzle.pattern.points.all(it => rules.can_obey(it.wedges, it.labels(then))) {
     return none
@@ -77,7 +106,9 @@ fn length_of_dead_end(game: Game, step: Step) -> Int? {
 
 // Picks the shortest, since that's the easiest to follow.
 fn from_a_dead_end(game: Game) -> Hint? {
+  proved require is_stuck(game)
   claim if result is some(hint) { helps(game, hint.step) }
+  claim if result is some(hint) { hint.reason == :dead_end and is_justified(game, hint) }
 
   var best: Hint? = none, shortest = Int.max_value()
   for crease, label in game.puzzle.answer {
@@ -96,6 +127,10 @@ fn from_a_dead_end(game: Game) -> Hint? {
 pub fn Hint.next(game: Game, near: Int) -> Hint? {
   claim if result is some(hint) { helps(game, hint.step) }
   claim (result is none) == (game.labels == game.puzzle.answer)
+  claim if result is some(hint) { is_justified(game, hint) }
+
+  // Nobody is accused of a slip that they haven't made, or left to build on one.
+  claim if result is some(hint) { (hint.reason == :mistake) == not is_on_track(game) }
 
   if first_mistake(game) is some(hint) { return hint }
   if from_one_point(game, near) is some(hint) { return hint }

@@ -48,6 +48,8 @@ pub table are_opposite(a: Label, b: Label) -> Bool {
   _       | _       => false
 }
 
+claim every label: Label { label == :blank or are_opposite(label, other(label)) }
+
 // The second rule, which folders call "big, little, big".
 pub fn narrow_wedges_are_mixed(wedges: [Int], labels: [Label]) -> Bool {
   every i in 0..wedges.size {
@@ -98,6 +100,10 @@ pub proof fn filling_in_only_adds(fuller: [Label], labels: [Label]) {
 }
 
 pub fn relabeled(labels: [Label], at: Int, label: Label) -> List<Label> {
+  claim result.size == labels.size and every i in 0..labels.size {
+    result[i] == if i == at { label } else { labels[i] }
+  }
+
   var changed: List<Label> = labels
   changed[at] = label
   changed

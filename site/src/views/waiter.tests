@@ -44,22 +44,29 @@ test "a hint is withdrawn when the labels or the napkin change" {
   expect not tab.is_visible("Label it") and tab.count(css(".hinted")) == 0
 }
 
-test "hints lead through a banquet napkin, with a trial on the way" {
+test "hints lead through a banquet napkin, and a trial starts from the label that's wrong" {
   set_time_limit(120s)
-  tab = open_tab("/?napkin=banquet-1")
-  var trials = 0
+  (number, conclusion) = each((1, "valley"), (2, "ridge"))
+  tab = open_tab("/?napkin=banquet-{number}")
+  var concluded = Set<Text>()
   for blanks in reverse 1..=tab.count(css(".board .blank")) {
     expect progress(tab).starts_with("{blanks} crease")
     tab.press("h")
     if remark(tab).starts_with("No single point") {
-      trials += 1
-      expect remark(tab).contains("Try {tab.name_of(css(".board .hinted")).cut(':').0} as a ")
+      name = "{tab.name_of(css(".board .hinted")).cut(':').0}"
+      advice = remark(tab)
+      tab.press("h")
+      label = state_of(tab, crease(name))
+      expect advice
+        == "No single point helps now. Try {name} as a {if label == "ridge" { "valley" } else { "ridge" }}, "
+          + "follow what that forces, and a rule breaks. So {name} is a {label}."
+      concluded.add(label)
+    } else {
+      tab.press("h")
     }
-
-    tab.press("h")
   }
 
-  expect trials > 0 and remark(tab).starts_with("Impeccable.")
+  expect concluded.has(conclusion) and remark(tab).starts_with("Impeccable.")
 }
 
 test "the finish claims flatness only around the points, and leads on" {
