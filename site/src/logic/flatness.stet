@@ -33,6 +33,7 @@ fn pleats_down(wedges: [Int], labels: [Label]) -> Bool {
 }
 
 pub fn folds_flat(wedges: [Int], labels: [Label]) -> Bool {
+  require wedges.size == labels.size
   claim if result { rules.obeys(wedges, labels) }
 
   rules.obeys(wedges, labels) and pleats_down(wedges, labels)

@@ -7,22 +7,40 @@ pub type Game { pub readonly puzzle: Puzzle, pub readonly labels: List<Label> }
   // A starting label never changes.
   claim extends(@labels, @puzzle.givens)
 
-pub fn Game.new(puzzle: Puzzle) -> Game { Game { puzzle, labels: puzzle.givens } }
+pub fn Game.new(puzzle: Puzzle) -> Game {
+  claim identical(result.puzzle, puzzle) and result.labels == puzzle.givens
+
+  Game { puzzle, labels: puzzle.givens }
+}
 
 pub fn Game.is_given(self, crease: Int) -> Bool { @puzzle.givens[crease] != :blank }
 
 pub fn Game.label(edit self, crease: Int, label: Label) {
   claim identical(@puzzle, old @puzzle)
   claim @labels
-    == if @is_given(crease) { old @labels } else { relabeled(old @labels, crease, label) }
+    == if @puzzle.givens[crease] != :blank {
+      old @labels
+    } else {
+      relabeled(old @labels, crease, label)
+    }
 
   if not @is_given(crease) { @labels[crease] = label }
 }
 
-pub fn Game.start_over(edit self) { @labels = @puzzle.givens }
+pub fn Game.start_over(edit self) {
+  claim identical(@puzzle, old @puzzle) and @labels == @puzzle.givens
+
+  @labels = @puzzle.givens
+}
 
 // Puts back labels from earlier. If they don't fit this puzzle, it starts over instead.
 pub fn Game.restore(edit self, labels: [Label]) {
+  spec givens = old @puzzle.givens
+  spec fits = labels.size == givens.size
+    and every at, given in givens { given == :blank or labels[at] == given }
+  claim identical(@puzzle, old @puzzle)
+  claim if fits { @labels == labels } else { @labels == @puzzle.givens }
+
   if extends(labels, @puzzle.givens) { @labels = labels } else { @start_over() }
 }
 
@@ -31,6 +49,35 @@ pub fn Game.is_untouched(self) -> Bool { @labels == @puzzle.givens }
 pub fn Game.blanks(self) -> Int { @labels.count(label => label == :blank) }
 
 pub fn Game.standings(self) -> List<Standing> {
+  claim result.size == @puzzle.pattern.points.size
+  claim every at, point in @puzzle.pattern.points {
+    result[at] == Standing.of(point.wedges, point.labels(@labels))
+  }
+
+  // A player who has made no mistake never sees a "!".
+  claim if extends(@puzzle.answer, @labels) {
+    every standing in result { standing is :open | :flat }
+  }
+
+  // Every point has its tick at the finish, and a napkin that's full but wrong has a "!" to find.
+  claim if @labels == @puzzle.answer {
+    every standing in result { standing == :flat }
+  }
+
+  claim if not @labels.has(:blank) and @labels != @puzzle.answer { result.has(:broken) }
+
+  prove if extends(@puzzle.answer, @labels) {
+    every point in @puzzle.pattern.points {
+      extends(point.labels(@puzzle.answer), point.labels(@labels))
+        and (point.labels(@labels).has(:blank)
+          or point.labels(@labels) == point.labels(@puzzle.answer))
+    }
+  }
+
+  prove if not @labels.has(:blank) and @labels != @puzzle.answer {
+    not @puzzle.pattern.is_solved_by(@labels)
+  }
+
   @puzzle.pattern.points.map(point => Standing.of(point.wedges, point.labels(@labels)))
 }
 

@@ -36,7 +36,14 @@ spec fn Point.is_met_by(self, creases: [Crease]) -> Bool {
 }
 
 // Picks this point's labels out of those for the whole napkin.
-pub fn Point.labels(self, labels: [Label]) -> List<Label> { @creases.map(crease => labels[crease]) }
+pub fn Point.labels(self, labels: [Label]) -> List<Label> {
+  require every crease in @creases { 0 <= crease < labels.size }
+  claim never panics
+  claim result.size == @creases.size
+    and every i in 0..result.size { result[i] == labels[@creases[i]] }
+
+  @creases.map(crease => labels[crease])
+}
 
 pub type Pattern {
   pub readonly size: Int,

@@ -59,23 +59,29 @@ pub fn narrow_wedges_are_mixed(wedges: [Int], labels: [Label]) -> Bool {
 
 // Whether every crease at the point is labeled, and both rules hold.
 pub fn obeys(wedges: [Int], labels: [Label]) -> Bool {
+  require wedges.size == labels.size
+  claim never panics
+
   not labels.has(:blank) and differ_by_two(labels) and narrow_wedges_are_mixed(wedges, labels)
 }
 
 // This says the rules again in the brief's words, with none of the helpers above.
-pub proof fn obeys_means_both_rules(wedges: [Int], labels: [Label]) {
-  require wedges.size == labels.size
-
-  spec n = labels.size
-  spec lead = labels.count(it => it == :ridge) - labels.count(it => it == :valley)
-  spec is_labeled = every label in labels { label != :blank }
-  spec has_one_of_each = every i in 0..n {
+pub spec fn both_rules_hold(wedges: [Int], labels: [Label]) -> Bool {
+  n = labels.size
+  lead = labels.count(it => it == :ridge) - labels.count(it => it == :valley)
+  is_labeled = every label in labels { label != :blank }
+  has_one_of_each = every i in 0..n {
     if wedges[i] < wedges[(i + n - 1) % n] and wedges[i] < wedges[(i + 1) % n] {
       labels[i] != labels[(i + 1) % n]
     }
   }
 
-  claim obeys(wedges, labels) == (is_labeled and (lead == 2 or lead == -2) and has_one_of_each)
+  is_labeled and (lead == 2 or lead == -2) and has_one_of_each
+}
+
+pub proof fn obeys_means_both_rules(wedges: [Int], labels: [Label]) {
+  require wedges.size == labels.size
+  claim obeys(wedges, labels) == both_rules_hold(wedges, labels)
 }
 
 // Whether `fuller` has every label that `labels` has. It may fill in the blanks.
@@ -111,6 +117,7 @@ pub fn relabeled(labels: [Label], at: Int, label: Label) -> List<Label> {
 
 // Whether the blanks can be filled in so that both rules hold.
 pub fn can_obey(wedges: [Int], labels: [Label]) -> Bool {
+  require wedges.size == labels.size
   claim result == any full: List<Label> { extends(full, labels) and obeys(wedges, full) }
 
   at = labels.find(:blank) else return obeys(wedges, labels)

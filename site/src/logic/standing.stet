@@ -12,8 +12,10 @@ pub table Standing | words: Str {
 }
 
 pub fn Standing.of(wedges: [Int], labels: [Label]) -> Standing {
+  require wedges.size == labels.size
   claim (result == :flat) == flatness.folds_flat(wedges, labels)
   claim if result == :flat { rules.obeys(wedges, labels) }
+  claim if result == :open { labels.has(:blank) }
   claim (result == :jammed)
     == (rules.obeys(wedges, labels) and not flatness.folds_flat(wedges, labels))
 

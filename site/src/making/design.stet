@@ -82,6 +82,8 @@ fn Draft.strokes(self) -> List<Stroke> {
 
 // Works outward from the middle. Returns none if that runs into a spot where nothing fits.
 pub fn design(size: Int, edit rng: Rng) -> Pattern? {
+  claim if result is some(pattern) { pattern.size == size }
+
   demands = List.filled((size + 1) * (size + 1), Demands {})
   var draft = Draft { size, symmetry: try rng.choice(Symmetry.suited_to(size)), demands }
   inner = grid.inner_spots(size)

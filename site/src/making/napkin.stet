@@ -55,6 +55,10 @@ fn has_few_givens(puzzle: Puzzle) -> Bool {
 }
 
 fn Kind.attempt(self, edit rng: Rng) -> Puzzle? {
+  claim if result is some(puzzle) {
+    puzzle.pattern.size == @size and puzzle.pattern.points.size >= 4
+  }
+
   pattern = try design(@size, edit rng)
   if not (@least_points <= pattern.points.size <= @most_points and is_one_piece(pattern)) {
     return none
@@ -85,6 +89,9 @@ fn Napkin.rng(self) -> Rng {
 }
 
 pub fn Napkin.puzzle(self) -> Puzzle {
+  claim result.pattern.size == @kind.size and result.pattern.points.size >= 4
+  claim result.givens.count(label => label != :blank) * 3 <= result.pattern.creases.size
+
   var rng = @rng()
   loop {
     if @kind.attempt(edit rng) is some(puzzle) and has_few_givens(puzzle) { return puzzle }
