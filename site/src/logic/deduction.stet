@@ -16,6 +16,8 @@ spec fn can_be(point: Point, labels: [Label], i: Int, label: Label) -> Bool {
 
 // Finds a blank crease for which the rules at this one point allow just one label.
 pub fn forced_at(point: Point, labels: [Label]) -> Step? {
+  require every crease in point.creases { 0 <= crease < labels.size }
+  claim never panics except ["deep recursion"]
   claim if result is some(step) { point.creases.has(step.crease) }
   claim if result is some(step) { labels[step.crease] == :blank and step.label != :blank }
   claim if result is some(step) {
@@ -47,6 +49,9 @@ pub fn forced_at(point: Point, labels: [Label]) -> Step? {
 
 // Takes every forced step at the points in `waiting`, and at those that the new labels reach.
 fn spread(pattern: Pattern, labels: [Label], take waiting: List<Int>) -> List<Label> {
+  proved require labels.size == pattern.creases.size
+  proved require every at in waiting { 0 <= at < pattern.points.size }
+  claim never panics except ["deep recursion"]
   claim extends(result, labels)
   claim every answer: List<Label> {
     if completes(pattern, answer, labels) { extends(answer, result) }
@@ -54,6 +59,8 @@ fn spread(pattern: Pattern, labels: [Label], take waiting: List<Int>) -> List<La
 
   var known: List<Label> = labels
   while waiting.pop() is some(at) {
+    invariant every next in waiting { 0 <= next < pattern.points.size }
+
     step = forced_at(pattern.points[at], known) else continue
     known[step.crease] = step.label
     waiting.extend(pattern.ends[step.crease])
@@ -64,6 +71,8 @@ fn spread(pattern: Pattern, labels: [Label], take waiting: List<Int>) -> List<La
 
 // Adds all that follows from looking at one point at a time.
 pub fn settle(pattern: Pattern, labels: [Label]) -> List<Label> {
+  require labels.size == pattern.creases.size
+  claim never panics except ["deep recursion"]
   claim extends(result, labels)
   claim every answer: List<Label> {
     if completes(pattern, answer, labels) { extends(answer, result) }
@@ -74,6 +83,9 @@ pub fn settle(pattern: Pattern, labels: [Label]) -> List<Label> {
 
 // What would follow if this step were taken.
 pub fn suppose(pattern: Pattern, labels: [Label], step: Step) -> List<Label> {
+  require labels.size == pattern.creases.size and 0 <= step.crease < labels.size
+  claim never panics except ["deep recursion"]
+  claim result.size == labels.size
   claim every answer: List<Label> {
     if completes(pattern, answer, labels) and answer[step.crease] == step.label {
       extends(answer, result)
@@ -85,6 +97,8 @@ pub fn suppose(pattern: Pattern, labels: [Label], step: Step) -> List<Label> {
 
 // Tries one blank crease both ways, and finds another that comes out the same each time.
 pub fn either_way(pattern: Pattern, labels: [Label], tried: Int) -> Step? {
+  require labels.size == pattern.creases.size and 0 <= tried < labels.size
+  claim never panics except ["deep recursion"]
   claim if result is some(step) { labels[step.crease] == :blank and step.label != :blank }
   claim if result is some(step) {
     every answer: List<Label> {
@@ -107,6 +121,8 @@ pub fn either_way(pattern: Pattern, labels: [Label], tried: Int) -> Step? {
 
 // Adds all that follows from single points, and from trying one crease both ways.
 pub fn deduce(pattern: Pattern, labels: [Label]) -> List<Label> {
+  require labels.size == pattern.creases.size
+  claim never panics except ["deep recursion"]
   claim extends(result, labels)
   claim every answer: List<Label> {
     if completes(pattern, answer, labels) { extends(answer, result) }

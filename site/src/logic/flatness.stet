@@ -12,9 +12,16 @@ fn can_pleat(wedges: [Int], labels: [Label], i: Int) -> Bool {
     and wedges[i] <= min(wedges[before(i, wedges.size)], wedges[next])
 }
 
+pub spec fn are_in_one_turn(wedges: [Int]) -> Bool {
+  (every wedge in wedges { 1 <= wedge <= 8 }) and wedges.sum() <= 8
+}
+
 // Pleating a wedge joins it and its neighbors into one, and doesn't change whether the point folds
 // flat. What's left at the end has to be a single fold in half.
 fn pleats_down(wedges: [Int], labels: [Label]) -> Bool {
+  proved require wedges.size == labels.size and are_in_one_turn(wedges)
+  claim never panics except ["deep recursion"]
+
   count = wedges.size
   if count < 4 {
     return count == 2 and wedges[0] == wedges[1] and labels[0] == labels[1]
@@ -26,6 +33,15 @@ fn pleats_down(wedges: [Int], labels: [Label]) -> Bool {
     turned_wedges = wedges[first..] + wedges[..first]
     turned_labels = labels[first..] + labels[..first]
     joined = turned_wedges[0] - turned_wedges[1] + turned_wedges[2]
+    prove turned_wedges.sum() == wedges.sum()
+    prove turned_wedges.sum() == turned_wedges[..3].sum() + turned_wedges[3..].sum()
+    prove turned_wedges[..3] == [turned_wedges[0], turned_wedges[1], turned_wedges[2]]
+    prove turned_wedges.sum()
+      == turned_wedges[0] + turned_wedges[1] + turned_wedges[2] + turned_wedges[3..].sum()
+    prove turned_wedges[3..].all(wedge => 1 <= wedge <= 8)
+    prove turned_wedges[3..].sum() >= 0
+    prove turned_wedges[1] == wedges[i] and turned_wedges[0] == wedges[first]
+    prove 1 <= joined <= 8
     return pleats_down([joined] + turned_wedges[3..], turned_labels[..1] + turned_labels[3..])
   }
 
@@ -34,6 +50,8 @@ fn pleats_down(wedges: [Int], labels: [Label]) -> Bool {
 
 pub fn folds_flat(wedges: [Int], labels: [Label]) -> Bool {
   require wedges.size == labels.size
+  proved require are_in_one_turn(wedges)
+  claim never panics except ["deep recursion"]
   claim if result { rules.obeys(wedges, labels) }
 
   rules.obeys(wedges, labels) and pleats_down(wedges, labels)

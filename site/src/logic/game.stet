@@ -35,6 +35,7 @@ pub fn Game.start_over(edit self) {
 
 // Puts back labels from earlier. If they don't fit this puzzle, it starts over instead.
 pub fn Game.restore(edit self, labels: [Label]) {
+  claim never panics
   spec givens = old @puzzle.givens
   spec fits = labels.size == givens.size
     and every at, given in givens { given == :blank or labels[at] == given }
@@ -49,6 +50,7 @@ pub fn Game.is_untouched(self) -> Bool { @labels == @puzzle.givens }
 pub fn Game.blanks(self) -> Int { @labels.count(label => label == :blank) }
 
 pub fn Game.standings(self) -> List<Standing> {
+  claim never panics except ["deep recursion"]
   claim result.size == @puzzle.pattern.points.size
   claim every at, point in @puzzle.pattern.points {
     result[at] == Standing.of(point.wedges, point.labels(@labels))
@@ -65,6 +67,11 @@ pub fn Game.standings(self) -> List<Standing> {
   }
 
   claim if not @labels.has(:blank) and @labels != @puzzle.answer { result.has(:broken) }
+
+  prove @labels.size == @puzzle.pattern.creases.size
+  prove every point in @puzzle.pattern.points {
+    every crease in point.creases { 0 <= crease < @labels.size }
+  }
 
   prove if extends(@puzzle.answer, @labels) {
     every point in @puzzle.pattern.points {
@@ -83,6 +90,7 @@ pub fn Game.standings(self) -> List<Standing> {
 
 // This goes by the rules, and doesn't peek at the answer.
 pub fn Game.is_solved(self) -> Bool {
+  claim never panics
   claim result == (@labels == @puzzle.answer)
   claim if result { @puzzle.pattern.folds_flat_at_each_point(@labels) }
 

@@ -125,6 +125,8 @@ fn from_a_dead_end(game: Game) -> Hint? {
 
 // A mistake comes first, since whatever is deduced from one may be wrong too.
 pub fn Hint.next(game: Game, near: Int) -> Hint? {
+  require 0 <= near < game.puzzle.pattern.points.size
+  claim never panics except ["deep recursion"]
   claim if result is some(hint) { helps(game, hint.step) }
   claim (result is none) == (game.labels == game.puzzle.answer)
   claim if result is some(hint) { is_justified(game, hint) }

@@ -53,6 +53,7 @@ pub type Pattern {
   pub readonly ends: List<List<Int>>,
 }
   claim every point in @points { point.spot.is_inner(@size) }
+  claim @size < 1 << 32  // So no distance between two points overflows.
   claim every point in @points { point.is_met_by(@creases) }
   // No crease escapes the rules: at each inner end, it's one of the creases of a point.
   claim every at, crease in @creases {
@@ -253,5 +254,8 @@ pub fn Pattern.is_solved_by(self, labels: [Label]) -> Bool {
 }
 
 pub fn Pattern.folds_flat_at_each_point(self, labels: [Label]) -> Bool {
+  require labels.size == @creases.size
+  claim never panics except ["deep recursion"]
+
   @points.all(point => flatness.folds_flat(point.wedges, point.labels(labels)))
 }

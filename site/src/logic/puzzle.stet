@@ -42,6 +42,8 @@ pub proof fn has_just_one_answer(puzzle: Puzzle, labels: List<Label>) {
 
 // Returns none unless deduction settles every crease, and the result folds flat round each point.
 pub fn Puzzle.of(pattern: Pattern, givens: [Label]) -> Puzzle? {
+  require givens.size == pattern.creases.size
+  claim never panics except ["deep recursion"]
   claim if result is some(puzzle) {
     identical(puzzle.pattern, pattern) and puzzle.givens == givens
   }

@@ -106,6 +106,8 @@ pub proof fn filling_in_only_adds(fuller: [Label], labels: [Label]) {
 }
 
 pub fn relabeled(labels: [Label], at: Int, label: Label) -> List<Label> {
+  require 0 <= at < labels.size
+  claim never panics
   claim result.size == labels.size and every i in 0..labels.size {
     result[i] == if i == at { label } else { labels[i] }
   }
@@ -118,6 +120,7 @@ pub fn relabeled(labels: [Label], at: Int, label: Label) -> List<Label> {
 // Whether the blanks can be filled in so that both rules hold.
 pub fn can_obey(wedges: [Int], labels: [Label]) -> Bool {
   require wedges.size == labels.size
+  claim never panics except ["deep recursion"]
   claim result == any full: List<Label> { extends(full, labels) and obeys(wedges, full) }
 
   at = labels.find(:blank) else return obeys(wedges, labels)

@@ -13,6 +13,8 @@ pub table Standing | words: Str {
 
 pub fn Standing.of(wedges: [Int], labels: [Label]) -> Standing {
   require wedges.size == labels.size
+  proved require flatness.are_in_one_turn(wedges)
+  claim never panics except ["deep recursion"]
   claim (result == :flat) == flatness.folds_flat(wedges, labels)
   claim if result == :flat { rules.obeys(wedges, labels) }
   claim if result == :open { labels.has(:blank) }
@@ -40,6 +42,7 @@ pub fn split(creases: Size) -> (Int, Int) {
 }
 
 pub fn count_verdict(labels: [Label]) -> Verdict {
+  claim never panics
   spec lead = labels.count(it => it == :ridge) - labels.count(it => it == :valley)
   spec blanks = labels.count(it => it == :blank)
   spec can_be_two_apart = any new_ridges in 0..=blanks {
@@ -93,6 +96,7 @@ spec fn beside_narrow(wedges: [Int], labels: [Label], i: Int) -> (Label, Label)?
 
 pub fn wedge_verdict(wedges: [Int], labels: [Label]) -> Verdict {
   require wedges.size == labels.size
+  claim never panics
   claim (result == :holds) == every i in 0..wedges.size {
     beside_narrow(wedges, labels, i) is none | some((:ridge, :valley)) | some((:valley, :ridge))
   }
