@@ -18,6 +18,7 @@ spec fn can_be(point: Point, labels: [Label], i: Int, label: Label) -> Bool {
 pub fn forced_at(point: Point, labels: [Label]) -> Step? {
   require every crease in point.creases { 0 <= crease < labels.size }
   claim never panics except ["deep recursion"]
+  claim terminates
   claim if result is some(step) { point.creases.has(step.crease) }
   claim if result is some(step) { labels[step.crease] == :blank and step.label != :blank }
   claim if result is some(step) {
@@ -52,6 +53,7 @@ fn spread(pattern: Pattern, labels: [Label], take waiting: List<Int>) -> List<La
   proved require labels.size == pattern.creases.size
   proved require every at in waiting { 0 <= at < pattern.points.size }
   claim never panics except ["deep recursion"]
+  claim terminates
   claim extends(result, labels)
   claim every answer: List<Label> {
     if completes(pattern, answer, labels) { extends(answer, result) }
@@ -59,6 +61,7 @@ fn spread(pattern: Pattern, labels: [Label], take waiting: List<Int>) -> List<La
 
   var known: List<Label> = labels
   while waiting.pop() is some(at) {
+    decreases (known.count(it => it == :blank), waiting.size)
     invariant every next in waiting { 0 <= next < pattern.points.size }
 
     step = forced_at(pattern.points[at], known) else continue
@@ -73,6 +76,7 @@ fn spread(pattern: Pattern, labels: [Label], take waiting: List<Int>) -> List<La
 pub fn settle(pattern: Pattern, labels: [Label]) -> List<Label> {
   require labels.size == pattern.creases.size
   claim never panics except ["deep recursion"]
+  claim terminates
   claim extends(result, labels)
   claim every answer: List<Label> {
     if completes(pattern, answer, labels) { extends(answer, result) }
@@ -85,6 +89,7 @@ pub fn settle(pattern: Pattern, labels: [Label]) -> List<Label> {
 pub fn suppose(pattern: Pattern, labels: [Label], step: Step) -> List<Label> {
   require labels.size == pattern.creases.size and 0 <= step.crease < labels.size
   claim never panics except ["deep recursion"]
+  claim terminates
   claim result.size == labels.size
   claim every answer: List<Label> {
     if completes(pattern, answer, labels) and answer[step.crease] == step.label {
@@ -99,6 +104,7 @@ pub fn suppose(pattern: Pattern, labels: [Label], step: Step) -> List<Label> {
 pub fn either_way(pattern: Pattern, labels: [Label], tried: Int) -> Step? {
   require labels.size == pattern.creases.size and 0 <= tried < labels.size
   claim never panics except ["deep recursion"]
+  claim terminates
   claim if result is some(step) { labels[step.crease] == :blank and step.label != :blank }
   claim if result is some(step) {
     every answer: List<Label> {
@@ -123,12 +129,18 @@ pub fn either_way(pattern: Pattern, labels: [Label], tried: Int) -> Step? {
 pub fn deduce(pattern: Pattern, labels: [Label]) -> List<Label> {
   require labels.size == pattern.creases.size
   claim never panics except ["deep recursion"]
+  claim terminates
   claim extends(result, labels)
   claim every answer: List<Label> {
     if completes(pattern, answer, labels) { extends(answer, result) }
   }
 
+  decreases labels.count(it => it == :blank)
+
   known = settle(pattern, labels)
+  proof rules.filling_in_only_adds(known, labels)
+  proof rules.each_label_is_counted(known)
+  proof rules.each_label_is_counted(labels)
   for tried in 0..known.size {
     step = either_way(pattern, known, tried) else continue
     return deduce(pattern, relabeled(known, step.crease, step.label))

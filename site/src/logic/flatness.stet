@@ -21,6 +21,8 @@ pub spec fn are_in_one_turn(wedges: [Int]) -> Bool {
 fn pleats_down(wedges: [Int], labels: [Label]) -> Bool {
   proved require wedges.size == labels.size and are_in_one_turn(wedges)
   claim never panics except ["deep recursion"]
+  claim terminates
+  decreases wedges.size
 
   count = wedges.size
   if count < 4 {
@@ -52,6 +54,7 @@ pub fn folds_flat(wedges: [Int], labels: [Label]) -> Bool {
   require wedges.size == labels.size
   proved require are_in_one_turn(wedges)
   claim never panics except ["deep recursion"]
+  claim terminates
   claim if result { rules.obeys(wedges, labels) }
 
   rules.obeys(wedges, labels) and pleats_down(wedges, labels)

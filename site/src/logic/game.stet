@@ -51,6 +51,7 @@ pub fn Game.blanks(self) -> Int { @labels.count(label => label == :blank) }
 
 pub fn Game.standings(self) -> List<Standing> {
   claim never panics except ["deep recursion"]
+  claim terminates
   claim result.size == @puzzle.pattern.points.size
   claim every at, point in @puzzle.pattern.points {
     result[at] == Standing.of(point.wedges, point.labels(@labels))

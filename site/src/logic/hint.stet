@@ -71,6 +71,8 @@ fn first_mistake(game: Game) -> Hint? {
 }
 
 fn nearest_first(pattern: Pattern, near: Int) -> List<Int> {
+  proved require 0 <= near < pattern.points.size
+  claim never panics
   claim every at: Int { result.has(at) == (0 <= at < pattern.points.size) }
 
   List
@@ -79,7 +81,7 @@ fn nearest_first(pattern: Pattern, near: Int) -> List<Int> {
 }
 
 fn from_one_point(game: Game, near: Int) -> Hint? {
-  proved require is_on_track(game)
+  proved require is_on_track(game) and 0 <= near < game.puzzle.pattern.points.size
   claim if result is some(hint) { helps(game, hint.step) }
   claim if result is some(hint) { is_justified(game, hint) } else { is_stuck(game) }
 
@@ -127,6 +129,7 @@ fn from_a_dead_end(game: Game) -> Hint? {
 pub fn Hint.next(game: Game, near: Int) -> Hint? {
   require 0 <= near < game.puzzle.pattern.points.size
   claim never panics except ["deep recursion"]
+  claim terminates
   claim if result is some(hint) { helps(game, hint.step) }
   claim (result is none) == (game.labels == game.puzzle.answer)
   claim if result is some(hint) { is_justified(game, hint) }

@@ -256,6 +256,7 @@ pub fn Pattern.is_solved_by(self, labels: [Label]) -> Bool {
 pub fn Pattern.folds_flat_at_each_point(self, labels: [Label]) -> Bool {
   require labels.size == @creases.size
   claim never panics except ["deep recursion"]
+  claim terminates
 
   @points.all(point => flatness.folds_flat(point.wedges, point.labels(labels)))
 }

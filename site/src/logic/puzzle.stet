@@ -44,6 +44,7 @@ pub proof fn has_just_one_answer(puzzle: Puzzle, labels: List<Label>) {
 pub fn Puzzle.of(pattern: Pattern, givens: [Label]) -> Puzzle? {
   require givens.size == pattern.creases.size
   claim never panics except ["deep recursion"]
+  claim terminates
   claim if result is some(puzzle) {
     identical(puzzle.pattern, pattern) and puzzle.givens == givens
   }

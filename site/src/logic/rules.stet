@@ -121,6 +121,8 @@ pub fn relabeled(labels: [Label], at: Int, label: Label) -> List<Label> {
 pub fn can_obey(wedges: [Int], labels: [Label]) -> Bool {
   require wedges.size == labels.size
   claim never panics except ["deep recursion"]
+  claim terminates
+  decreases labels.count(it => it == :blank)
   claim result == any full: List<Label> { extends(full, labels) and obeys(wedges, full) }
 
   at = labels.find(:blank) else return obeys(wedges, labels)

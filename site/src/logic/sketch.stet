@@ -21,7 +21,13 @@ pub spec fn is_meeting(strokes: [Stroke], spot: Spot) -> Bool {
 
 // The strokes of a pattern, each of which is kept in both directions.
 pub type Sketch { pub readonly size: Int, pub readonly strokes: Set<Stroke> }
-  claim every stroke in @strokes { @strokes.has(stroke.reversed()) }
+  claim every stroke in @strokes {
+    any back in @strokes {
+      back.direction == stroke.direction.opposite()
+        and back.from.x == stroke.from.x + stroke.direction.dx
+        and back.from.y == stroke.from.y + stroke.direction.dy
+    }
+  }
 
 pub spec fn Sketch.has(self, spot: Spot, direction: Direction) -> Bool {
   @strokes.has(Stroke { from: spot, direction })

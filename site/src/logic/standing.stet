@@ -15,6 +15,7 @@ pub fn Standing.of(wedges: [Int], labels: [Label]) -> Standing {
   require wedges.size == labels.size
   proved require flatness.are_in_one_turn(wedges)
   claim never panics except ["deep recursion"]
+  claim terminates
   claim (result == :flat) == flatness.folds_flat(wedges, labels)
   claim if result == :flat { rules.obeys(wedges, labels) }
   claim if result == :open { labels.has(:blank) }
