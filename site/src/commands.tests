@@ -17,6 +17,12 @@ test "undo and redo go a click at a time, and show where the change was" {
   expect state_of(tab, crease("C1–C2")) == "ridge"
 }
 
+test "the keyboard can redo" {
+  tab = open_tab("/")
+  for key in ["1", "ctrl+z", "ctrl+shift+z"] { tab.press(key) }
+  expect state_of(tab, crease("C1–C2")) == "ridge"
+}
+
 test "starting over keeps the pinned labels, and can be undone" {
   tab = open_tab("/")
   solve_first_napkin(tab)

@@ -13,6 +13,13 @@ pub data Drawer { sheets: List<Sheet> = [] }
 pub Drawer is Json
 
 pub fn Drawer.put(edit self, napkin: Napkin, game: Game) {
+  claim @labels_of(napkin) == game.labels and @latest() == napkin
+
+  // Saving one napkin never costs the player their work on another.
+  claim every other: Napkin {
+    other == napkin or @labels_of(other) == (old self).labels_of(other)
+  }
+
   @sheets.retain(sheet => sheet.napkin != napkin)
   @sheets.push(Sheet { napkin, labels: game.labels, is_solved: game.is_solved() })
 }

@@ -87,3 +87,107 @@ test "a hint is withdrawn when another tab changes the labels" {
   second.click(crease("C1–C2"))
   expect first.is_visible("Hint")
 }
+
+type Position = Int where 0 <= it < 12
+
+type Move =
+  | click(Position)
+  | right_click(Position)
+  | click_in_other_tab(Position)
+  | undo
+  | redo
+  | start_over
+  | reload
+  | look_at_next
+
+type Moves = List<Move> where it.size <= 12
+
+// The first napkin's labels as letters, with capitals for those that are pinned.
+const start = "...VV.R.R..."
+const answer = "vrrVVvRvRrvr"
+
+fn letters_shown(tab: test_tabs.BrowserTab) -> Text {
+  steps.creases_shown(tab)
+    .map(words => match words.cut_text(": ").1 else "" {
+      "blank" => "."
+      "ridge" => "r"
+      "valley" => "v"
+      "ridge, pinned" => "R"
+      "valley, pinned" => "V"
+      else => "?"
+    })
+    .join("")
+}
+
+data Model { labels: Text = start, past: List<Text> = [], future: List<Text> = [] }
+
+fn Model.change_to(edit self, labels: Str) {
+  if labels == @labels { return }
+  @past.push(@labels)
+  @future.clear()
+  @labels = labels
+}
+
+// `cycle` has the letters in the order that this kind of click goes through them.
+fn Model.clicked(self, at: Int, cycle: Str) -> Text {
+  now = cycle.find(@labels[at]) else return @labels
+  if @labels == answer {
+    @labels
+  } else {
+    "{@labels[..at]}{Char(cycle[(now + 1) % 3])}{@labels[at + 1..]}"
+  }
+}
+
+test "two tabs agree with a plain model of clicks, undo and saving" (moves: Moves) {
+  set_time_limit(120s)
+  (tab, other) = (open_tab("/"), open_tab("/"))
+  var model = Model {}
+  for move in moves {
+    match move {
+      :click(at) => {
+        tab.click(steps.crease_at(at))
+        model.change_to(model.clicked(at, ".rv"))
+      }
+      :right_click(at) => {
+        tab.right_click(steps.crease_at(at))
+        model.change_to(model.clicked(at, ".vr"))
+      }
+      :click_in_other_tab(at) => {
+        other.click(steps.crease_at(at))
+        labels = model.clicked(at, ".rv")
+        if labels != model.labels { model = Model { labels } }
+      }
+      :undo => {
+        tab.press("ctrl+z")
+        if model.past.pop() is some(labels) {
+          model.future.push(replace(edit model.labels, labels))
+        }
+      }
+      :redo => {
+        tab.press("ctrl+shift+z")
+        if model.future.pop() is some(labels) {
+          model.past.push(replace(edit model.labels, labels))
+        }
+      }
+      :start_over => {
+        if model.labels != start { tab.click("Start over") }
+        model.change_to(start)
+      }
+      :reload => {
+        tab.reload()
+        model = Model { labels: model.labels }
+      }
+      :look_at_next => {
+        tab.click("Next napkin")
+        tab.click("Previous napkin")
+        model = Model { labels: model.labels }
+      }
+    }
+
+    expect letters_shown(tab) == model.labels and letters_shown(other) == model.labels
+    expect tab.is_disabled("Undo") == model.past.is_empty()
+    expect tab.is_disabled("Redo") == model.future.is_empty()
+    expect tab.is_disabled("Start over") == (model.labels == start)
+    expect progress(tab).starts_with("{model.labels.bytes.count(it => it == '.')} crease")
+  }
+}

@@ -9,6 +9,8 @@ pub const first_valleys: List<Text> = ["C1–C2", "A3–B3", "B3–B5", "C4–E4
 
 pub fn crease(name: Str) -> Text { css(".board .crease[aria-label^='{name}:']") }
 
+pub fn crease_at(position: Int) -> Text { css(".board > :nth-child({position + 1} of .crease)") }
+
 pub fn point(name: Str) -> Text { css(".point[aria-label^='Point {name}:']") }
 
 // What a screen reader is told about a crease or a point, after its name.
@@ -19,10 +21,9 @@ pub fn state_of(tab: BrowserTab, target: Str) -> Text {
 
 // Every crease on the napkin, in the order that they're drawn, as in "C2–D3: valley, pinned".
 pub fn creases_shown(tab: BrowserTab) -> List<Text> {
-  List.filled_by(
-    tab.count(css(".board .crease")),
-    at => tab.name_of(css(".board > :nth-child({at + 1} of .crease)")),
-  )
+  screen = tab.screen()
+  board = screen.lines().first_where(line => line.starts_with("(Napkin)")) else panic("no napkin")
+  board.split('[').list().map(control => "{control.cut(']').0}").filter(it => it.contains("–"))
 }
 
 pub fn progress(tab: BrowserTab) -> Text { tab.texts(css(".progress")).join("") }
