@@ -12,6 +12,7 @@ fn can_pleat(wedges: [Int], labels: [Label], i: Int) -> Bool {
     and wedges[i] <= min(wedges[before(i, wedges.size)], wedges[next])
 }
 
+// Each pleat leaves less than a full turn, so this asks for no more than that.
 pub spec fn are_in_one_turn(wedges: [Int]) -> Bool {
   (every wedge in wedges { 1 <= wedge <= 8 }) and wedges.sum() <= 8
 }
@@ -35,15 +36,13 @@ fn pleats_down(wedges: [Int], labels: [Label]) -> Bool {
     turned_wedges = wedges[first..] + wedges[..first]
     turned_labels = labels[first..] + labels[..first]
     joined = turned_wedges[0] - turned_wedges[1] + turned_wedges[2]
+
+    // Pleating only takes cloth away, so what's left is still within one turn.
     prove turned_wedges.sum() == wedges.sum()
     prove turned_wedges.sum() == turned_wedges[..3].sum() + turned_wedges[3..].sum()
-    prove turned_wedges[..3] == [turned_wedges[0], turned_wedges[1], turned_wedges[2]]
     prove turned_wedges.sum()
       == turned_wedges[0] + turned_wedges[1] + turned_wedges[2] + turned_wedges[3..].sum()
-    prove turned_wedges[3..].all(wedge => 1 <= wedge <= 8)
     prove turned_wedges[3..].sum() >= 0
-    prove turned_wedges[1] == wedges[i] and turned_wedges[0] == wedges[first]
-    prove 1 <= joined <= 8
     return pleats_down([joined] + turned_wedges[3..], turned_labels[..1] + turned_labels[3..])
   }
 

@@ -74,6 +74,7 @@ pub fn Game.standings(self) -> List<Standing> {
     every crease in point.creases { 0 <= crease < @labels.size }
   }
 
+  // The answer is a way to fill each point's blanks, so none of them is past saving.
   prove if extends(@puzzle.answer, @labels) {
     every point in @puzzle.pattern.points {
       extends(point.labels(@puzzle.answer), point.labels(@labels))

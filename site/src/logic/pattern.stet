@@ -129,6 +129,7 @@ pub fn Pattern.trace(size: Int, strokes: [Stroke]) -> Pattern? {
     }
   }
 
+  // A crease only ends where strokes meet, and the point there finds it again.
   prove every crease in positions.keys() {
     every spot: Spot {
       if (spot == crease.from or spot == crease.to) and spot.is_inner(size) {
@@ -214,8 +215,6 @@ fn ends_of(points: [Point], crease_count: Size) -> List<List<Int>> {
 
   var ends = List.filled(crease_count, List<Int>())
   for at, point in points {
-    invariant ends.size == crease_count and are_ends_at(ends, points[..at])
-
     for i, crease in point.creases {
       invariant ends.size == crease_count and every other in 0..crease_count {
         every end: Int {

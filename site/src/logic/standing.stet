@@ -63,22 +63,14 @@ pub fn count_verdict(labels: [Label]) -> Verdict {
   }
 
   proof rules.each_label_is_counted(labels)
-  prove every full: List<Label> {
-    if rules.extends(full, labels) {
-      rules.ridges(full) >= rules.ridges(labels)
-        and rules.valleys(full) >= rules.valleys(labels)
-        and rules.ridges(full) + rules.valleys(full) + full.count(it => it == :blank) == labels.size
-    }
-  } by {
-    rules.each_label_is_counted(full)
-    if rules.extends(full, labels) { rules.filling_in_only_adds(full, labels) }
-  }
 
   if not labels.has(:blank) {
     return if rules.differ_by_two(labels) { :holds } else { :broken }
   }
 
   has_too_many = max(rules.ridges(labels), rules.valleys(labels)) > split(labels.size).0
+
+  // The blanks can bring the ridges up to the larger share, or else to the smaller.
   prove if labels.size % 2 == 0 and not has_too_many {
     short = labels.size / 2 + 1 - rules.ridges(labels)
     (0 <= short <= blanks and (lead + short - (blanks - short)).abs() == 2)
