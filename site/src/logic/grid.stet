@@ -26,7 +26,11 @@ claim every direction: Direction {
     and direction.dx + direction.dy == stretch * next.dy
 }
 
-pub fn Direction.opposite(self) -> Direction { @turned(4) }
+pub fn Direction.opposite(self) -> Direction {
+  claim result.dx == -@dx and result.dy == -@dy
+
+  @turned(4)
+}
 
 // Whether these go clockwise from north, with none of them twice.
 pub spec fn are_clockwise(directions: [Direction]) -> Bool {
