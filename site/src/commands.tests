@@ -47,6 +47,14 @@ test "the first napkin can be finished with the keyboard alone" {
   expect progress(tab) == "0 creases left · 4 of 4 points flat"
 }
 
+test "up and down go to the nearest point, and left and right go in reading order" {
+  tab = open_tab("/")
+  for (key, name) in [("down", "C4"), ("left", "D3"), ("up", "C2"), ("right", "B3")] {
+    tab.press(key)
+    expect tab.texts(css(".close-up h2")) == ["Point {name}"]
+  }
+}
+
 test "an arrow key on the tabs changes the napkin, and doesn't move the close-up too" {
   tab = open_tab("/")
   tab.press_in(css("[role=tab][aria-selected=true]"), "right")

@@ -26,6 +26,12 @@ pub fn creases_shown(tab: BrowserTab) -> List<Text> {
   board.split('[').list().map(control => "{control.cut(']').0}").filter(it => it.contains("–"))
 }
 
+// Reads an attribute such as "matrix(0 1 -1 0 720 0)".
+pub fn numbers_in(text: Str?, prefix: Str) -> List<F64> {
+  rest = text?.strip_prefix(prefix) else panic("no {prefix}")
+  rest.replace(")", "").words().list().map(word => word.to_float() else panic("not a number"))
+}
+
 pub fn progress(tab: BrowserTab) -> Text { tab.texts(css(".progress")).join("") }
 
 pub fn solve_first_napkin(tab: BrowserTab) {

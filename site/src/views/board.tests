@@ -2,7 +2,7 @@ import test_tabs { BrowserTab, css, open_tab }
 
 import ../logic/helpers { spot_of }
 import ../making/napkin { Kind }
-import ../steps { crease, creases_shown, point, solve_first_napkin }
+import ../steps { crease, creases_shown, numbers_in, point, solve_first_napkin }
 
 with test_tabs
 
@@ -53,11 +53,6 @@ test "a crease is drawn as the label that it's said to have, with a pin only if 
 
     expect (tab.count(css("{drawn} .pin")) == 1) == state.ends_with("pinned")
   }
-}
-
-fn numbers_in(text: Str?, prefix: Str) -> List<F64> {
-  rest = text?.strip_prefix(prefix) else panic("no {prefix}")
-  rest.replace(")", "").words().list().map(word => word.to_float() else panic("not a number"))
 }
 
 // The player reads the angles off the drawing, so it has to be true to the grid at every size.

@@ -1,6 +1,6 @@
 import test_tabs { BrowserTab, css, open_tab }
 
-import ../steps { crease, point, state_of }
+import ../steps { crease, numbers_in, point, state_of }
 
 with test_tabs
 
@@ -134,5 +134,29 @@ test "the note that the two rules clash shows only while neither has a cross" {
   for _ in 0..2 {
     tab.click(crease("A2–C2"))
     expect verdicts(tab).has("broken") and tab.count(css(".trouble")) == 0
+  }
+}
+
+// Each heading is in tenths, east and south.
+test "each of eight creases in the close-up is named and drawn as the one that it stands for" {
+  tab = open_tab("/?napkin=luncheon-10")
+  tab.click(point("D4"))
+  for i, (words, name, heading) in [
+    ("north", "D2–D4", (0.0, -10.0)),
+    ("northeast", "E3–D4", (7.0, -7.0)),
+    ("east", "D4–F4", (10.0, 0.0)),
+    ("southeast", "D4–E5", (7.0, 7.0)),
+    ("south", "D4–D6", (0.0, 10.0)),
+    ("southwest", "D4–C5", (-7.0, 7.0)),
+    ("west", "B4–D4", (-10.0, 0.0)),
+    ("northwest", "C3–D4", (-7.0, -7.0)),
+  ] {
+    spoke = css(".disc .crease[aria-label^='Crease {i + 1}, {words}:']")
+    [cos, sin, ..] =
+      numbers_in(tab.attribute(spoke, "transform"), "matrix(") else panic("not a matrix")
+    expect ((cos * 10.0).round(), (sin * 10.0).round()) == heading
+    tab.click(spoke)
+    state = if words == "southwest" { "ridge, pinned" } else { "ridge" }
+    expect state_of(tab, spoke) == state and state_of(tab, crease(name)) == state
   }
 }

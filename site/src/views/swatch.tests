@@ -25,6 +25,12 @@ test "a point folds itself once it lies flat, and stops showing when it doesn't"
   expect tab.count(css(".swatch")) == 0
 }
 
+test "the open swatch has its one ridge to the west, as the point does" {
+  tab = flatten_first_point()
+  tab.type(slider, "0")
+  expect tab.count(css(".swatch .ridge .thread[d^='M0 0L-200.0 ']")) == 2
+}
+
 test "the slider takes over in the middle of a fold" {
   tab = flatten_first_point()
   wait(800ms)

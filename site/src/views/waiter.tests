@@ -18,6 +18,13 @@ test "a hint explains a step, marks its crease, and labels it only if asked" {
   expect remark(tab).ends_with("the other two creases there must match: D3–C4 is a ridge.")
 }
 
+test "the close-up moves to the point that a hint speaks of" {
+  tab = open_tab("/")
+  for key in "1 1 4 h".words() { tab.press(key) }
+  expect remark(tab).starts_with("The narrow wedge at B3 ")
+  expect tab.texts(css(".close-up h2")) == ["Point B3"]
+}
+
 test "a hint at a point with no narrow wedge gives the count" {
   tab = open_tab("/?napkin=luncheon-3")
   tab.click(point("D6"))
