@@ -98,9 +98,14 @@ test "where a hint says that the other label breaks a rule, following it up does
   expect dead_ends > 0
 }
 
+// This takes one forced step at a time, as a player would. The claims about `suppose` say nothing
+// of what follows from a wrong label, so it doesn't use that, or the loop behind it.
 fn followed_up(game: Game, crease: Int, label: rules.Label) -> Game {
   var then = game
   then.label(crease, label)
-  then.restore(deduction.settle(then.puzzle.pattern, then.labels))
-  then
+  loop {
+    steps = then.puzzle.pattern.points.filter_map(point => deduction.forced_at(point, then.labels))
+    step = steps.first() else return then
+    then.label(step.crease, step.label)
+  }
 }
