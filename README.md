@@ -29,6 +29,7 @@ It's written in Stet, whose pages are experimental. It has only been tried in Ch
    dinner size, it's enough to look at one point at a time. A banquet napkin also needs a crease to
    be tried both ways, to see which of them leads to a broken rule.
 5. The page claims flatness only around single points, and never for the whole napkin.
+6. A kind and a number always give the same napkin, since addresses and saved labels rely on that.
 
 The two crease rules don't quite guarantee that a point folds flat. With wedges of 45°, 45°, 135°
 and 135°, for one, they allow a labeling whose cloth would pass through itself. The page says that
@@ -37,28 +38,61 @@ answer.
 
 ## What's proved
 
-These hold for calls that return. It isn't proved that the code never panics, or that it ends.
+The proofs are about values, and stop where the page begins: none says what's drawn, or what a click
+does.
 
+**Points and wedges**
+- A pattern has a point just where its lines meet inside the cloth, with just the lines that meet
+  there. A crease is counted at each of its inner ends, as the same crease.
+- A point has as many wedges as creases, and each crease leaves it in the direction that's listed.
+  The wedges are whole steps of 45° from one crease to the next, and make one full turn.
+
+**Puzzles**
 - The check of a labeled point means just rules 1 and 2.
-- Deduction never adds a label that some answer would contradict, so a puzzle has exactly one
-  answer.
-- That answer obeys both rules, and passes the flatness check, at each of the pattern's points. This
-  is because every puzzle is checked as it's made, and one that fails is thrown away.
-- A starting label can't be changed, even by damaged saved data.
+- Deduction never adds a label that some answer would contradict. So just one labeling keeps a
+  puzzle's starting labels and obeys both rules at every point.
+- That answer passes the flatness check at each point, and at most a third of the creases are
+  labeled at the start. These, and that there's an answer at all, are checked on every puzzle as
+  it's made, and one that fails is thrown away. The proof is that none gets round the checks.
+
+**Play**
+- A starting label can't be changed, even by damaged saved data. Earlier labels that fit the napkin
+  are put back just as they were.
 - A game counts as solved just when its labels are the answer.
-- A point is judged to break a rule just when no way of filling its blanks obeys both.
+- A point is judged to break a rule just when no way of filling its blanks obeys both. No point is
+  judged broken or jammed while the player's labels are right, and a napkin that's full but wrong
+  always has a broken one.
+- The close-up's verdict on each rule is right. The count is broken just when no way of filling the
+  blanks leaves it two apart, and the wedge rule just when a narrow wedge has two of a kind.
+- Putting one napkin's labels in the saved list leaves every other napkin's as they were.
+
+**Hints**
 - A hint always has the answer's label, for a crease that doesn't have it yet, and there's a hint
   until the napkin is solved.
+- It points out a slip just when the player has made one. If it names a point, that point does force
+  the label. If it's a trial, no single point helps, and the page's own deduction from the other
+  label reaches a broken point. That a player gets there too, by forced steps, is only tested.
+
+Deduction, checking a puzzle, judging its points and finding a hint always end, and never panic,
+unless they run out of stack or memory. That takes it that they're given a label for each crease,
+and a point that exists, which is checked at run time where it isn't proved. The other claims hold
+for calls that return. It isn't proved that designing a napkin ends, or that it or the page never
+panics.
 
 ## What's only tested
 
-- That all 400 napkins can be made, with as few labels and as hard as rule 4 says.
-- Finding the points and wedges from the lines. A test works them out again from the creases' ends,
-  in degrees, and checks both rules on all 400.
-- That the flatness check is right. It's compared with trying every stack of layers for four and six
-  creases, and with the known count for eight.
-- The reasons that hints give, and the close-up's tick or cross for each rule.
-- What the page draws and says, and its clicks, keys, undo and saving.
+- That all 400 napkins can be made, are as hard as rule 4 says, and never need a hint that just
+  reads the answer. Both rules are checked again on each, from the creases' ends and in degrees.
+- Rule 6. All 400 are compared with their fingerprints, and twelve of them as the page draws them.
+- That lines never cross in the middle of a square, and that no point is listed twice.
+- That the flatness check is right. It's compared with trying every stack of layers for each point
+  with four or six creases, and with the known count for eight.
+- Which of the two rules a hint credits, on every kind of point with every labeling.
+- Rule 5. Each sentence about folding or flatness has to be on a list in wording.tests, on each of
+  the screens that it visits.
+- What the page draws and says: each point's sign, each crease's place and label, the close-up, the
+  hints and the help. Colors and dashes aren't tested.
+- Clicks, keys, undo, and saving in the browser. Two tabs are compared with a plain model.
 
 The shading and the folding swatch are illustrations. The swatch's wedges are stiff, so where six or
 eight creases meet, one may clip another that real cloth would bend to get past.
@@ -67,14 +101,15 @@ eight creases meet, one may clip another that real cloth would bend to get past.
 
 | In site/src | What it has |
 |-|-|
-| logic/ | The rules, deduction, puzzles, games and hints, with all the claims |
+| logic/ | The rules, deduction, puzzles, games and hints, with most of the claims |
 | making/ | Designing patterns and choosing their starting labels, from a seed |
 | pictures/ | The geometry of the shading and of the folding swatch |
 | play.stet, drawer.stet, commands.stet | The page's state, what's saved, and the keys |
 | app.stet, views/ | The markup, with a style sheet beside each file |
 
-A change to making/ can change which napkin a number gives. Saved labels that don't fit are then
-dropped, and the page tests' answers have to be worked out again.
+A change to making/, to deduction or to the order of a pattern's creases can change which napkin a
+number gives, and the tests then fail on making/published.txt. Mend the code and not that file, or
+players' addresses and saved labels would point at other napkins.
 
 The page uses Stet's look, icons, tabs, dialog, toasts, tooltips, shortcuts and undo. It leaves out
 extra/zoomable, whose double click and arrow keys are needed here for labeling and moving. The
