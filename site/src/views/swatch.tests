@@ -44,3 +44,17 @@ test "an arrow key on the slider doesn't move the close-up away" {
   tab.press_in(slider, "left")
   expect tab.texts(css(".close-up h2")) == ["Point C2"]
 }
+
+// With three valleys, the cloth's face is folded inward, so only its green back can be on top.
+test "a cross of three valleys ends up with its back outward" {
+  tab = open_tab("/?napkin=luncheon-5")
+  tab.click(steps.point("D3"))
+  for i, label in ["valley", "valley", "valley", "ridge"] {
+    spoke = css(".disc .crease[aria-label^='Crease {i + 1},']")
+    while not steps.state_of(tab, spoke).starts_with(label) { tab.click(spoke) }
+  }
+
+  expect tab.texts(css(".wedge")) == ["90°", "90°", "90°", "90°"]
+  tab.type(slider, each("70", "85", "100"))
+  expect tab.count(css(".swatch polygon:last-of-type[fill^='hsl(152 ']")) == 1
+}
