@@ -1,5 +1,7 @@
+import ../logic/flatness
 import ../logic/grid { Direction }
-import ../logic/helpers { labels_of }
+import ../logic/helpers { all_labelings, foldable_points, labels_of }
+import ../logic/rules { Label }
 
 fn frames_of(labels: Str) -> List<folding.Tips> {
   folding.motion(
@@ -21,4 +23,40 @@ test "folded layers are painted from the bottom of the stack, and every other on
     == [(3, true), (0, false), (1, true), (2, false)]
   downward = leaves_of(frames_of("RVRR").last() else panic("no frames"))
   expect downward.map(leaf => leaf.wedge) == [2, 1, 0, 3]
+}
+
+// Every swatch that the page can show at a point with this many creases.
+fn swatches(creases: Size) -> List<(List<Label>, List<folding.Tips>)> {
+  foldable_points().filter(point => point.wedges.size == creases).flat_map(point => {
+    all_labelings(creases)
+      .filter(labels => flatness.folds_flat(point.wedges, labels))
+      .map(labels => (labels, folding.motion(point.directions, labels)))
+  })
+}
+
+// A ridge turns the cloth's face outward, and the commoner kind of crease wins. With more than four
+// creases, one stiff flap can end up outside another that it should be tucked into.
+test "a folded swatch of four creases has its face outward just if most of them are ridges" {
+  for (labels, frames) in swatches(4) {
+    top = leaves_of(frames[frames.size - 1])[labels.size - 1]
+    expect top.is_face_up == (rules.ridges(labels) > rules.valleys(labels))
+  }
+}
+
+// Two wedges that share a crease overlap in the picture just when one of them is turned over.
+test "all through every fold, a ridge hides the cloth's back and a valley hides its face" {
+  set_time_limit(120s)
+  for (labels, frames) in swatches(each(4, 6, 8)) {
+    for moment in 0..frames.size by 8 {
+      leaves = leaves_of(frames[moment])
+      for depth, front in leaves {
+        for back in leaves[..depth].filter(it => it.is_face_up != front.is_face_up) {
+          for (first, second) in [(back.wedge, front.wedge), (front.wedge, back.wedge)] {
+            if (first + 1) % labels.size != second { continue }
+            expect labels[second] == if front.is_face_up { :ridge } else { :valley }
+          }
+        }
+      }
+    }
+  }
 }
