@@ -1,7 +1,7 @@
 // Turns one moment of a fold into flat shapes to paint, from back to front.
 import vectors { vec2, vec3 }
 
-import ../logic/rules
+import ../logic/rules { Label }
 import ./folding { Vector }
 
 pub type Place = vectors.Vec2<F64>
@@ -37,25 +37,42 @@ fn Sector.lead_over(self, other: Sector) -> F64 {
 
 fn Sector.covers(self, other: Sector) -> Bool { @lead_over(other) - other.lead_over(self) > 0.0001 }
 
+fn Sector.normal(self) -> Vector { @from.cross(@to).normalize_or_zero() }
+
+fn Sector.is_face_up(self) -> Bool { @normal().z > 0.0 }
+
+// Whether the crease between two sectors folds this one over the other. Once a crease has closed,
+// their depths are too close to tell, but its label still does.
+fn Sector.is_folded_over(self, other: Sector, labels: [Label]) -> Bool {
+  if @is_face_up() == other.is_face_up() { return false }
+  label = if @is_face_up() { Label.ridge } else { Label.valley }
+  (rules.after(other.wedge, labels.size) == @wedge and labels[@wedge] == label)
+    or (rules.after(@wedge, labels.size) == other.wedge and labels[other.wedge] == label)
+}
+
+// How many of the others this sector hides: first by their creases' labels, and then by depth.
+fn Sector.hides(self, others: [Sector], labels: [Label]) -> (Int, Int) {
+  (others.count(other => @is_folded_over(other, labels)), others.count(other => @covers(other)))
+}
+
 fn Sector.leaf(self) -> Leaf {
-  normal = @from.cross(@to).normalize_or_zero()
   Leaf {
     wedge: @wedge,
     rim: @rim().map(spot => spot.xy()),
-    is_face_up: normal.z > 0.0,
-    brightness: normal.dot(vec3(-0.36, -0.48, 0.8)).abs(),
+    is_face_up: @is_face_up(),
+    brightness: @normal().dot(vec3(-0.36, -0.48, 0.8)).abs(),
   }
 }
 
-pub fn leaves_of(tips: [Vector]) -> List<Leaf> {
+pub fn leaves_of(tips: [Vector], labels: [Label]) -> List<Leaf> {
   var unpainted = List.filled_by(tips.size, wedge => {
     Sector { wedge, from: as_seen(tips[wedge]), to: as_seen(tips[rules.after(wedge, tips.size)]) }
   })
 
   var painted = List<Leaf>()
   loop {
-    covered = unpainted.map(sector => unpainted.count(other => sector.covers(other)))
-    hindmost = covered.find_where(count => count == covered.min()) else return painted
+    hidden = unpainted.map(sector => sector.hides(unpainted, labels))
+    hindmost = hidden.find_where(counts => counts == hidden.min()) else return painted
     painted.push(unpainted.remove(hindmost).leaf())
   }
 }

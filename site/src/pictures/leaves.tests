@@ -11,17 +11,17 @@ fn frames_of(labels: Str) -> List<folding.Tips> {
 }
 
 test "open cloth is all face up, with north at the top" {
-  leaves = leaves_of(frames_of("VRVV")[0])
+  leaves = leaves_of(frames_of("VRVV")[0], labels_of("VRVV"))
   expect leaves.all(leaf => leaf.is_face_up) and leaves[0].rim[0].y < -0.5
 }
 
 // Wedge 3 stays on the table. The valley lays wedge 0 on it, the ridge pleats wedge 1 back on top
 // of that, and wedge 2 closes over them all.
 test "folded layers are painted from the bottom of the stack, and every other one is turned over" {
-  upward = leaves_of(frames_of("VRVV").last() else panic("no frames"))
+  upward = leaves_of(frames_of("VRVV").last() else panic("no frames"), labels_of("VRVV"))
   expect upward.map(leaf => (leaf.wedge, leaf.is_face_up))
     == [(3, true), (0, false), (1, true), (2, false)]
-  downward = leaves_of(frames_of("RVRR").last() else panic("no frames"))
+  downward = leaves_of(frames_of("RVRR").last() else panic("no frames"), labels_of("RVRR"))
   expect downward.map(leaf => leaf.wedge) == [2, 1, 0, 3]
 }
 
@@ -38,7 +38,7 @@ fn swatches(creases: Size) -> List<(List<Label>, List<folding.Tips>)> {
 // creases, one stiff flap can end up outside another that it should be tucked into.
 test "a folded swatch of four creases has its face outward just if most of them are ridges" {
   for (labels, frames) in swatches(4) {
-    top = leaves_of(frames[frames.size - 1])[labels.size - 1]
+    top = leaves_of(frames[frames.size - 1], labels)[labels.size - 1]
     expect top.is_face_up == (rules.ridges(labels) > rules.valleys(labels))
   }
 }
@@ -48,7 +48,7 @@ test "all through every fold, a ridge hides the cloth's back and a valley hides 
   set_time_limit(120s)
   for (labels, frames) in swatches(each(4, 6, 8)) {
     for moment in 0..frames.size by 8 {
-      leaves = leaves_of(frames[moment])
+      leaves = leaves_of(frames[moment], labels)
       for depth, front in leaves {
         for back in leaves[..depth].filter(it => it.is_face_up != front.is_face_up) {
           for (first, second) in [(back.wedge, front.wedge), (front.wedge, back.wedge)] {

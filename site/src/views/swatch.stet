@@ -28,7 +28,7 @@ pub view Swatch(directions: [Direction], labels: [Label]) {
   }
 
   last = @frames.size - 1
-  shown = leaves_of(@frames[(F64(last) * @percent / 100.0).to_int_clamped(0, last)])
+  shown = leaves_of(@frames[(F64(last) * @percent / 100.0).to_int_clamped(0, last)], labels)
   (middle, span) = frame_round(shown)
 
   // The picture closes in as the cloth gets smaller, but not all the way, so it's seen to shrink.
