@@ -73,3 +73,15 @@ test "keys don't reach the napkin while the help is open" {
   tab.press("1")
   expect state_of(tab, crease("C1–C2")) == "ridge"
 }
+
+fn hold(tab: test_tabs.BrowserTab, key: Str, repeats: Int) {
+  tab.key_down(key)
+  for _ in 0..repeats { tab.key_repeat(key) }
+  tab.key_up(key)
+}
+
+test "holding H gives one hint, and doesn't solve the napkin" {
+  tab = open_tab("/")
+  hold(tab, "h", 20)
+  expect progress(tab) == "8 creases left · 0 of 4 points flat" and tab.is_visible("Label it")
+}
