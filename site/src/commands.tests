@@ -85,3 +85,40 @@ test "holding H gives one hint, and doesn't solve the napkin" {
   hold(tab, "h", 20)
   expect progress(tab) == "8 creases left · 0 of 4 points flat" and tab.is_visible("Label it")
 }
+
+// The napkin that's showing, its labels, and whether a hint is on offer.
+fn game_shown(tab: test_tabs.BrowserTab) -> List<Text> {
+  [napkin_name(tab)] + steps.creases_shown(tab) + tab.texts(css(".toolbar .primary"))
+}
+
+// This tries each shortcut but undo and redo, and each control that can label a crease.
+test "a key that's held does no more to the game than one press" {
+  set_time_limit(120s)
+  shortcuts =
+    all_keys().filter(it => it.id is not :undo | :redo).map(it => ("Next napkin", it.keys))
+  controls = ["Hint", "Crease 1, north: blank", "C1–C2: blank"]
+  presses = shortcuts + controls.flat_map(it => [(it, "enter"), (it, "space")])
+  (control, key) = presses[each(0..presses.size)]
+  (pressed, held) = (open_tab("/"), open_tab("/", browser: "other"))
+  pressed.press_in(control, key)
+  held.focus(control)
+  hold(held, key, 4)
+  expect game_shown(held) == game_shown(pressed)
+}
+
+test "an arrow key that's held goes on from point to point" {
+  tab = open_tab("/")
+  hold(tab, "right", 2)
+  expect tab.texts(css(".close-up h2")) == ["Point C4"]
+}
+
+test "undo and redo go on while their keys are held" {
+  tab = open_tab("/")
+  for name in ["A2–C2", "D1–D3", "C4–C5"] { tab.click(crease(name)) }
+  tab.key_down("ctrl")
+  hold(tab, "z", 2)
+  expect progress(tab).starts_with("8 creases")
+  tab.key_down("shift")
+  hold(tab, "z", 2)
+  expect progress(tab).starts_with("5 creases")
+}
