@@ -16,7 +16,7 @@ view Page() {
 
   <main
     class="dark"
-    on.keydown={commands.run(@listener.press(event, commands.all_keys()) else return)}
+    on.keydown={commands.run(@listener.press(event, commands.all_keys()) else return, event.repeat)}
   >
     <header>
       <hgroup>

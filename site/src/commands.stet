@@ -28,7 +28,14 @@ pub fn all_keys() -> List<shortcuts.Command<Command>> {
   named_keys() + arrows + List.filled_by(8, i => bind(:cycle_spoke(i), "Crease {i + 1}", "{i + 1}"))
 }
 
-pub fn run(command: Command) {
+// Whether a command runs again while its key is held. Hints that did would give the napkin away.
+table repeats(command: Command) -> Bool {
+  :undo or :redo or :move(_) => true
+  :hint or :cycle_spoke(_)   => false
+}
+
+pub fn run(command: Command, is_repeat: Bool) {
+  if is_repeat and not repeats(command) { return }
   match command {
     :undo => play.undo_step()
     :redo => play.redo_step()

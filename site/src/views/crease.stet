@@ -33,8 +33,8 @@ pub view CreaseButton(
     aria-label="{name}: {label.name}{if is_given { ", pinned" } else { "" }}"
     on.click={play.cycle(crease, is_backward: event.shift)}
     on.contextmenu.prevent={play.cycle(crease, is_backward: true)}
-    on.keydown.enter={play.cycle(crease)}
-    on.keydown.space.prevent={play.cycle(crease)}
+    on.keydown.enter={if not event.repeat { play.cycle(crease) }}
+    on.keydown.space.prevent={if not event.repeat { play.cycle(crease) }}
   >
     <path class="click-area" d={click_area(length)}/>
     <path class="glow" d="M0 0H{length}"/>
