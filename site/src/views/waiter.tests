@@ -97,3 +97,10 @@ test "the legend draws a ridge and a valley as the napkin does" {
   label = each("ridge", "valley")
   expect tab.texts(css(".legend li:has(.{label} > .thread)")) == [label]
 }
+
+test "a double click on the last hint leaves the finished napkin on the table" {
+  tab = open_tab("/")
+  for _ in 0..15 { tab.press("h") }
+  tab.double_click("Label it")
+  expect napkin_name(tab) == "Cocktail No. 1" and remark(tab).starts_with("Impeccable.")
+}
