@@ -1,0 +1,39 @@
+import test_tabs { BrowserTab, css, open_tab }
+
+import ../steps { napkin_name }
+
+with test_tabs
+
+const main_button = ".toolbar .primary"
+
+// The first napkin takes sixteen presses of H: one to offer each hint, and one to take it.
+fn after_presses(count: Int) -> BrowserTab {
+  tab = open_tab("/")
+  for _ in 0..count { tab.press("h") }
+  tab
+}
+
+test "a double click either stays with one napkin, or only opens the next" {
+  set_time_limit(120s)
+  (presses, napkin, blanks, button) = each(
+    (0, 1, 7, "Hint"),
+    (1, 1, 7, "Label it"),
+    (14, 1, 0, "Another napkin"),
+    (15, 1, 0, "Another napkin"),
+    (16, 2, 16, "Hint"),
+  )
+  tab = after_presses(presses)
+  tab.double_click(css(main_button))
+  expect napkin_name(tab) == "Cocktail No. {napkin}" and tab.texts(css(main_button)) == [button]
+  expect steps.progress(tab).starts_with("{blanks} creases")
+}
+
+test "separate presses go from the last hint to the next napkin, and on to its first hint" {
+  tab = after_presses(15)
+  is_keyboard = each(false, true)
+  for button in ["Label it", "Another napkin", "Hint"] {
+    if is_keyboard { tab.press_in(button, "enter") } else { tab.click(button) }
+  }
+
+  expect napkin_name(tab) == "Cocktail No. 2" and tab.is_visible("Label it")
+}
