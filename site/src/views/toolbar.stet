@@ -5,15 +5,18 @@ import ./help { Help }
 
 pub view Toolbar() {
   var shows_help = false
+  var was_solved = false
+
+  // A double click mustn't skip the finish, or give away the next napkin's first hint.
+  fn press_main_button(click_count: Int) {
+    if click_count <= 1 { @was_solved = play.is_solved }
+    if play.is_solved != @was_solved { return }
+    if play.is_solved { play.open(play.on_table.moved(1)) } else { play.ask_for_hint() }
+  }
 
   <div class="toolbar">
     // This stays one button as its job changes, so that it keeps the keyboard's focus.
-    <button
-      class="primary"
-      on.click={
-        if play.is_solved { play.open(play.on_table.moved(1)) } else { play.ask_for_hint() }
-      }
-    >
+    <button class="primary" on.click={press_main_button(event.click_count)}>
       if play.is_solved {
         "Another napkin"
       } else if play.offered_hint is none {
