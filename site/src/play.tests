@@ -25,6 +25,13 @@ test "the page, and each kind of napkin, opens where it was left" {
   expect napkin_name(tab) == "Cocktail No. 3"
 }
 
+test "a napkin from a friend's link is still there after a look at another size" {
+  tab = open_tab("/?napkin=luncheon-7")
+  choose_kind(tab, "Cocktail")
+  choose_kind(tab, "Luncheon")
+  expect napkin_name(tab) == "Luncheon No. 7"
+}
+
 test "a napkin that's finished twice is counted once, under its own kind" {
   tab = open_tab("/")
   solve_first_napkin(tab)
