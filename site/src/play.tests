@@ -32,6 +32,54 @@ test "a napkin from a friend's link is still there after a look at another size"
   expect napkin_name(tab) == "Luncheon No. 7"
 }
 
+type Arrival = link | link_over_saved | next | previous | tab_of_its_kind | another_napkin
+type Return = bare_address | tabs | link_then_tab
+
+test "however a napkin got on the table, each way back finds it" {
+  set_time_limit(120s)
+  tab = open_tab("/")
+  match Arrival.all[each(0..Arrival.all.size)] {
+    :link => tab.visit("/?napkin=cocktail-7")
+    :link_over_saved => {
+      for _ in 0..2 { tab.click("Next napkin") }
+      tab.visit("/?napkin=cocktail-2")
+    }
+    :next => tab.click("Next napkin")
+    :previous => tab.click("Previous napkin")
+    :tab_of_its_kind => {
+      for title in ["Luncheon", "Cocktail"] { choose_kind(tab, title) }
+    }
+    :another_napkin => {
+      solve_first_napkin(tab)
+      tab.click("Another napkin")
+    }
+  }
+
+  left = napkin_name(tab)
+  match Return.all[each(0..Return.all.size)] {
+    :bare_address => tab.visit("/")
+    :tabs => {
+      for title in ["Luncheon", "Cocktail"] { choose_kind(tab, title) }
+    }
+    :link_then_tab => {
+      tab.visit("/?napkin=luncheon-7")
+      choose_kind(tab, "Cocktail")
+    }
+  }
+
+  expect napkin_name(tab) == left
+}
+
+// A tab hears of another's save a moment late.
+test "opening a napkin never writes over the labels that are saved for it" {
+  tab = open_tab("/?napkin=cocktail-2")
+  tab.store(:local, "napkins", earlier_save, is_heard: false)
+  tab.click("Previous napkin")
+  expect progress(tab).starts_with("5 creases")
+  tab.reload()
+  expect progress(tab).starts_with("5 creases")
+}
+
 test "a napkin that's finished twice is counted once, under its own kind" {
   tab = open_tab("/")
   solve_first_napkin(tab)
