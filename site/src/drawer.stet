@@ -24,6 +24,17 @@ pub fn Drawer.put(edit self, napkin: Napkin, game: Game) {
   @sheets.push(Sheet { napkin, labels: game.labels, is_solved: game.is_solved() })
 }
 
+// Makes this napkin the latest. Looking at a napkin never changes anyone's labels.
+pub fn Drawer.open(edit self, napkin: Napkin) {
+  claim @latest() == napkin and @latest_of(napkin.kind) == napkin
+  claim every other: Napkin { @labels_of(other) == (old self).labels_of(other) }
+
+  opened = @sheets.first_where(sheet => sheet.napkin == napkin)
+    else Sheet { napkin, labels: [], is_solved: false }
+  @sheets.retain(sheet => sheet.napkin != napkin)
+  @sheets.push(opened)
+}
+
 pub fn Drawer.labels_of(self, napkin: Napkin) -> List<Label> {
   @sheets.first_where(sheet => sheet.napkin == napkin)?.labels else []
 }

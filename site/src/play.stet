@@ -56,10 +56,13 @@ fn follow_other_tab() {
 
 pub fn solved_count(kind: Kind) -> Int { @saved.value.solved_count(kind) }
 
-task keep_address_current {
+// This runs as the page opens too, so a napkin from a link is remembered like any other.
+task remember_napkin {
   restart on @on_table
 
-  router.replace("?napkin={@on_table.name()}")
+  napkin = @on_table
+  router.replace("?napkin={napkin.name()}")
+  if @saved.value.latest() != napkin { @saved.change(it => it.open(napkin)) }
 }
 
 pub fn open(napkin: Napkin) {
@@ -68,7 +71,7 @@ pub fn open(napkin: Napkin) {
   @current = resume(napkin)
   @selected = 0
   @history.clear()
-  finish_change()
+  @offered_hint = none
 }
 
 pub fn open_kind(kind: Kind) {

@@ -89,6 +89,13 @@ test "a napkin that's finished twice is counted once, under its own kind" {
   expect tab.texts(css(".kind small")) == ["1 done", "6 × 6", "8 × 8", "10 × 10"]
 }
 
+test "a finished napkin is still counted after it's opened again" {
+  tab = open_tab("/")
+  solve_first_napkin(tab)
+  for button in ["Next napkin", "Previous napkin"] { tab.click(button) }
+  expect tab.texts(css(".kind small"))[0] == "1 done"
+}
+
 test "two tabs share their labels, and one can't undo the other's work" {
   (first, second) = (open_tab("/"), open_tab("/"))
   first.click(crease("A2–C2"))
