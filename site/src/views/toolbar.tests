@@ -37,3 +37,11 @@ test "separate presses go from the last hint to the next napkin, and on to its f
 
   expect napkin_name(tab) == "Cocktail No. 2" and tab.is_visible("Label it")
 }
+
+test "on a tablet, “Label it” appears just where “Hint” was" {
+  tab = open_tab("/")
+  tab.resize(1024, 1366)
+  hint = tab.bounding_box("Hint")
+  tab.click("Hint")
+  expect tab.bounding_box("Label it") == hint
+}
