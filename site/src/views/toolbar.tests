@@ -45,3 +45,17 @@ test "on a tablet, “Label it” appears just where “Hint” was" {
   tab.click("Hint")
   expect tab.bounding_box("Label it") == hint
 }
+
+// These are windows that have the card beside the napkin. The keys bring up a hint, a point that
+// breaks a rule, a slip, and a point that lies flat.
+test "whatever the card says, its buttons stay under the finger" {
+  set_time_limit(120s)
+  (width, height) = each((900, 700), (900, 1200), (1024, 768), (1280, 1024), (1366, 650))
+  tab = open_tab("/")
+  tab.resize(width, height)
+  first = tab.bounding_box(css(main_button))
+  for key in "h 1 h h 4 h".words() {
+    tab.press(key)
+    expect (tab.bounding_box(css(main_button)).y - first.y).abs() < first.height / 2.0
+  }
+}
