@@ -47,6 +47,11 @@ footer {
   color: var(--ink);
 }
 
+/* The card has room for its longest words, so that its buttons don't move as they change. */
+@media (width >= 56rem) {
+  .menu-card { min-height: min(43rem, 100dvh - 6.6rem) }
+}
+
 /* This leaves room for the cutlery. */
 @media (width >= 78rem) {
   main { column-gap: clamp(4rem, 9.5dvh, 6vw); padding-inline-start: clamp(4rem, 8.5dvh, 5.5vw) }
