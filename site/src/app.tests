@@ -81,6 +81,14 @@ test "the page fits a phone, and a tap labels the crease that's under the finger
   expect not tab.overflows_horizontally(css("html"))
 }
 
+test "in half of a wide screen, the napkin is larger than on a phone" {
+  tab = open_tab("/")
+  tab.resize(390, 800)
+  on_a_phone = tab.bounding_box(css(".board")).width
+  tab.resize(900, 1000)
+  expect tab.bounding_box(css(".board")).width > on_a_phone
+}
+
 test "clicking at random never breaks the page" {
   set_time_limit(120s)
   open_tab("/").run_random_steps(80)
