@@ -89,6 +89,18 @@ test "in half of a wide screen, the napkin is larger than on a phone" {
   expect tab.bounding_box(css(".board")).width > on_a_phone
 }
 
+test "in a window of any shape, the napkin is no narrower than the card, and the page fits" {
+  set_time_limit(120s)
+  tab = open_tab("/")
+  for width in [360, 800, 900, 1024, 1280, 1920] {
+    for height in [650, 800, 1080, 1366] {
+      tab.resize(width, height)
+      expect tab.bounding_box(css(".board")).width >= tab.bounding_box(css(".menu-card")).width
+      expect not tab.overflows_horizontally(css("html"))
+    }
+  }
+}
+
 test "clicking at random never breaks the page" {
   set_time_limit(120s)
   open_tab("/").run_random_steps(80)
