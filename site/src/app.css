@@ -1,7 +1,9 @@
-/* The napkin is as large as the window's height allows, and the card stands beside it. */
+/* The napkin is as large as the window's height allows, and never narrower than the card. */
 main {
   display: grid;
-  grid-template-columns: minmax(0, max(28rem, 100dvh - 10rem)) minmax(22rem, clamp(28rem, 52dvh, 36rem));
+  grid-template-columns:
+    minmax(0, max(28rem, 100dvh - 10rem))
+    minmax(22rem, min(clamp(28rem, 52dvh, 36rem), 38vw));
   gap: 0.75rem 2.5rem;
   place-content: start center;
   align-items: start;
