@@ -73,6 +73,13 @@ test "eight equal wedges fold flat in the 112 ways that are known" {
   expect all_labelings(8).count(labels => folds_flat([1; 8], labels)) == 112
 }
 
+test "eight equal wedges fold flat just when some stack of layers fits" {
+  set_time_limit(120s)
+  for labels in all_labelings(8) {
+    expect folds_flat([1; 8], labels) == can_stack([1; 8], labels, [])
+  }
+}
+
 test "both rules can hold at a point that doesn't fold flat" {
   expect rules.obeys([1, 1, 3, 3], labels_of("RRRV"))
   expect not folds_flat([1, 1, 3, 3], labels_of("RRRV"))
