@@ -88,12 +88,17 @@ fn Napkin.rng(self) -> Rng {
   random.stream(if @kind == :banquet { banquet_seeds[@number - 1] } else { @number }, Int(@kind))
 }
 
+// No napkin on offer takes more than 51, so only a bug could use these up.
+const most_attempts = 1000
+
 pub fn Napkin.puzzle(self) -> Puzzle {
   claim result.pattern.size == @kind.size and result.pattern.points.size >= 4
   claim result.givens.count(label => label != :blank) * 3 <= result.pattern.creases.size
 
   var rng = @rng()
-  loop {
+  for _ in 0..most_attempts {
     if @kind.attempt(edit rng) is some(puzzle) and has_few_givens(puzzle) { return puzzle }
   }
+
+  panic("no attempt made {@name()}")
 }
