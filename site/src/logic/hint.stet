@@ -94,7 +94,8 @@ fn from_one_point(game: Game, near: Int) -> Hint? {
   none
 }
 
-// How many creases would be labeled by the time this step broke a rule, or none if it never would.
+// How many creases are labeled once all that this step forces has been followed up, even past a
+// broken point. It's none if no point breaks.
 fn length_of_dead_end(game: Game, step: Step) -> Int? {
   claim (result is not none) == is_dead_end(game, step)
 
@@ -106,7 +107,7 @@ fn length_of_dead_end(game: Game, step: Step) -> Int? {
   then.count(label => label != :blank)
 }
 
-// Picks the shortest, since that's the easiest to follow.
+// Picks the one that forces the fewest labels, since that's the easiest to follow.
 fn from_a_dead_end(game: Game) -> Hint? {
   proved require is_stuck(game)
   claim if result is some(hint) { helps(game, hint.step) }
