@@ -10,15 +10,38 @@ sizes.
   point lies flat, a swatch of its cloth folds itself up.
 - **Ask for a hint,** and the head waiter explains the next step, or points out a slip.
 - **With a keyboard,** the arrows move between points, 1 to 8 label creases, and H gives a hint.
+  Only the arrows, undo and redo repeat while they're held.
 
-Your labels are kept in the browser, and the address names the napkin, so you can send it to a
-friend.
+Your labels are kept in the browser, and each size opens at the napkin that you last had there. The
+address names the napkin, so you can send it to a friend.
 
 It's written in Stet, whose pages are experimental. It has only been tried in Chromium.
 
     stet run --watch                  # serves the page, and needs Node 22.15 or later
     stet prove --thorough
     stet test --thorough --scripts
+
+## Open questions
+
+The brief doesn't settle these, so each stays as it is until its owner decides. Any change for the
+first two would put other napkins under today's numbers, against rule 6.
+
+- **Is a third of the creases "a few"?** A napkin starts with about 30% pinned, and a banquet with
+  up to 42. Fewer would need longer trials, or patterns with more narrow wedges.
+- **Are the small napkins varied enough?** Apart from turns and mirrors, the 100 cocktail napkins
+  have 8 patterns, and the other sizes 57, 83 and 99. Cocktail Nos. 39 and 79 are one puzzle, but
+  for a turn, a mirror or a swap of ridges and valleys.
+- **Should the swatch show where six or eight creases meet?** Its flaps are stiff, so at most such
+  points one clips another, and about one in five ends with the wrong side of the cloth on top. It
+  could be left out there, or made to bend. The point's verdict doesn't come from it.
+- **Should a point that jams count as a mistake?** It obeys both rules, but gets a "!" and no tick.
+  The page could go by the two rules alone, and say nothing of flatness until the finish.
+- **Should a napkin stay "done" after Start over?** Now it doesn't. Start over doesn't ask first,
+  and Undo is cleared by a reload, by opening another napkin, or by another tab's labels.
+- **Is the browser's ordinary storage safe enough?** A browser that's killed may lose its last
+  minute of labels. If one napkin's entry can't be read, every napkin starts afresh without a word,
+  and the old text is kept under "napkins.unread". A record for each napkin would mend both, but
+  would need today's saves to be moved.
 
 ## The rules that it keeps
 
@@ -64,7 +87,8 @@ does.
   always has a broken one.
 - The close-up's verdict on each rule is right. The count is broken just when no way of filling the
   blanks leaves it two apart, and the wedge rule just when a narrow wedge has two of a kind.
-- Putting one napkin's labels in the saved list leaves every other napkin's as they were.
+- Putting one napkin's labels in the saved list leaves every other napkin's as they were, and
+  marking a napkin as the latest changes no napkin's labels.
 
 **Hints**
 - A hint always has the answer's label, for a crease that doesn't have it yet, and there's a hint
@@ -81,21 +105,26 @@ panics.
 
 ## What's only tested
 
-- That all 400 napkins can be made, are as hard as rule 4 says, and never need a hint that just
-  reads the answer. Both rules are checked again on each, from the creases' ends and in degrees.
+- That all 400 napkins can be made, are settled by deduction as rule 4 says, and never need a hint
+  that just reads the answer. Both rules are checked again on each, from the creases' ends and in
+  degrees.
 - Rule 6. All 400 are compared with their fingerprints, and twelve of them as the page draws them.
 - That lines never cross in the middle of a square, and that no point is listed twice.
-- That the flatness check is right. It's compared with trying every stack of layers for each point
-  with four or six creases, and with the known count for eight.
+- That the flatness check is right. It's compared with trying every stack of layers, for each kind
+  of point and each way to label it.
 - Which of the two rules a hint credits, on every kind of point with every labeling.
 - Rule 5. Each sentence about folding or flatness has to be on a list in wording.tests, on each of
   the screens that it visits.
 - What the page draws and says: each point's sign, each crease's place and label, the close-up, the
   hints and the help. Colors and dashes aren't tested.
-- Clicks, keys, undo, and saving in the browser. Two tabs are compared with a plain model.
+- Clicks, keys, undo, the count of finished napkins, and saving in the browser. Two tabs are
+  compared with a plain model.
+- That the napkin gets its share of the window, and that the buttons stay put while the card is
+  beside it. Where the card is below it, or the window is very short, they can still shift.
+- That two wedges of a swatch overlap as the crease between them says, and that a swatch with four
+  creases ends with the right side outward.
 
-The shading and the folding swatch are illustrations. The swatch's wedges are stiff, so where six or
-eight creases meet, one may clip another that real cloth would bend to get past.
+The shading and the folding swatch are illustrations, and no rule depends on them.
 
 ## The code
 
