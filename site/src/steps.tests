@@ -50,3 +50,6 @@ pub fn open_jammed_point() -> BrowserTab {
 pub fn choose_kind(tab: BrowserTab, title: Str) { tab.click(css("[role=tab]", showing: title)) }
 
 pub fn napkin_name(tab: BrowserTab) -> Text { tab.texts(css(".napkin-name")).join("") }
+
+// What each kind's tab says under its title, such as "1 done" or "4 × 4".
+pub fn done_counts(tab: BrowserTab) -> List<Text> { tab.texts(css(".kind small")) }
