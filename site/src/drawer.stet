@@ -12,6 +12,8 @@ Sheet is Json
 pub data Drawer { sheets: List<Sheet> = [] }
 pub Drawer is Json
 
+pub fn Drawer.read(text: Str) -> Drawer? { json.try_decode<Drawer>(text) }
+
 pub fn Drawer.put(edit self, napkin: Napkin, game: Game) {
   claim @labels_of(napkin) == game.labels and @latest() == napkin
 

@@ -22,7 +22,7 @@ fn entry(kind: Str, number: Int, letters: Str, is_solved: Bool) -> Text {
     + `}`
 }
 
-fn save_of(entries: [Text]) -> Text { `{"sheets":[` + entries.join(",") + `]}` }
+fn save_of(texts: [Text]) -> Text { `{"sheets":[` + texts.join(",") + `]}` }
 
 const first_cocktail = entry("cocktail", 1, "VRRVVVRVRRVR", true)
 const second_cocktail = entry("cocktail", 2, "RVRRVVRRVVRVRVVRVRVRVVRR", true)
@@ -84,4 +84,106 @@ test "if nothing can be read, everything starts afresh, and the text is kept asi
   expect notices(tab) == 1 and tab.stored(:local, "napkins.unread") == text
   tab.reload()
   expect notices(tab) == 0 and tab.stored(:local, "napkins.unread") == text
+}
+
+// These are finished, begun, and only looked at. The last has a slip, and the first one's labels
+// happen to fit its pins.
+const entries: List<Text> = [
+  first_cocktail,
+  second_cocktail,
+  first_luncheon,
+  entry("cocktail", 4, "", false),
+  entry("cocktail", 3, "RR..V..V...R", false),
+]
+
+fn sheets_read_from(text: Str) -> List<Sheet> { Drawer.read(text)?.sheets else [] }
+
+fn sheet_of(text: Str) -> Sheet { json.try_decode<Sheet>(text) else panic("not an entry") }
+
+fn expect_others_kept(at: Int, damaged: Str) {
+  others = (entries[..at] + entries[at + 1..]).map(it => sheet_of(it))
+  found = sheets_read_from(save_of(entries[..at] + ["{damaged}"] + entries[at + 1..]))
+  for other in others.filter(it => not it.labels.is_empty()) {
+    expect found.filter(it => it.napkin == other.napkin) == [other]
+  }
+}
+
+test "whichever character of an entry is lost, changed or added, the other napkins are kept" {
+  set_time_limit(120s)
+  at = each(0..entries.size)
+  text = entries[at]
+  for place in 0..text.size {
+    for stray in ["", "x", "1", "2", "3", `"`, `{`, `}`, "[", "]", ",", `\`] {
+      expect_others_kept(at, text[..place] + stray + text[place + 1..])
+      expect_others_kept(at, text[..place] + stray + text[place..])
+    }
+  }
+}
+
+test "whatever takes the place of a stretch of an entry, the other napkins are kept" (
+  from: u8,
+  length: u8,
+  stray: Text,
+) {
+  for at, text in entries {
+    start = Int(from) % text.size
+    expect_others_kept(at, text[..start] + stray + text[min(start + length, text.size)..])
+  }
+}
+
+test "a save that's cut short keeps every entry before the cut" {
+  whole = save_of(entries)
+  for size in 0..whole.size {
+    text = whole[..size]
+    expect sheets_read_from(text) == entries.filter(it => text.contains(it)).map(it => sheet_of(it))
+  }
+}
+
+test "damage outside the entries costs no napkin" {
+  (sound, damaged) = each(("sheets", "shets"), (`},{`, `}{`), (`}]}`, `}]}}`), (`{"sheets"`, ""))
+  expect sheets_read_from(save_of(entries).replace(sound, damaged))
+    == entries.map(it => sheet_of(it))
+}
+
+// The first two can't be read. The third takes another napkin's number, and the last two have
+// labels that don't fit.
+const damaged_entries: List<Text> = [
+  first_cocktail.replace("is_solved", "is_slved"),
+  first_cocktail.replace(`"labels":[`, `"labels:{`),
+  first_cocktail.replace(`"number":1`, `"number":2`),
+  entry("cocktail", 1, "VRRVVVRVRRV", true),
+  entry("cocktail", 1, "VRRRVVRVRRVR", true),
+]
+
+type Arrival = before_opening | while_open | unheard
+
+test "however damage comes, it's told once, kept aside, and costs one napkin" with test_tabs {
+  set_time_limit(120s)
+  text = save_of([damaged_entries[each(0..damaged_entries.size)], second_cocktail, first_luncheon])
+  arrival = Arrival.all[each(0..Arrival.all.size)]
+  tab = open_with(if arrival == :before_opening { text } else { sound_save }, "/?napkin=cocktail-1")
+  if arrival != :before_opening {
+    tab.store(:local, "napkins", text, is_heard: arrival == :while_open)
+  }
+
+  if arrival == :unheard { tab.click("Start over") } else { expect notices(tab) == 1 }
+
+  expect progress(tab).starts_with("8 creases") and done_counts(tab)[0] == "1 done"
+  tab.click(steps.crease("A2–C2"))
+  expect notices(tab) == 1
+  expect_other_napkins_kept(tab)
+  expect tab.stored(:local, "napkins.unread") == text
+}
+
+test "damage that's found while storage is full is kept aside once there's room" with test_tabs {
+  tab = test_tabs.open_blank_tab()
+  tab.store(:local, "napkins", misspelled_save)
+  tab.set_storage_full(true)
+  tab.visit("/?napkin=cocktail-1")
+  tab.click(steps.crease("A2–C2"))
+  expect notices(tab) == 1 and done_counts(tab)[0] == "1 done"
+  tab.set_storage_full(false)
+  tab.click(steps.crease("A2–C2"))
+  expect notices(tab) == 1 and tab.stored(:local, "napkins.unread") == misspelled_save
+  expect_other_napkins_kept(tab)
 }

@@ -11,7 +11,7 @@ import ./logic/hint { Hint }
 import ./logic/rules { Label }
 import ./making/napkin { Kind, Napkin }
 
-live saved = storage.slot("napkins", Drawer {}, on.outside_change: follow_other_tab())
+live saved = storage.slot("napkins", Drawer {}, from_text: Drawer.read, on.outside_change: follow_other_tab())
 
 pub var on_table = opening_napkin()
 pub var current = resume(@on_table)
