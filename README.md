@@ -15,6 +15,10 @@ sizes.
 Your labels are kept in the browser, and each size opens at the napkin that you last had there. The
 address names the napkin, so you can send it to a friend.
 
+If a napkin's saved entry can't be read, that napkin starts afresh and isn't done, and the others
+keep their work. The page says so once, and keeps the damaged text in the browser's storage under
+"napkins.unread". Labels that don't fit their napkin count as damage too.
+
 It's written in Stet, whose pages are experimental. It has only been tried in Chromium.
 
     stet run --watch                  # serves the page, and needs Node 22.15 or later

@@ -48,3 +48,6 @@ body {
 
 /* In their usual corner, toasts would cover the buttons. */
 .toasts { --toasts-inset: 0.75rem 0.75rem auto auto }
+
+/* A warning stays until it's dismissed, so it covers the title and not the tabs. */
+.toasts:has([data-kind="warning"]) { --toasts-inset: 0.75rem auto auto 0.75rem }

@@ -2,17 +2,96 @@
 import json { Json }
 
 import ./logic/game { Game }
-import ./logic/rules { Label }
+import ./logic/puzzle { Puzzle }
+import ./logic/rules { Label, extends }
 import ./making/napkin { Kind, Napkin }
 
 data Sheet { napkin: Napkin, labels: List<Label>, is_solved: Bool }
 Sheet is Json
 
-// There's one sheet for each napkin that has been opened, with the latest last.
-pub data Drawer { sheets: List<Sheet> = [] }
-pub Drawer is Json
+// There's one sheet for each napkin that has been opened, with the latest last. `is_salvaged` says
+// that they're what could be read of a damaged text.
+pub data Drawer { sheets: List<Sheet> = [], is_salvaged: Bool = false }
 
-pub fn Drawer.read(text: Str) -> Drawer? { json.try_decode<Drawer>(text) }
+// A drawer is mended before it's saved, so that mark is never written. It can't be skipped, though,
+// or the slot would see nothing to save in a mended drawer, and would leave the damaged text there.
+pub Drawer is Json { omits_defaults = true }
+
+// Reads every sheet that can be read, however damaged the rest of the text is.
+pub fn Drawer.read(text: Str) -> Drawer {
+  whole = json.try_decode<Drawer>(text)?.sheets
+  found = if whole is some(sheets) and not sheets.is_empty() { sheets } else { sheets_in(text) }
+  kept = one_for_each_napkin(found)
+  Drawer { sheets: kept, is_salvaged: whole != kept }
+}
+
+// A sheet is an object with just one other inside it. Finding it by its own four braces means that
+// a stray quote or bracket in one sheet can't hide the next.
+fn sheets_in(text: Str) -> List<Sheet> {
+  var sheets = List<Sheet>(), braces = List<Int>()
+  for at, byte in text.bytes {
+    if byte is not '{' | '}' { continue }
+    braces.push(at)
+    if byte != '}' or braces.size < 4 { continue }
+    start = braces[braces.size - 4]
+    if json.try_decode<Sheet>(text[start..=at]) is some(sheet) { sheets.push(sheet) }
+  }
+
+  sheets
+}
+
+// Damage to a number can give a napkin a second sheet, which mustn't take the place of its own.
+fn one_for_each_napkin(sheets: [Sheet]) -> List<Sheet> {
+  var kept = List<Sheet>()
+  for sheet in sheets {
+    if kept.find_where(it => it.napkin == sheet.napkin) is some(rival) {
+      puzzle = sheet.napkin.puzzle()
+      if sheet.likeness_to(puzzle) <= kept[rival].likeness_to(puzzle) { continue }
+      _ = kept.remove(rival)
+    }
+
+    kept.push(sheet)
+  }
+
+  kept
+}
+
+// A sheet is likelier to be this puzzle's if it has the pins, then if it has fewer slips, and then
+// if it has more work on it.
+fn Sheet.likeness_to(self, puzzle: Puzzle) -> (Bool, Int, Bool, Int) {
+  if not extends(@labels, puzzle.givens) { return (false, 0, false, 0) }
+  is_slip = List.filled_by(@labels.size, at => rules.are_opposite(@labels[at], puzzle.answer[at]))
+  (true, -is_slip.count(it => it), @is_solved, @labels.count(label => label != :blank))
+}
+
+// It takes a napkin's puzzle to tell whether its labels fit, and making all of them would be slow.
+// So this only looks at those of one napkin.
+pub fn Drawer.is_damaged(self, napkin: Napkin, puzzle: Puzzle) -> Bool {
+  @is_salvaged or @has_misfit(napkin, puzzle)
+}
+
+fn Drawer.has_misfit(self, napkin: Napkin, puzzle: Puzzle) -> Bool {
+  labels = @labels_of(napkin)
+  not labels.is_empty() and not extends(labels, puzzle.givens)
+}
+
+// Starts this napkin afresh if its labels don't fit. It returns whether there was any damage.
+pub fn Drawer.mend(edit self, napkin: Napkin, puzzle: Puzzle) -> Bool {
+  claim result == (old self).is_damaged(napkin, puzzle) and not @is_damaged(napkin, puzzle)
+  claim if extends((old self).labels_of(napkin), puzzle.givens) { identical(@sheets, old @sheets) }
+  claim every other: Napkin {
+    other == napkin or @labels_of(other) == (old self).labels_of(other)
+  }
+
+  was_damaged = @is_damaged(napkin, puzzle)
+  @is_salvaged = false
+  if @has_misfit(napkin, puzzle) {
+    @sheets.retain(sheet => sheet.napkin != napkin)
+    @open(napkin)
+  }
+
+  was_damaged
+}
 
 pub fn Drawer.put(edit self, napkin: Napkin, game: Game) {
   claim @labels_of(napkin) == game.labels and @latest() == napkin

@@ -30,7 +30,7 @@ const first_luncheon = entry("luncheon", 1, "VRVR.....V.R.......V.RR..V.RV.VR.",
 const sound_save = save_of([first_cocktail, second_cocktail, first_luncheon])
 const misspelled_save = sound_save.replace(`["valley","ridge","ridge"`, `["valley","rigde","ridge"`)
 
-const notice = "Some of your saved work couldn’t be read. Any napkin that it was for starts afresh."
+const notice = "Some saved work couldn’t be read, so that part starts afresh."
 
 fn notices(tab: BrowserTab) -> Int { tab.count(css(".toast"), showing: notice) }
 
@@ -86,6 +86,19 @@ test "if nothing can be read, everything starts afresh, and the text is kept asi
   expect notices(tab) == 0 and tab.stored(:local, "napkins.unread") == text
 }
 
+test "the notice stays until it's dismissed, and covers no tab or crease" with test_tabs {
+  tab = open_with(misspelled_save)
+  test_tabs.wait(1m)
+  for (width, height) in [(1280, 800), (390, 800)] {
+    tab.resize(width, height)
+    toast = tab.bounding_box(css(".toast"))
+    expect not tab.bounding_boxes(css(".kind, .board .crease")).any(it => it.overlaps(toast))
+  }
+
+  tab.click("Dismiss")
+  expect test_tabs.becomes_true(2s, () => notices(tab) == 0)
+}
+
 // These are finished, begun, and only looked at. The last has a slip, and the first one's labels
 // happen to fit its pins.
 const entries: List<Text> = [
@@ -96,13 +109,11 @@ const entries: List<Text> = [
   entry("cocktail", 3, "RR..V..V...R", false),
 ]
 
-fn sheets_read_from(text: Str) -> List<Sheet> { Drawer.read(text)?.sheets else [] }
-
 fn sheet_of(text: Str) -> Sheet { json.try_decode<Sheet>(text) else panic("not an entry") }
 
 fn expect_others_kept(at: Int, damaged: Str) {
   others = (entries[..at] + entries[at + 1..]).map(it => sheet_of(it))
-  found = sheets_read_from(save_of(entries[..at] + ["{damaged}"] + entries[at + 1..]))
+  found = Drawer.read(save_of(entries[..at] + ["{damaged}"] + entries[at + 1..])).sheets
   for other in others.filter(it => not it.labels.is_empty()) {
     expect found.filter(it => it.napkin == other.napkin) == [other]
   }
@@ -135,13 +146,14 @@ test "a save that's cut short keeps every entry before the cut" {
   whole = save_of(entries)
   for size in 0..whole.size {
     text = whole[..size]
-    expect sheets_read_from(text) == entries.filter(it => text.contains(it)).map(it => sheet_of(it))
+    expect Drawer.read(text).sheets
+      == entries.filter(it => text.contains(it)).map(it => sheet_of(it))
   }
 }
 
 test "damage outside the entries costs no napkin" {
   (sound, damaged) = each(("sheets", "shets"), (`},{`, `}{`), (`}]}`, `}]}}`), (`{"sheets"`, ""))
-  expect sheets_read_from(save_of(entries).replace(sound, damaged))
+  expect Drawer.read(save_of(entries).replace(sound, damaged)).sheets
     == entries.map(it => sheet_of(it))
 }
 

@@ -11,7 +11,17 @@ import ./logic/hint { Hint }
 import ./logic/rules { Label }
 import ./making/napkin { Kind, Napkin }
 
-live saved = storage.slot("napkins", Drawer {}, from_text: Drawer.read, on.outside_change: follow_other_tab())
+const storage_key = "napkins"
+
+live saved = storage.slot(
+  storage_key,
+  Drawer {},
+  from_text: text => some(Drawer.read(text)),
+  on.outside_change: follow_other_tab(),
+)
+
+// Damaged text waits here until there's room to keep it aside.
+var unread: Text? = none
 
 pub var on_table = opening_napkin()
 pub var current = resume(@on_table)
@@ -38,11 +48,40 @@ fn resume(napkin: Napkin) -> Game {
   game
 }
 
+// Every save goes through here, so that none writes over damage without a word.
+fn save(make_change: pure fn(edit Drawer)) {
+  (napkin, puzzle) = (@on_table, @current.puzzle)
+  text = Storage.get(:local, storage_key)
+  was_damaged = @saved.change(drawer => {
+    found = drawer.mend(napkin, puzzle)
+    make_change(edit drawer)
+    found
+  })
+
+  if was_damaged {
+    @unread = text
+    toasts.show(
+      "Some saved work couldn’t be read, so that part starts afresh.",
+      kind: :warning,
+      duration: 0s,
+    )
+  }
+
+  if @unread is some(aside) and Storage.set(:local, "{storage_key}.unread", aside) { @unread = none }
+}
+
+// Damage is mended as soon as it's seen, so that the player isn't told again at the next visit.
+task mend_damage {
+  run while @saved.value.is_damaged(@on_table, @current.puzzle)
+
+  save(_ => {})
+}
+
 // Every change of the labels ends here. A hint about the old ones may no longer make sense.
 fn finish_change() {
   @offered_hint = none
   (napkin, game) = (@on_table, @current)
-  @saved.change(it => it.put(napkin, game))
+  save(it => it.put(napkin, game))
 }
 
 // Undo is cleared, since it would erase the other tab's work.
@@ -62,7 +101,7 @@ task remember_napkin {
 
   napkin = @on_table
   router.replace("?napkin={napkin.name()}")
-  if @saved.value.latest() != napkin { @saved.change(it => it.open(napkin)) }
+  if @saved.value.latest() != napkin { save(it => it.open(napkin)) }
 }
 
 pub fn open(napkin: Napkin) {
