@@ -199,3 +199,19 @@ test "damage that's found while storage is full is kept aside once there's room"
   expect notices(tab) == 1 and tab.stored(:local, "napkins.unread") == misspelled_save
   expect_other_napkins_kept(tab)
 }
+
+// The first cocktail's answer fits the third's pins, so its labels can't give the damage away.
+test "a saved entry whose number is damaged can't pass for another napkin's" with test_tabs {
+  tab = test_tabs.open_tab("/?napkin=cocktail-3")
+  if each(false, true) {
+    for _ in 0..8 { tab.click(css(".board > :nth-child(1 of .crease.blank)")) }
+  }
+
+  third = creases_shown(tab)
+  tab.visit("/?napkin=cocktail-1")
+  steps.solve_first_napkin(tab)
+  text = tab.stored(:local, "napkins") else panic("nothing was saved")
+  tab.store(:local, "napkins", text.replace(`"number":1`, `"number":3`), is_heard: false)
+  tab.visit("/?napkin=cocktail-3")
+  expect creases_shown(tab) == third and done_counts(tab)[0] == "4 × 4" and notices(tab) == 1
+}
