@@ -215,3 +215,12 @@ test "a saved entry whose number is damaged can't pass for another napkin's" wit
   tab.visit("/?napkin=cocktail-3")
   expect creases_shown(tab) == third and done_counts(tab)[0] == "4 × 4" and notices(tab) == 1
 }
+
+test "whichever napkin a newly saved entry is changed to name, it isn't read" (other: Napkin) {
+  napkin = Napkin { kind: :cocktail, number: 1 }
+  var drawer = Drawer {}
+  drawer.put(napkin, Game(napkin.puzzle()))
+  found = Drawer.read(json.encode(drawer).replace(json.encode(napkin), json.encode(other)))
+  expect found.sheets == if other == napkin { drawer.sheets } else { [] }
+  expect found.is_salvaged == (other != napkin)
+}
