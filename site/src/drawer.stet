@@ -6,7 +6,11 @@ import ./logic/puzzle { Puzzle }
 import ./logic/rules { Label, extends }
 import ./making/napkin { Kind, Napkin }
 
-data Sheet { napkin: Napkin, labels: List<Label>, is_solved: Bool }
+// `name` says again which napkin this is, so that damage can't pass it off as another's. Earlier
+// versions didn't write it.
+data Sheet { napkin: Napkin, labels: List<Label>, is_solved: Bool, name: Text? = none }
+  where name is none or name == napkin.name()
+
 Sheet is Json
 
 // There's one sheet for each napkin that has been opened, with the latest last. `is_salvaged` says
@@ -40,7 +44,7 @@ fn sheets_in(text: Str) -> List<Sheet> {
   sheets
 }
 
-// Damage to a number can give a napkin a second sheet, which mustn't take the place of its own.
+// Damage to a sheet with no `name` can give a napkin a second one, which mustn't replace its own.
 fn one_for_each_napkin(sheets: [Sheet]) -> List<Sheet> {
   var kept = List<Sheet>()
   for sheet in sheets {
@@ -102,7 +106,12 @@ pub fn Drawer.put(edit self, napkin: Napkin, game: Game) {
   }
 
   @sheets.retain(sheet => sheet.napkin != napkin)
-  @sheets.push(Sheet { napkin, labels: game.labels, is_solved: game.is_solved() })
+  @sheets.push(Sheet {
+    napkin,
+    labels: game.labels,
+    is_solved: game.is_solved(),
+    name: napkin.name(),
+  })
 }
 
 // Makes this napkin the latest. Looking at a napkin never changes anyone's labels.
