@@ -67,7 +67,9 @@ fn save(make_change: pure fn(edit Drawer)) {
     )
   }
 
-  if @unread is some(aside) and Storage.set(:local, "{storage_key}.unread", aside) { @unread = none }
+  if @unread is some(aside) and Storage.set(:local, "{storage_key}.unread", aside) {
+    @unread = none
+  }
 }
 
 // Damage is mended as soon as it's seen, so that the player isn't told again at the next visit.

@@ -1,6 +1,8 @@
 import test_tabs { css, open_tab }
 
-import ./steps { choose_kind, crease, napkin_name, progress, solve_first_napkin, state_of }
+import ./steps {
+  choose_kind, crease, done_counts, napkin_name, progress, solve_first_napkin, state_of,
+}
 
 with test_tabs
 
@@ -83,17 +85,50 @@ test "opening a napkin never writes over the labels that are saved for it" {
 test "a napkin that's finished twice is counted once, under its own kind" {
   tab = open_tab("/")
   solve_first_napkin(tab)
-  tab.click("Undo")
-  expect tab.texts(css(".kind small")) == ["4 × 4", "6 × 6", "8 × 8", "10 × 10"]
-  tab.click("Redo")
-  expect tab.texts(css(".kind small")) == ["1 done", "6 × 6", "8 × 8", "10 × 10"]
+  for button in ["Undo", "Redo"] {
+    tab.click(button)
+    expect done_counts(tab) == ["1 done", "6 × 6", "8 × 8", "10 × 10"]
+  }
 }
 
 test "a finished napkin is still counted after it's opened again" {
   tab = open_tab("/")
   solve_first_napkin(tab)
   for button in ["Next napkin", "Previous napkin"] { tab.click(button) }
-  expect tab.texts(css(".kind small"))[0] == "1 done"
+  expect done_counts(tab)[0] == "1 done"
+}
+
+test "a done napkin that's started over stays done, and plays like a fresh one" {
+  tab = open_tab("/")
+  solve_first_napkin(tab)
+  tab.click("Start over")
+  tab.reload()
+  expect progress(tab).starts_with("8 creases") and done_counts(tab)[0] == "1 done"
+  for button in ["Hint", "Label it", "Undo"] { tab.click(button) }
+  for name in steps.first_valleys + steps.first_valleys + steps.first_ridges {
+    tab.click(crease(name))
+  }
+
+  expect tab.has_text(css(".remark"), "Impeccable") and done_counts(tab)[0] == "1 done"
+  tab.click("Undo")
+  expect progress(tab).starts_with("1 crease left") and done_counts(tab)[0] == "1 done"
+}
+
+test "a napkin that's full but wrong isn't done" {
+  tab = open_tab("/")
+  for name in steps.first_ridges + steps.first_valleys { tab.click(crease(name)) }
+  expect progress(tab).starts_with("0 creases") and done_counts(tab)[0] == "4 × 4"
+  tab.reload()
+  expect progress(tab).starts_with("0 creases") and done_counts(tab)[0] == "4 × 4"
+}
+
+test "a napkin stays done when another tab starts it over" {
+  (first, second) = (open_tab("/"), open_tab("/"))
+  solve_first_napkin(first)
+  second.click("Start over")
+  for tab in [first, second] {
+    expect progress(tab).starts_with("8 creases") and done_counts(tab)[0] == "1 done"
+  }
 }
 
 test "two tabs share their labels, and one can't undo the other's work" {
