@@ -87,6 +87,11 @@ pub fn Drawer.mend(edit self, napkin: Napkin, puzzle: Puzzle) -> Bool {
     other == napkin or @labels_of(other) == (old self).labels_of(other)
   }
 
+  claim every other: Napkin {
+    is_afresh = other == napkin and (old self).has_misfit(napkin, puzzle)
+    @is_done(other) == ((old self).is_done(other) and not is_afresh)
+  }
+
   was_damaged = @is_damaged(napkin, puzzle)
   @is_salvaged = false
   if @has_misfit(napkin, puzzle) {
@@ -105,6 +110,12 @@ pub fn Drawer.put(edit self, napkin: Napkin, game: Game) {
     other == napkin or @labels_of(other) == (old self).labels_of(other)
   }
 
+  // Only its answer makes a napkin done, and no labels take that away.
+  claim every other: Napkin {
+    is_finished_now = other == napkin and game.labels == game.puzzle.answer
+    @is_done(other) == ((old self).is_done(other) or is_finished_now)
+  }
+
   @sheets.retain(sheet => sheet.napkin != napkin)
   @sheets.push(Sheet {
     napkin,
@@ -118,6 +129,7 @@ pub fn Drawer.put(edit self, napkin: Napkin, game: Game) {
 pub fn Drawer.open(edit self, napkin: Napkin) {
   claim @latest() == napkin and @latest_of(napkin.kind) == napkin
   claim every other: Napkin { @labels_of(other) == (old self).labels_of(other) }
+  claim every other: Napkin { @is_done(other) == (old self).is_done(other) }
 
   opened = @sheets.first_where(sheet => sheet.napkin == napkin)
     else Sheet { napkin, labels: [], is_solved: false }
@@ -127,6 +139,10 @@ pub fn Drawer.open(edit self, napkin: Napkin) {
 
 pub fn Drawer.labels_of(self, napkin: Napkin) -> List<Label> {
   @sheets.first_where(sheet => sheet.napkin == napkin)?.labels else []
+}
+
+fn Drawer.is_done(self, napkin: Napkin) -> Bool {
+  @sheets.first_where(sheet => sheet.napkin == napkin)?.is_solved else false
 }
 
 pub fn Drawer.latest_of(self, kind: Kind) -> Napkin {

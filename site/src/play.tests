@@ -194,6 +194,7 @@ type Move =
   | undo
   | redo
   | start_over
+  | finish
   | reload
   | look_at_next
 
@@ -238,7 +239,7 @@ fn Model.clicked(self, at: Int, cycle: Str) -> Text {
 test "two tabs agree with a plain model of clicks, undo and saving" (moves: Moves) {
   set_time_limit(120s)
   (tab, other) = (open_tab("/"), open_tab("/"))
-  var model = Model {}
+  var model = Model {}, was_ever_finished = false
   for move in moves {
     match move {
       :click(at) => {
@@ -270,6 +271,17 @@ test "two tabs agree with a plain model of clicks, undo and saving" (moves: Move
         if model.labels != start { tab.click("Start over") }
         model.change_to(start)
       }
+      :finish => for at in 0..answer.size {
+        if model.labels[at] == answer[at] { continue }
+        is_forward = model.clicked(at, ".rv")[at] == answer[at]
+        if is_forward {
+          tab.click(steps.crease_at(at))
+        } else {
+          tab.right_click(steps.crease_at(at))
+        }
+
+        model.change_to(model.clicked(at, if is_forward { ".rv" } else { ".vr" }))
+      }
       :reload => {
         tab.reload()
         model = Model { labels: model.labels }
@@ -281,6 +293,9 @@ test "two tabs agree with a plain model of clicks, undo and saving" (moves: Move
       }
     }
 
+    was_ever_finished = was_ever_finished or model.labels == answer
+    count = if was_ever_finished { "1 done" } else { "4 × 4" }
+    expect done_counts(tab)[0] == count and done_counts(other)[0] == count
     expect letters_shown(tab) == model.labels and letters_shown(other) == model.labels
     expect tab.is_disabled("Undo") == model.past.is_empty()
     expect tab.is_disabled("Redo") == model.future.is_empty()
