@@ -13,7 +13,9 @@ sizes.
   Only the arrows, undo and redo repeat while they're held.
 
 Your labels are kept in the browser, and each size opens at the napkin that you last had there. The
-address names the napkin, so you can send it to a friend.
+address names the napkin, so you can send it to a friend. Once you've finished a napkin it stays
+done, and counts once, however often you start it over. Start over doesn't ask first. Undo takes it
+back, until a reload, another napkin or another tab's labels clear the history.
 
 If a napkin's saved entry can't be read, that napkin starts afresh and isn't done, and the others
 keep their work. The page says so once, and keeps the damaged text in the browser's storage under

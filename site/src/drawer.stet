@@ -6,12 +6,12 @@ import ./logic/puzzle { Puzzle }
 import ./logic/rules { Label, extends }
 import ./making/napkin { Kind, Napkin }
 
-// `name` says again which napkin this is, so that damage can't pass it off as another's. Earlier
-// versions didn't write it.
-data Sheet { napkin: Napkin, labels: List<Label>, is_solved: Bool, name: Text? = none }
+// A napkin is done once it has been finished, whatever its labels are now. `name` says again which
+// napkin this is, so that damage can't pass it off as another's. Earlier versions didn't write it.
+data Sheet { napkin: Napkin, labels: List<Label>, is_done: Bool, name: Text? = none }
   where name is none or name == napkin.name()
 
-Sheet is Json
+Sheet is Json { is_done as "is_solved" }
 
 // There's one sheet for each napkin that has been opened, with the latest last. `is_salvaged` says
 // that they're what could be read of a damaged text.
@@ -65,7 +65,7 @@ fn one_for_each_napkin(sheets: [Sheet]) -> List<Sheet> {
 fn Sheet.likeness_to(self, puzzle: Puzzle) -> (Bool, Int, Bool, Int) {
   if not extends(@labels, puzzle.givens) { return (false, 0, false, 0) }
   is_slip = List.filled_by(@labels.size, at => rules.are_opposite(@labels[at], puzzle.answer[at]))
-  (true, -is_slip.count(it => it), @is_solved, @labels.count(label => label != :blank))
+  (true, -is_slip.count(it => it), @is_done, @labels.count(label => label != :blank))
 }
 
 // It takes a napkin's puzzle to tell whether its labels fit, and making all of them would be slow.
@@ -116,13 +116,9 @@ pub fn Drawer.put(edit self, napkin: Napkin, game: Game) {
     @is_done(other) == ((old self).is_done(other) or is_finished_now)
   }
 
+  is_done = @is_done(napkin) or game.is_solved()
   @sheets.retain(sheet => sheet.napkin != napkin)
-  @sheets.push(Sheet {
-    napkin,
-    labels: game.labels,
-    is_solved: game.is_solved(),
-    name: napkin.name(),
-  })
+  @sheets.push(Sheet { napkin, labels: game.labels, is_done, name: napkin.name() })
 }
 
 // Makes this napkin the latest. Looking at a napkin never changes anyone's labels.
@@ -132,7 +128,7 @@ pub fn Drawer.open(edit self, napkin: Napkin) {
   claim every other: Napkin { @is_done(other) == (old self).is_done(other) }
 
   opened = @sheets.first_where(sheet => sheet.napkin == napkin)
-    else Sheet { napkin, labels: [], is_solved: false }
+    else Sheet { napkin, labels: [], is_done: false }
   @sheets.retain(sheet => sheet.napkin != napkin)
   @sheets.push(opened)
 }
@@ -142,7 +138,7 @@ pub fn Drawer.labels_of(self, napkin: Napkin) -> List<Label> {
 }
 
 fn Drawer.is_done(self, napkin: Napkin) -> Bool {
-  @sheets.first_where(sheet => sheet.napkin == napkin)?.is_solved else false
+  @sheets.first_where(sheet => sheet.napkin == napkin)?.is_done else false
 }
 
 pub fn Drawer.latest_of(self, kind: Kind) -> Napkin {
@@ -151,6 +147,6 @@ pub fn Drawer.latest_of(self, kind: Kind) -> Napkin {
 
 pub fn Drawer.latest(self) -> Napkin { @sheets.last()?.napkin else @latest_of(:cocktail) }
 
-pub fn Drawer.solved_count(self, kind: Kind) -> Int {
-  @sheets.count(sheet => sheet.is_solved and sheet.napkin.kind == kind)
+pub fn Drawer.done_count(self, kind: Kind) -> Int {
+  @sheets.count(sheet => sheet.is_done and sheet.napkin.kind == kind)
 }

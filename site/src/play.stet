@@ -95,7 +95,7 @@ fn follow_other_tab() {
   @offered_hint = none
 }
 
-pub fn solved_count(kind: Kind) -> Int { @saved.value.solved_count(kind) }
+pub fn done_count(kind: Kind) -> Int { @saved.value.done_count(kind) }
 
 // This runs as the page opens too, so a napkin from a link is remembered like any other.
 task remember_napkin {

@@ -14,11 +14,11 @@ pub view KindTabs() {
     on.select={play.open_kind(value)}
   >
     view label(kind) {
-      solved = play.solved_count(kind)
+      done = play.done_count(kind)
       <span class="kind">
         "{kind.title} "
         <small>
-          if solved > 0 { "{solved} done" } else { "{kind.size} × {kind.size}" }
+          if done > 0 { "{done} done" } else { "{kind.size} × {kind.size}" }
         </small>
       </span>
     }
