@@ -2,7 +2,7 @@ import test_tabs { BrowserTab, css, open_tab }
 
 import ../logic/helpers { spot_of }
 import ../making/napkin { Kind }
-import ../steps { crease, creases_shown, numbers_in, point, solve_first_napkin }
+import ../steps { crease, creases_shown, numbers_in, point, solve_first_napkin, state_of }
 
 with test_tabs
 
@@ -72,5 +72,36 @@ test "each crease is drawn between the two spots in its name" {
       expect (drawn[end].0 - square * F64(spot.x)).abs() < 0.01
       expect (drawn[end].1 - square * F64(spot.y)).abs() < 0.01
     }
+  }
+}
+
+// The place on the napkin that's this share of the way along a crease, from its first spot.
+fn along(name: Str, kind: Kind, share: F64) -> (F64, F64) {
+  [from, to] = name.split_text("–").list().map(it => spot_of(it)) else panic("not a crease")
+  square = 960.0 / F64(kind.size)
+  (
+    square * (F64(from.x) + share * F64(to.x - from.x)),
+    square * (F64(from.y) + share * F64(to.y - from.y)),
+  )
+}
+
+fn click_at(tab: BrowserTab, place: (F64, F64)) {
+  tab.point_at(css(".board"), place.0, place.1)
+  tab.pointer_down()
+  tab.pointer_up()
+}
+
+fn close_up_title(tab: BrowserTab) -> Text { tab.texts(css(".close-up h2")).join("") }
+
+test "a short crease takes clicks near its points, and a dot still selects its point" {
+  tab = open_tab("/?napkin=banquet-3")
+  click_at(tab, along("D2–D3", :banquet, 0.3))
+  expect state_of(tab, crease("D2–D3")) == "ridge"
+  click_at(tab, along("D2–D3", :banquet, 0.7))
+  expect state_of(tab, crease("D2–D3")) == "valley"
+  labeled = creases_shown(tab)
+  for (share, name) in [(0.0, "D2"), (1.0, "D3")] {
+    click_at(tab, along("D2–D3", :banquet, share))
+    expect close_up_title(tab) == "Point {name}" and creases_shown(tab) == labeled
   }
 }
