@@ -1,5 +1,6 @@
 import test_tabs { BrowserTab, css, open_tab }
 
+import ../logic/grid { Direction }
 import ../logic/helpers { spot_of }
 import ../making/napkin { Kind }
 import ../steps { crease, creases_shown, numbers_in, point, solve_first_napkin, state_of }
@@ -103,5 +104,79 @@ test "a short crease takes clicks near its points, and a dot still selects its p
   for (share, name) in [(0.0, "D2"), (1.0, "D3")] {
     click_at(tab, along("D2–D3", :banquet, share))
     expect close_up_title(tab) == "Point {name}" and creases_shown(tab) == labeled
+  }
+}
+
+fn open_napkin(kind: Kind, has_touch_screen: Bool) -> BrowserTab {
+  tab = test_tabs.open_blank_tab()
+  if has_touch_screen { tab.add_touch_screen() }
+  tab.visit("/?napkin={kind.name}-3")
+  tab
+}
+
+// For each direction, the shortest blank crease that runs that way, between two points if any does.
+fn shortest_creases(tab: BrowserTab, kind: Kind) -> List<Text> {
+  var shortest = Map<Direction, ((Int, Int), Text)>()
+  for words in creases_shown(tab).filter(it => it.ends_with("blank")) {
+    name = "{words.cut(':').0}"
+    ends = name.split_text("–").list().map(it => spot_of(it))
+    rank = (ends[0].blocks_to(ends[1]), ends.count(it => not it.is_inner(kind.size)))
+    edit best = shortest.get_or_insert(ends[0].direction_to(ends[1]), (rank, name))
+    if rank < best.0 { best = (rank, name) }
+  }
+
+  shortest.values().map(it => it.1)
+}
+
+test "at every size, the mouse finds a crease all along its middle half" {
+  set_time_limit(120s)
+  kind = each(Kind.cocktail, :luncheon, :dinner, :banquet)
+  tab = open_napkin(kind, each(false, true))
+  names = shortest_creases(tab, kind)
+  expect names.size >= 3
+  for name in names {
+    for (share, label) in [(0.25, "ridge"), (0.75, "valley"), (0.5, "blank")] {
+      click_at(tab, along(name, kind, share))
+      expect state_of(tab, crease(name)) == label
+    }
+  }
+}
+
+// Places that are this far from D3 on Banquet No. 3, in each of the eight directions.
+fn around_point(distance: F64) -> List<(F64, F64)> {
+  (x, y) = along("D2–D3", :banquet, 1.0)
+  List.filled_by(8, step => {
+    angle = (45.0 * F64(step)).to_radians()
+    (x + distance * angle.cos(), y + distance * angle.sin())
+  })
+}
+
+// A dot is largest when it has a “!”, where its radius is a little over 21.
+test "the mouse selects a point from anywhere on its dot" {
+  set_time_limit(120s)
+  tab = open_napkin(:banquet, false)
+  tab.click(point("D3"))
+  for key in "1 2 3 4 4".words() { tab.press(key) }
+  expect state_of(tab, point("D3")) == "breaks a rule"
+  labeled = creases_shown(tab)
+  for place in around_point(20.0) {
+    tab.click(point("D2"))
+    click_at(tab, place)
+    expect close_up_title(tab) == "Point D3" and creases_shown(tab) == labeled
+  }
+}
+
+// A halo's radius is 34, though near its edge Chromium may move a tap onto a diagonal crease. A
+// laptop may have a touch screen and not say so, and a tablet may have a mouse.
+test "a finger selects a point from out in its halo, even just after the mouse was used" {
+  set_time_limit(120s)
+  tab = open_napkin(:banquet, each(false, true))
+  uses_mouse = each(false, true)
+  labeled = creases_shown(tab)
+  for (x, y) in around_point(26.0) + around_point(32.0).chunks(2).map(pair => pair[0]) {
+    if uses_mouse { tab.click(point("D2")) } else { tab.tap(point("D2")) }
+    tab.finger_down(css(".board"), x, y)
+    tab.finger_up()
+    expect close_up_title(tab) == "Point D3" and creases_shown(tab) == labeled
   }
 }
