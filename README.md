@@ -5,7 +5,8 @@ out which of its creases were ridges and which were valleys. There are 100 napki
 sizes.
 
 - **Click a crease** for a ridge, again for a valley, and again to clear it. A right click goes the
-  other way. Those with a diamond pin were labeled for you.
+  other way. Those with a diamond pin were labeled for you. With a mouse, the middle half of a
+  crease is always its own, while a finger has a point's whole halo to aim at.
 - **Click a point** to see its wedges in the close-up, where you can label its creases too. Once the
   point lies flat, a swatch of its cloth folds itself up.
 - **Ask for a hint,** and the head waiter explains the next step, or points out a slip.

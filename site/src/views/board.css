@@ -11,6 +11,10 @@
 .point:hover .halo { opacity: 0.45 }
 .point[aria-pressed="true"] .halo { opacity: 1 }
 
+/* A finger has the whole halo to aim at, but a mouse leaves more of it to the creases. */
+.halo.near-mouse { pointer-events: none }
+.reach { fill: transparent }
+
 /* On a finished napkin the studs turn to brass, and a ripple runs across them. */
 .solved .flat .stud { fill: #b0821c }
 .ripple { fill: #f3d58399; stroke: #b0821c; opacity: 0; pointer-events: none }

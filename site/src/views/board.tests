@@ -171,10 +171,10 @@ test "the mouse selects a point from anywhere on its dot" {
 test "a finger selects a point from out in its halo, even just after the mouse was used" {
   set_time_limit(120s)
   tab = open_napkin(:banquet, each(false, true))
-  uses_mouse = each(false, true)
+  follows_mouse = each(false, true)
   labeled = creases_shown(tab)
   for (x, y) in around_point(26.0) + around_point(32.0).chunks(2).map(pair => pair[0]) {
-    if uses_mouse { tab.click(point("D2")) } else { tab.tap(point("D2")) }
+    if follows_mouse { tab.click(point("D2")) } else { tab.tap(point("D2")) }
     tab.finger_down(css(".board"), x, y)
     tab.finger_up()
     expect close_up_title(tab) == "Point D3" and creases_shown(tab) == labeled
