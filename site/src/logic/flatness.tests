@@ -1,4 +1,4 @@
-import ./helpers { all_labelings, foldable_points, labels_of }
+import ./helpers { all_labelings, foldable_points, is_real_stack, labels_of }
 
 // These are all the points that can fold flat at multiples of 45 degrees, but for turns and
 // mirrors.
@@ -17,37 +17,6 @@ fn can_stack(wedges: [Int], labels: [Label], layers: [Int]) -> Bool {
   any layer in 0..wedges.size {
     not layers.has(layer) and can_stack(wedges, labels, layers + [layer])
   }
-}
-
-fn is_between(x: Int, a: Int, b: Int) -> Bool { min(a, b) < x < max(a, b) }
-
-fn is_real_stack(wedges: [Int], labels: [Label], layers: [Int]) -> Bool {
-  n = wedges.size
-  for i in 0..n {
-    goes_up = layers[i] > layers[(i + n - 1) % n]
-    if goes_up != ((labels[i] == :valley) == (i % 2 == 1)) { return false }
-  }
-
-  var angles: List<Int> = [0]
-  for i, wedge in wedges {
-    angles.push(angles[i] + (if i % 2 == 0 { wedge } else { -wedge }))
-  }
-
-  for i in 0..n {
-    (from, to) = (layers[(i + n - 1) % n], layers[i])
-    for j in 0..n {
-      is_inside = is_between(layers[j], from, to)
-
-      // A wedge can't run through a fold, and two folds on the same side can't interlock.
-      if is_inside and is_between(angles[i], angles[j], angles[j + 1]) { return false }
-      is_alongside = i != j and angles[i] == angles[j] and i % 2 == j % 2
-      if is_alongside and is_inside != is_between(layers[(j + n - 1) % n], from, to) {
-        return false
-      }
-    }
-  }
-
-  angles[n] == 0
 }
 
 test "pleating agrees with trying every stack of layers" {

@@ -1,6 +1,6 @@
 import ../logic/flatness
 import ../logic/grid { Direction }
-import ../logic/helpers { all_labelings, foldable_points, labels_of }
+import ../logic/helpers { all_labelings, foldable_points, is_real_stack, labels_of }
 import ../logic/rules { Label }
 
 fn frames_of(labels: Str) -> List<folding.Tips> {
@@ -25,30 +25,54 @@ test "folded layers are painted from the bottom of the stack, and every other on
   expect downward.map(leaf => leaf.wedge) == [2, 1, 0, 3]
 }
 
+data Swatch { wedges: List<Int>, labels: List<Label>, frames: List<folding.Tips> }
+
+fn Swatch.leaves_at(self, moment: Int) -> List<Leaf> { leaves_of(@frames[moment], @labels) }
+
+fn Swatch.folded(self) -> List<Leaf> { @leaves_at(@frames.size - 1) }
+
 // Every swatch that the page can show at a point with this many creases.
-fn swatches(creases: Size) -> List<(List<Label>, List<folding.Tips>)> {
+fn swatches(creases: Size) -> List<Swatch> {
   foldable_points().filter(point => point.wedges.size == creases).flat_map(point => {
     all_labelings(creases)
       .filter(labels => flatness.folds_flat(point.wedges, labels))
-      .map(labels => (labels, folding.motion(point.directions, labels)))
+      .map(labels => {
+        Swatch { wedges: point.wedges, labels, frames: folding.motion(point.directions, labels) }
+      })
   })
 }
 
-// A ridge turns the cloth's face outward, and the commoner kind of crease wins. With more than four
-// creases, one stiff flap can end up outside another that it should be tucked into.
-test "a folded swatch of four creases has its face outward just if most of them are ridges" {
-  for (labels, frames) in swatches(4) {
-    top = leaves_of(frames[frames.size - 1], labels)[labels.size - 1]
-    expect top.is_face_up == (rules.ridges(labels) > rules.valleys(labels))
+// A ridge turns the cloth's face outward, and the commoner kind of crease wins.
+test "a folded swatch has its face outward just if most of its creases are ridges" {
+  set_time_limit(120s)
+  for swatch in swatches(each(4, 6, 8)) {
+    top = swatch.folded()[swatch.labels.size - 1]
+    expect top.is_face_up == (rules.ridges(swatch.labels) > rules.valleys(swatch.labels))
+  }
+}
+
+test "a folded swatch has its layers in an order that real cloth could take" {
+  set_time_limit(120s)
+  for swatch in swatches(each(4, 6, 8)) {
+    leaves = swatch.folded()
+    expect leaves.all(leaf => leaf.is_face_up == (leaf.wedge % 2 == 1))
+
+    // The first wedge is face down, so the model looks at the stack from under the table.
+    depths = List.filled_by(swatch.wedges.size, wedge => {
+      leaves.reversed().find_where(leaf => leaf.wedge == wedge) else panic("a wedge is missing")
+    })
+
+    expect is_real_stack(swatch.wedges, swatch.labels, depths)
   }
 }
 
 // Two wedges that share a crease overlap in the picture just when one of them is turned over.
 test "all through every fold, a ridge hides the cloth's back and a valley hides its face" {
   set_time_limit(120s)
-  for (labels, frames) in swatches(each(4, 6, 8)) {
-    for moment in 0..frames.size by 8 {
-      leaves = leaves_of(frames[moment], labels)
+  for swatch in swatches(each(4, 6, 8)) {
+    labels = swatch.labels
+    for moment in 0..swatch.frames.size by 8 {
+      leaves = swatch.leaves_at(moment)
       for depth, front in leaves {
         for back in leaves[..depth].filter(it => it.is_face_up != front.is_face_up) {
           for (first, second) in [(back.wedge, front.wedge), (front.wedge, back.wedge)] {
