@@ -3,6 +3,7 @@ import vectors { vec2, vec3 }
 
 import ../logic/rules { Label }
 import ./folding { Vector }
+import ./stacks { Stack }
 
 pub type Place = vectors.Vec2<F64>
 
@@ -64,10 +65,28 @@ fn Sector.leaf(self) -> Leaf {
   }
 }
 
-pub fn leaves_of(tips: [Vector], labels: [Label]) -> List<Leaf> {
-  var unpainted = List.filled_by(tips.size, wedge => {
+fn sectors_of(tips: [Vector]) -> List<Sector> {
+  List.filled_by(tips.size, wedge => {
     Sector { wedge, from: as_seen(tips[wedge]), to: as_seen(tips[rules.after(wedge, tips.size)]) }
   })
+}
+
+// Stiff flaps can end on the wrong side of each other. Of the orders that real cloth could take,
+// this is the nearest to where they are when the fold ends.
+pub fn final_stack(frames: [folding.Tips], wedges: [Int], labels: [Label]) -> Stack {
+  sectors = sectors_of(frames[frames.size - 1])
+  covers = sectors.map(sector => sectors.map(other => sector.covers(other)))
+  stacks.stacks_of(wedges, labels).min_by(stack => {
+    List.filled_by(stack.size, i => stack[i + 1..].count(upper => covers[stack[i]][upper])).sum()
+  }) else panic("the point doesn't fold flat")
+}
+
+// They're painted by depth until every crease has doubled over, and from then on as `stack` says.
+pub fn leaves_of(tips: [Vector], labels: [Label], stack: [Int]) -> List<Leaf> {
+  var unpainted = sectors_of(tips)
+  if unpainted.all(sector => sector.is_face_up() == stacks.ends_face_up(sector.wedge)) {
+    return stack.map(wedge => unpainted[wedge].leaf())
+  }
 
   var painted = List<Leaf>()
   loop {

@@ -3,42 +3,42 @@ import ../logic/grid { Direction }
 import ../logic/helpers { all_labelings, foldable_points, is_real_stack, labels_of }
 import ../logic/rules { Label }
 
-fn frames_of(labels: Str) -> List<folding.Tips> {
-  folding.motion(
-    [Direction.north, Direction.north_east, Direction.south_east, Direction.west],
-    labels_of(labels),
-  )
+data Swatch { wedges: List<Int>, labels: List<Label>, frames: List<folding.Tips>, stack: Stack }
+
+fn Swatch.new(directions: [Direction], labels: [Label]) -> Swatch {
+  (wedges, frames) = (grid.wedges_between(directions), folding.motion(directions, labels))
+  Swatch { wedges, labels, frames, stack: final_stack(frames, wedges, labels) }
+}
+
+fn Swatch.leaves_at(self, moment: Int) -> List<Leaf> { leaves_of(@frames[moment], @labels, @stack) }
+
+fn Swatch.folded(self) -> List<Leaf> { @leaves_at(@frames.size - 1) }
+
+fn sample(labels: Str) -> Swatch {
+  Swatch([:north, :north_east, :south_east, :west], labels_of(labels))
 }
 
 test "open cloth is all face up, with north at the top" {
-  leaves = leaves_of(frames_of("VRVV")[0], labels_of("VRVV"))
+  leaves = sample("VRVV").leaves_at(0)
   expect leaves.all(leaf => leaf.is_face_up) and leaves[0].rim[0].y < -0.5
 }
 
 // Wedge 3 stays on the table. The valley lays wedge 0 on it, the ridge pleats wedge 1 back on top
 // of that, and wedge 2 closes over them all.
 test "folded layers are painted from the bottom of the stack, and every other one is turned over" {
-  upward = leaves_of(frames_of("VRVV").last() else panic("no frames"), labels_of("VRVV"))
+  upward = sample("VRVV").folded()
   expect upward.map(leaf => (leaf.wedge, leaf.is_face_up))
     == [(3, true), (0, false), (1, true), (2, false)]
-  downward = leaves_of(frames_of("RVRR").last() else panic("no frames"), labels_of("RVRR"))
+  downward = sample("RVRR").folded()
   expect downward.map(leaf => leaf.wedge) == [2, 1, 0, 3]
 }
-
-data Swatch { wedges: List<Int>, labels: List<Label>, frames: List<folding.Tips> }
-
-fn Swatch.leaves_at(self, moment: Int) -> List<Leaf> { leaves_of(@frames[moment], @labels) }
-
-fn Swatch.folded(self) -> List<Leaf> { @leaves_at(@frames.size - 1) }
 
 // Every swatch that the page can show at a point with this many creases.
 fn swatches(creases: Size) -> List<Swatch> {
   foldable_points().filter(point => point.wedges.size == creases).flat_map(point => {
     all_labelings(creases)
       .filter(labels => flatness.folds_flat(point.wedges, labels))
-      .map(labels => {
-        Swatch { wedges: point.wedges, labels, frames: folding.motion(point.directions, labels) }
-      })
+      .map(labels => Swatch(point.directions, labels))
   })
 }
 

@@ -29,7 +29,7 @@ pub view CloseUp() {
     <div class="figures" key="{play.on_table.name()} {play.selected}">
       <Disc point={point}/>
       if standing == :flat {
-        <Swatch directions={point.directions} labels={labels}/>
+        <Swatch directions={point.directions} wedges={point.wedges} labels={labels}/>
       } else {
         <p class="promise">"Get this point to lie flat, and watch it fold."</p>
       }

@@ -2,7 +2,7 @@
 import ../logic/grid { Direction }
 import ../logic/rules { Label }
 import ../pictures/folding
-import ../pictures/leaves { Leaf, Place, frame_round, leaves_of }
+import ../pictures/leaves { Leaf, Place, final_stack, frame_round, leaves_of }
 
 const radius = 200.0
 const folding_ms = 1600.0
@@ -11,10 +11,11 @@ fn coordinates(place: Place) -> Text {
   "{(place.x * radius).to_fixed(1)} {(place.y * radius).to_fixed(1)}"
 }
 
-pub view Swatch(directions: [Direction], labels: [Label]) {
+pub view Swatch(directions: [Direction], wedges: [Int], labels: [Label]) {
   var percent = 0.0
   var is_held = false
   live frames = folding.motion(directions, labels)
+  live stack = final_stack(@frames, wedges, labels)
 
   task fold_by_itself {
     run while not @is_held
@@ -28,7 +29,7 @@ pub view Swatch(directions: [Direction], labels: [Label]) {
   }
 
   last = @frames.size - 1
-  shown = leaves_of(@frames[(F64(last) * @percent / 100.0).to_int_clamped(0, last)], labels)
+  shown = leaves_of(@frames[(F64(last) * @percent / 100.0).to_int_clamped(0, last)], labels, @stack)
   (middle, span) = frame_round(shown)
 
   // The picture closes in as the cloth gets smaller, but not all the way, so it's seen to shrink.
