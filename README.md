@@ -123,7 +123,9 @@ panics.
 - Rule 5. Each sentence about folding or flatness has to be on a list in wording.tests, on each of
   the screens that it visits.
 - What the page draws and says: each point's sign, each crease's place and label, the close-up, the
-  hints and the help. Colors and dashes aren't tested.
+  hints and the help.
+- That ridges are solid and red, and valleys dashed and blue, on the napkin, in the close-up and in
+  the legend. test/threads.mjs reads the built page's pixels in Chromium.
 - Clicks, keys, undo, the count of finished napkins, and saving in the browser. Two tabs are
   compared with a plain model.
 - That the napkin gets its share of the window, and that the buttons stay put while the card is

@@ -1,0 +1,86 @@
+// Opens the built site in Chromium, for scripts that need its pixels. A page test can't read those.
+import { spawn } from "node:child_process"
+import { once } from "node:events"
+import { mkdtemp, readFile, rm } from "node:fs/promises"
+import { createServer } from "node:http"
+import { tmpdir } from "node:os"
+import { extname, join } from "node:path"
+
+const types = { ".html": "text/html", ".js": "text/javascript", ".css": "text/css" }
+
+async function serve(site) {
+  const server = createServer(async (request, response) => {
+    const { pathname } = new URL(request.url, "http://127.0.0.1")
+    const file = join(site, pathname === "/" ? "index.html" : pathname)
+    const body = await readFile(file).catch(() => null)
+    response.writeHead(body ? 200 : 404, { "content-type": types[extname(file)] ?? "text/plain" })
+    response.end(body)
+  })
+
+  await once(server.listen(0, "127.0.0.1"), "listening")
+  return server
+}
+
+// Returns a function that makes a call of the DevTools protocol. Each message ends with a zero.
+function connect(chromium) {
+  const waiting = new Map()
+  let unfinished = ""
+  chromium.stdio[4].setEncoding("utf8").on("data", text => {
+    const messages = (unfinished + text).split("\0")
+    unfinished = messages.pop()
+    for (const reply of messages.map(it => JSON.parse(it))) waiting.get(reply.id)?.(reply)
+  })
+
+  return async (method, params, sessionId) => {
+    const id = waiting.size + 1
+    chromium.stdio[3].write(JSON.stringify({ id, method, params, sessionId }) + "\0")
+    const { result, error } = await new Promise(resolve => waiting.set(id, resolve))
+    if (error) throw new Error(`${method}: ${error.message}`)
+    return result
+  }
+}
+
+// `look` gets `run`, which calls a function in the page, and `screenshot`, which gives base64.
+export async function withPage(address, look) {
+  const server = await serve(process.env.SITE)
+  const profile = await mkdtemp(join(tmpdir(), "napkin-"))
+  const flags = ["--headless", "--remote-debugging-pipe", `--user-data-dir=${profile}`]
+
+  // Chromium won't start as root with its sandbox on.
+  if (process.getuid?.() === 0) flags.push("--no-sandbox")
+  const chromium = spawn(process.env.CHROME_PATH ?? "chromium", flags, {
+    stdio: ["ignore", "ignore", "ignore", "pipe", "pipe"],
+    timeout: 120_000,
+  })
+
+  const closed = once(chromium, "close")
+  const call = connect(chromium)
+
+  async function visit() {
+    const { targetId } = await call("Target.createTarget", { url: "about:blank" })
+    const { sessionId } = await call("Target.attachToTarget", { targetId, flatten: true })
+    const send = (method, params = {}) => call(method, params, sessionId)
+    const screen = { width: 1280, height: 800, deviceScaleFactor: 3, mobile: false }
+    await send("Emulation.setDeviceMetricsOverride", screen)
+    await send("Page.navigate", { url: `http://127.0.0.1:${server.address().port}${address}` })
+
+    async function run(action, ...values) {
+      const expression = `(${action})(...${JSON.stringify(values)})`
+      const { result, exceptionDetails } =
+        await send("Runtime.evaluate", { expression, awaitPromise: true, returnByValue: true })
+      if (exceptionDetails) throw new Error(result.description)
+      return result.value
+    }
+
+    await look({ run, screenshot: async () => (await send("Page.captureScreenshot")).data })
+  }
+
+  try {
+    await Promise.race([visit(), closed.then(() => Promise.reject(new Error("Chromium stopped")))])
+  } finally {
+    server.close()
+    call("Browser.close")
+    await closed
+    await rm(profile, { recursive: true, force: true, maxRetries: 5 })
+  }
+}
