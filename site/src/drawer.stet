@@ -26,7 +26,8 @@ pub fn Drawer.read(text: Str) -> Drawer {
   whole = json.try_decode<Drawer>(text)?.sheets
   found = if whole is some(sheets) and not sheets.is_empty() { sheets } else { sheets_in(text) }
   kept = one_for_each_napkin(found)
-  Drawer { sheets: kept, is_salvaged: whole != kept }
+  named = kept.map(sheet => Sheet { ..sheet, name: sheet.napkin.name() })
+  Drawer { sheets: named, is_salvaged: whole != kept }
 }
 
 // A sheet is an object with just one other inside it. Finding it by its own four braces means that

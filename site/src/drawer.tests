@@ -109,7 +109,10 @@ const entries: List<Text> = [
   entry("cocktail", 3, "RR..V..V...R", false),
 ]
 
-fn sheet_of(text: Str) -> Sheet { json.try_decode<Sheet>(text) else panic("not an entry") }
+fn sheet_of(text: Str) -> Sheet {
+  sheet = json.try_decode<Sheet>(text) else panic("not an entry")
+  Sheet { ..sheet, name: sheet.napkin.name() }
+}
 
 fn expect_others_kept(at: Int, damaged: Str) {
   others = (entries[..at] + entries[at + 1..]).map(it => sheet_of(it))
@@ -223,4 +226,16 @@ test "whichever napkin a newly saved entry is changed to name, it isn't read" (o
   found = Drawer.read(json.encode(drawer).replace(json.encode(napkin), json.encode(other)))
   expect found.sheets == if other == napkin { drawer.sheets } else { [] }
   expect found.is_salvaged == (other != napkin)
+}
+
+test "after any save, an earlier version's entries can't pass for another's either" with test_tabs {
+  tab = open_with(sound_save)
+  tab.click("Next napkin")
+  text = tab.stored(:local, "napkins") else panic("nothing was saved")
+  damaged = text.replace(`"cocktail","number":1`, `"cocktail","number":3`)
+  tab.store(:local, "napkins", damaged, is_heard: false)
+  tab.visit("/?napkin=cocktail-3")
+  expect progress(tab).starts_with("8 creases") and done_counts(tab)[0] == "1 done"
+  expect notices(tab) == 1
+  expect_other_napkins_kept(tab)
 }
