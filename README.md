@@ -28,28 +28,6 @@ It's written in Stet, whose pages are experimental. It has only been tried in Ch
     stet prove --thorough
     stet test --thorough --scripts
 
-## Open questions
-
-The brief doesn't settle these, so each stays as it is until its owner decides. Any change for the
-first two would put other napkins under today's numbers, against rule 6.
-
-- **Is a third of the creases "a few"?** A napkin starts with about 30% pinned, and a banquet with
-  up to 42. Fewer would need longer trials, or patterns with more narrow wedges.
-- **Are the small napkins varied enough?** Apart from turns and mirrors, the 100 cocktail napkins
-  have 8 patterns, and the other sizes 57, 83 and 99. Cocktail Nos. 39 and 79 are one puzzle, but
-  for a turn, a mirror or a swap of ridges and valleys.
-- **Should the swatch show where six or eight creases meet?** Its flaps are stiff, so at most such
-  points one clips another, and about one in five ends with the wrong side of the cloth on top. It
-  could be left out there, or made to bend. The point's verdict doesn't come from it.
-- **Should a point that jams count as a mistake?** It obeys both rules, but gets a "!" and no tick.
-  The page could go by the two rules alone, and say nothing of flatness until the finish.
-- **Should a napkin stay "done" after Start over?** Now it doesn't. Start over doesn't ask first,
-  and Undo is cleared by a reload, by opening another napkin, or by another tab's labels.
-- **Is the browser's ordinary storage safe enough?** A browser that's killed may lose its last
-  minute of labels. If one napkin's entry can't be read, every napkin starts afresh without a word,
-  and the old text is kept under "napkins.unread". A record for each napkin would mend both, but
-  would need today's saves to be moved.
-
 ## The rules that it keeps
 
 1. At each inner meeting point, ridges and valleys differ in number by two.
@@ -60,11 +38,32 @@ first two would put other napkins under today's numbers, against rule 6.
    be tried both ways, to see which of them leads to a broken rule.
 5. The page claims flatness only around single points, and never for the whole napkin.
 6. A kind and a number always give the same napkin, since addresses and saved labels rely on that.
+7. A napkin is done just when it has been finished at some time, unless its own saved entry has been
+   damaged.
+8. Damage to one napkin's entry never costs the player their work on another.
 
 The two crease rules don't quite guarantee that a point folds flat. With wedges of 45°, 45°, 135°
 and 135°, for one, they allow a labeling whose cloth would pass through itself. The page says that
-such a point "jams". No answer has one, and you never need more than the two rules to find an
-answer.
+such a point "jams", and gives it a "!". No answer has one, and you never need more than the two
+rules to find an answer.
+
+## Limits
+
+- Napkins repeat their patterns. Apart from turns and mirrors, the four sizes have 8, 57, 83 and 99,
+  and Cocktail Nos. 39 and 79 are one puzzle in disguise.
+- The swatch's flaps are stiff, so where six or eight creases meet, they may clip or jump past each
+  other on the way. Fully folded, they're in an order that real cloth could take.
+- A browser that's killed may lose its last minute of play. If two tabs save within a few
+  milliseconds, one change may be lost.
+- Labels that don't fit a napkin are only noticed when it's opened, and it counts as done until then
+  if it was before. Damage that leaves a possible entry, such as "ridge" for "blank", isn't noticed.
+  Only the latest damaged text is kept aside, and only once the browser has room for it.
+- An entry names its napkin twice, but those of an earlier version don't until the next save. If
+  damage before then gives one another napkin's number, and its labels happen to fit that napkin's
+  pins, it can pass for that napkin's own, against rules 7 and 8. Of two such entries for one napkin,
+  the page keeps the one with fewer slips.
+- With both a mouse and a touch screen, a finger may get the mouse's smaller target at the one point
+  that the mouse came to last.
 
 ## What's proved
 
@@ -94,8 +93,15 @@ does.
   always has a broken one.
 - The close-up's verdict on each rule is right. The count is broken just when no way of filling the
   blanks leaves it two apart, and the wedge rule just when a narrow wedge has two of a kind.
+
+**Saving**
 - Putting one napkin's labels in the saved list leaves every other napkin's as they were, and
   marking a napkin as the latest changes no napkin's labels.
+- Putting labels there marks their napkin as done if they're its answer. Apart from that, neither of
+  those steps gives or takes away any napkin's mark.
+- Starting a napkin afresh because its labels don't fit leaves every other napkin's labels and mark
+  alone, and never happens to labels that do fit. Reading the saved text, and counting the marks,
+  are only tested.
 
 **Hints**
 - A hint always has the answer's label, for a crease that doesn't have it yet, and there's a hint
@@ -126,12 +132,16 @@ panics.
   hints and the help.
 - That ridges are solid and red, and valleys dashed and blue, on the napkin, in the close-up and in
   the legend. test/threads.mjs reads the built page's pixels in Chromium.
-- Clicks, keys, undo, the count of finished napkins, and saving in the browser. Two tabs are
-  compared with a plain model.
+- Clicks, keys, undo, the count of done napkins, and saving in the browser. Two tabs are compared
+  with a plain model.
+- Rule 8, and the notice. Each character of five entries is lost or changed, and a save is cut short
+  at every length.
+- That the mouse finds the middle half of the shortest creases, on one napkin of each size, and that
+  a point still takes a click on its dot and a tap in its halo.
 - That the napkin gets its share of the window, and that the buttons stay put while the card is
   beside it. Where the card is below it, or the window is very short, they can still shift.
-- That two wedges of a swatch overlap as the crease between them says, and that a swatch with four
-  creases ends with the right side outward.
+- That two wedges of a swatch overlap as the crease between them says, and that every swatch ends in
+  an order that real cloth could take, with its face on top just when ridges outnumber valleys.
 
 The shading and the folding swatch are illustrations, and no rule depends on them.
 
@@ -141,7 +151,7 @@ The shading and the folding swatch are illustrations, and no rule depends on the
 |-|-|
 | logic/ | The rules, deduction, puzzles, games and hints, with most of the claims |
 | making/ | Designing patterns and choosing their starting labels, from a seed |
-| pictures/ | The geometry of the shading and of the folding swatch |
+| pictures/ | The geometry of the shading and of the folding swatch, and the order of its layers |
 | play.stet, drawer.stet, commands.stet | The page's state, what's saved, and the keys |
 | app.stet, views/ | The markup, with a style sheet beside each file |
 
