@@ -239,3 +239,16 @@ test "after any save, an earlier version's entries can't pass for another's eith
   expect notices(tab) == 1
   expect_other_napkins_kept(tab)
 }
+
+test "two tabs that hear of the same damage tell it once, and keep the same work" with test_tabs {
+  first = open_with(sound_save, "/?napkin=cocktail-1")
+  second = test_tabs.open_tab("/?napkin=cocktail-1")
+  first.store(:local, "napkins", misspelled_save)
+  for tab in [first, second] {
+    expect progress(tab).starts_with("8 creases") and done_counts(tab)[0] == "1 done"
+  }
+
+  expect notices(first) + notices(second) == 1
+  expect first.stored(:local, "napkins.unread") == misspelled_save
+  expect_other_napkins_kept(second)
+}
