@@ -41,11 +41,49 @@ It's written in Stet, whose pages are experimental. It has only been tried in Ch
 7. A napkin is done just when it has been finished at some time, unless its own saved entry has been
    damaged.
 8. Damage to one napkin's entry never costs the player their work on another.
+9. If the sure labels are right, neither Conclude nor a hint ever gives a wrong sure label.
+10. Pencil never becomes sure unless the player keeps it.
+11. Rub out leaves the labels just as they were before the trial.
 
 The two crease rules don't quite guarantee that a point folds flat. With wedges of 45°, 45°, 135°
 and 135°, for one, they allow a labeling whose cloth would pass through itself. The page says that
 such a point "jams", and gives it a "!". No answer has one, and you never need more than the two
 rules to find an answer.
+
+## Trials
+
+"Try it" begins a trial on any unsolved napkin. Until it ends, every way of labeling writes in
+pencil, and the earlier labels are *sure* and can't be changed. The first crease that's penciled is
+the *guess*, even if its label is switched. Clearing it clears all the pencil, and the trial awaits
+a new guess. Points' signs and the close-up judge all labels together. The progress line, the finish
+and "done" go by sure labels alone.
+
+- **Rub out** removes the pencil.
+- **Keep** makes it all sure, right or wrong.
+- **Conclude** removes the pencil, and gives the guess's crease the opposite label, as sure. It's
+  available just when the sure labels alone break no point, but with the guess and the forced pencil
+  they do. A jam isn't a break.
+
+A label is *forced* if its opposite would break a point at one of its ends, given only the sure
+labels, the guess, and pencil already found to be forced. The order of later clicks doesn't matter.
+The head waiter names the point that lets you conclude. Failing that, he says that a break proves
+nothing, and names a point that the sure labels break by themselves, or else an unforced crease.
+
+Where no single point helps, a hint begins a trial with a guess that will break, and further hints
+pencil only what the break needs. In a trial, a hint gives the first of these that applies:
+
+1. A slip in the sure labels. Taking it also rubs out the trial. Pencil is never called a slip.
+2. Conclude.
+3. A forced label that isn't penciled, with its point and reason. It replaces pencil that says the
+   opposite.
+4. Keep, if the napkin is full and no point breaks.
+5. Rub out.
+
+With no guess yet, asking for a hint ends the trial at once, and the hint is the usual one.
+
+Beginning a trial, each pencil change and each ending are steps for Undo and Redo. Taking a hint is
+one step, even if it both begins a trial and makes the guess. Start over ends a trial too. A trial is
+saved with its napkin, and other tabs show it.
 
 ## Limits
 
