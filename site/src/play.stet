@@ -5,7 +5,7 @@ import extra/undo
 import widgets/toasts
 
 import ./drawer { Drawer }
-import ./logic/game { Game }
+import ./logic/game { Game, Work }
 import ./logic/grid { Direction }
 import ./logic/hint { Hint }
 import ./logic/rules { Label }
@@ -30,7 +30,7 @@ pub var current = resume(@on_table)
 pub var selected = 0
 
 pub var offered_hint: Hint? = none
-var history = undo.History<List<Label>>.new()
+var history = undo.History<Work>.new()
 
 pub live can_undo = @history.can_undo()
 pub live can_redo = @history.can_redo()
@@ -44,7 +44,7 @@ fn opening_napkin() -> Napkin {
 
 fn resume(napkin: Napkin) -> Game {
   var game = Game(napkin.puzzle())
-  game.restore(@saved.value.labels_of(napkin))
+  game.restore(Work { labels: @saved.value.labels_of(napkin) })
   game
 }
 
@@ -89,7 +89,7 @@ fn finish_change() {
 // Undo is cleared, since it would erase the other tab's work.
 fn follow_other_tab() {
   before = @current.labels
-  @current.restore(@saved.value.labels_of(@on_table))
+  @current.restore(Work { labels: @saved.value.labels_of(@on_table) })
   if @current.labels == before { return }
   @history.clear()
   @offered_hint = none
@@ -170,27 +170,27 @@ pub fn start_over() { change(game => game.start_over()) }
 
 // Makes a change that Undo can take back.
 fn change(make: fn(edit Game)) {
-  @history.record(@current.labels)
+  @history.record(@current.work())
   make(edit @current)
   finish_change()
 }
 
 pub fn undo_step() {
-  var labels = copy @current.labels
-  if @history.undo(edit labels) { revisit(labels) }
+  var work = @current.work()
+  if @history.undo(edit work) { revisit(work) }
 }
 
 pub fn redo_step() {
-  var labels = copy @current.labels
-  if @history.redo(edit labels) { revisit(labels) }
+  var work = @current.work()
+  if @history.redo(edit work) { revisit(work) }
 }
 
-fn revisit(labels: [Label]) {
-  for crease, label in labels {
+fn revisit(work: Work) {
+  for crease, label in work.labels {
     if label != @current.labels[crease] { bring_into_close_up(crease) }
   }
 
-  @current.restore(labels)
+  @current.restore(work)
   finish_change()
 }
 

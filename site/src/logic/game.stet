@@ -2,50 +2,136 @@
 import ./puzzle { Puzzle }
 import ./rules { Label, extends, relabeled }
 import ./standing { Standing }
+import ./trial { Trial }
 
-pub type Game { pub readonly puzzle: Puzzle, pub readonly labels: List<Label> }
+// `labels` has just the sure ones. Any pencil is in the trial.
+pub type Game {
+  pub readonly puzzle: Puzzle,
+  pub readonly labels: List<Label>,
+  pub readonly trial: Trial? = none,
+}
   // A starting label never changes.
   claim extends(@labels, @puzzle.givens)
+  // Pencil never covers a sure label, and a finished napkin has no trial.
+  claim if @trial is some(trial) { trial.fits(@labels) and @labels != @puzzle.answer }
+
+// All that the player has done to a napkin, for Undo and for saving.
+pub data Work { labels: List<Label>, trial: Trial? = none }
+
+pub fn Work.fits(self, puzzle: Puzzle) -> Bool {
+  if not extends(@labels, puzzle.givens) { return false }
+  trial = @trial else return true
+  trial.fits(@labels) and @labels != puzzle.answer
+}
 
 pub fn Game.new(puzzle: Puzzle) -> Game {
   claim identical(result.puzzle, puzzle) and result.labels == puzzle.givens
+  claim result.trial is none
 
   Game { puzzle, labels: puzzle.givens }
 }
 
+pub fn Game.work(self) -> Work { Work { labels: @labels, trial: @trial } }
+
 pub fn Game.is_given(self, crease: Int) -> Bool { @puzzle.givens[crease] != :blank }
 
+// Whether a trial is on, and this crease was labeled before it.
+pub fn Game.is_held(self, crease: Int) -> Bool { @trial is not none and @labels[crease] != :blank }
+
+pub fn Game.is_penciled(self, crease: Int) -> Bool {
+  @trial is some(trial) and trial.pencil[crease] != :blank
+}
+
+// The sure labels and any pencil together.
+pub fn Game.all_labels(self) -> List<Label> {
+  claim extends(result, @labels)
+  claim every at, label in @labels {
+    label != :blank or result[at] == if @trial is some(trial) { trial.pencil[at] } else { :blank }
+  }
+
+  if @trial is some(trial) { trial.over(@labels) } else { @labels }
+}
+
+// During a trial, this writes in pencil.
 pub fn Game.label(edit self, crease: Int, label: Label) {
-  claim identical(@puzzle, old @puzzle)
+  claim identical(@puzzle, old @puzzle) and (@trial is none) == (old @trial is none)
   claim @labels
-    == if @puzzle.givens[crease] != :blank {
+    == if @trial is not none or @puzzle.givens[crease] != :blank {
       old @labels
     } else {
       relabeled(old @labels, crease, label)
     }
 
-  if not @is_given(crease) { @labels[crease] = label }
+  // The first crease that's penciled is the guess until it's cleared, and then no pencil is left.
+  claim if old @trial is some(before) and @trial is some(after) {
+    if @labels[crease] != :blank {
+      after == before
+    } else if label == :blank and (before.guess is none or before.guess == crease) {
+      after.guess is none and after.pencil.all(it => it == :blank)
+    } else {
+      after.guess == (before.guess else crease)
+        and after.pencil == relabeled(before.pencil, crease, label)
+    }
+  }
+
+  if @is_given(crease) or @is_held(crease) { return }
+  if @trial is some(trial) {
+    @trial = trial.written(crease, label)
+  } else {
+    @labels[crease] = label
+  }
+}
+
+pub fn Game.begin_trial(edit self) {
+  claim identical(@puzzle, old @puzzle) and @labels == old @labels
+  claim if old @trial is not none {
+    @trial == old @trial
+  } else {
+    (@trial is none) == (@labels == @puzzle.answer) and @trial?.guess is none
+  }
+
+  if @trial is none and not @is_solved() { @trial = Trial.blank(@labels.size) }
+}
+
+pub fn Game.rub_out(edit self) {
+  claim identical(@puzzle, old @puzzle) and @labels == old @labels and @trial is none
+
+  @trial = none
+}
+
+pub fn Game.keep(edit self) {
+  claim identical(@puzzle, old @puzzle) and @labels == (old self).all_labels() and @trial is none
+
+  @labels = @all_labels()
+  @trial = none
 }
 
 pub fn Game.start_over(edit self) {
-  claim identical(@puzzle, old @puzzle) and @labels == @puzzle.givens
+  claim identical(@puzzle, old @puzzle) and @labels == @puzzle.givens and @trial is none
 
   @labels = @puzzle.givens
+  @trial = none
 }
 
-// Puts back labels from earlier. If they don't fit this puzzle, it starts over instead.
-pub fn Game.restore(edit self, labels: [Label]) {
+// Puts back work from earlier. If it doesn't fit this puzzle, it starts over instead.
+pub fn Game.restore(edit self, work: Work) {
   claim never panics
   spec givens = old @puzzle.givens
-  spec fits = labels.size == givens.size
-    and every at, given in givens { given == :blank or labels[at] == given }
-  claim identical(@puzzle, old @puzzle)
-  claim if fits { @labels == labels } else { @labels == @puzzle.givens }
+  spec fits = work.labels.size == givens.size
+    and (every at, given in givens { given == :blank or work.labels[at] == given })
+    and if work.trial is some(trial) {
+      trial.fits(work.labels) and work.labels != old @puzzle.answer
+    }
 
-  if extends(labels, @puzzle.givens) { @labels = labels } else { @start_over() }
+  claim identical(@puzzle, old @puzzle)
+  claim if fits { @work() == work } else { @labels == @puzzle.givens and @trial is none }
+
+  if not work.fits(@puzzle) { return @start_over() }
+  @labels = work.labels
+  @trial = work.trial
 }
 
-pub fn Game.is_untouched(self) -> Bool { @labels == @puzzle.givens }
+pub fn Game.is_untouched(self) -> Bool { @labels == @puzzle.givens and @trial is none }
 
 pub fn Game.blanks(self) -> Int { @labels.count(label => label == :blank) }
 

@@ -1,10 +1,11 @@
 import ../making/napkin { Napkin }
+import ./game { Work }
 import ./helpers { all_partial_labelings, foldable_points, labels_of, pattern_of, twin_points }
 import ./puzzle { Puzzle }
 
 fn game_of(pattern: Pattern, givens: Str, labels: Str) -> Game {
   var game = Game(Puzzle.of(pattern, labels_of(givens)) else panic("not a puzzle"))
-  game.restore(labels_of(labels))
+  game.restore(Work { labels: labels_of(labels) })
   game
 }
 

@@ -2,7 +2,7 @@ import json
 import test_tabs { BrowserTab, css, open_tab, wait }
 
 import ../drawer { Drawer }
-import ../logic/game { Game }
+import ../logic/game { Game, Work }
 import ../making/napkin { Napkin }
 import ../steps { crease }
 
@@ -67,7 +67,7 @@ fn open_finished(name: Str) -> BrowserTab {
   napkin = Napkin.named(name) else panic("no such napkin")
   puzzle = napkin.puzzle()
   var game = Game(puzzle), drawer = Drawer {}
-  game.restore(puzzle.answer)
+  game.restore(Work { labels: puzzle.answer })
   drawer.put(napkin, game)
   tab = test_tabs.open_blank_tab()
   tab.store(:local, "napkins", json.encode(drawer))

@@ -1,0 +1,41 @@
+// A trial: labels in pencil, on creases that have no sure label.
+import json { Json }
+
+import ./rules { Label, extends }
+
+// `pencil` has a label for each crease, and `guess` is the crease that was penciled first.
+pub data Trial { pencil: List<Label>, guess: Int? = none }
+pub Trial is Json
+
+pub fn Trial.blank(creases: Size) -> Trial { Trial { pencil: List.filled(creases, Label.blank) } }
+
+// Whether the pencil keeps off the sure labels, and there's a guess just if there's any pencil.
+pub fn Trial.fits(self, sure: [Label]) -> Bool {
+  claim never panics
+
+  if @pencil.size != sure.size { return false }
+  guess = @guess else return @pencil.all(label => label == :blank)
+  0 <= guess < sure.size
+    and @pencil[guess] != :blank
+    and every at in 0..sure.size { sure[at] == :blank or @pencil[at] == :blank }
+}
+
+// The sure labels and the pencil together.
+pub fn Trial.over(self, sure: [Label]) -> List<Label> {
+  proved require @fits(sure)
+  claim extends(result, sure)
+  claim every at, label in sure { label != :blank or result[at] == @pencil[at] }
+
+  List.filled_by(sure.size, at => if sure[at] == :blank { @pencil[at] } else { sure[at] })
+}
+
+// Clearing the guess clears all the pencil, since the rest was built on it.
+pub fn Trial.written(self, crease: Int, label: Label) -> Trial {
+  if label != :blank {
+    Trial { pencil: rules.relabeled(@pencil, crease, label), guess: @guess else crease }
+  } else if @guess == crease {
+    Trial.blank(@pencil.size)
+  } else {
+    Trial { ..self, pencil: rules.relabeled(@pencil, crease, label) }
+  }
+}
