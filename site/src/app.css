@@ -51,7 +51,7 @@ footer {
 
 /* The card has room for its longest words, so that its buttons don't move as they change. */
 @media (width >= 56rem) {
-  .menu-card { min-height: min(43rem, 100dvh - 6.6rem) }
+  .menu-card { min-height: min(46rem, 100dvh - 6.6rem) }
 }
 
 /* This leaves room for the cutlery. */
@@ -59,8 +59,8 @@ footer {
   main { column-gap: clamp(4rem, 9.5dvh, 6vw); padding-inline-start: clamp(4rem, 8.5dvh, 5.5vw) }
 }
 
-@media (width >= 56rem) and (height < 47rem) {
-  .menu-card { gap: 0.5rem; padding-block: 1.1rem; font-size: 0.95rem }
+@media (width >= 56rem) and (height < 52rem) {
+  .menu-card { gap: 0.4rem; padding: 1rem 1.25rem; font-size: 0.95rem }
 }
 
 @media (width < 56rem) {

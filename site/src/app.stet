@@ -41,7 +41,7 @@ view Page() {
 
 view Progress() {
   blanks = play.current.blanks().with_noun("crease", "creases")
-  flat = play.standings.count(standing => standing == :flat)
+  flat = play.sure_standings.count(standing => standing == :flat)
 
   <p class="progress">"{blanks} left · {flat} of {play.standings.size} points flat"</p>
 }

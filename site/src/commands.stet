@@ -4,7 +4,7 @@ import widgets/shortcuts
 import ./logic/grid { Direction }
 import ./play
 
-pub type Command = hint | undo | redo | move(Direction) | cycle_spoke(Int)
+pub type Command = hint | try_it | rub_out | keep | undo | redo | move(Direction) | cycle_spoke(Int)
 
 fn bind(id: Command, label: Str, keys: shortcuts.Keys) -> shortcuts.Command<Command> {
   shortcuts.Command { id, label, keys }
@@ -13,6 +13,9 @@ fn bind(id: Command, label: Str, keys: shortcuts.Keys) -> shortcuts.Command<Comm
 pub fn named_keys() -> List<shortcuts.Command<Command>> {
   [
     bind(:hint, "Get a hint, and again to take it", "h"),
+    bind(:try_it, "Try it, in pencil", "t"),
+    bind(:rub_out, "Rub out the pencil", "r"),
+    bind(:keep, "Keep the pencil", "k"),
     bind(:undo, "Undo", "mod+z"),
     bind(:redo, "Redo", "mod+shift+z"),
   ]
@@ -30,8 +33,9 @@ pub fn all_keys() -> List<shortcuts.Command<Command>> {
 
 // Whether a command runs again while its key is held. Hints that did would give the napkin away.
 table repeats(command: Command) -> Bool {
-  :undo or :redo or :move(_) => true
-  :hint or :cycle_spoke(_)   => false
+  :undo or :redo or :move(_)   => true
+  :hint or :cycle_spoke(_)     => false
+  :try_it or :rub_out or :keep => false
 }
 
 pub fn run(command: Command, is_repeat: Bool) {
@@ -40,6 +44,9 @@ pub fn run(command: Command, is_repeat: Bool) {
     :undo => play.undo_step()
     :redo => play.redo_step()
     :hint => play.ask_for_hint()
+    :try_it => play.begin_trial()
+    :rub_out => play.rub_out()
+    :keep => play.keep()
     :move(direction) => play.move_selection(direction)
     :cycle_spoke(spoke) => play.cycle_spoke(spoke)
   }

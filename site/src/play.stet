@@ -35,7 +35,12 @@ var history = undo.History<Work>.new()
 pub live can_undo = @history.can_undo()
 pub live can_redo = @history.can_redo()
 pub live pattern = @current.puzzle.pattern
-pub live standings = @current.standings()
+pub live is_in_trial = @current.trial is not none
+
+// Points are judged by sure labels and pencil together, but only sure labels count as progress.
+pub live all_labels = @current.all_labels()
+pub live standings = @current.as_if_kept().standings()
+pub live sure_standings = if @is_in_trial { @current.standings() } else { @standings }
 pub live is_solved = @current.is_solved()
 
 fn opening_napkin() -> Napkin {
@@ -137,7 +142,7 @@ pub fn move_selection(direction: Direction) {
 fn bring_into_close_up(crease: Int) {
   ends = @pattern.ends[crease]
   if ends.has(@selected) { return }
-  fullest = ends.min_by(at => @pattern.points[at].labels(@current.labels).count(it => it == :blank))
+  fullest = ends.min_by(at => @pattern.points[at].labels(@all_labels).count(it => it == :blank))
   @selected = fullest else return
 }
 
@@ -149,6 +154,13 @@ action explain_pin() {
   await sleep(3s)
 }
 
+action explain_sure_label() {
+  skip if running
+
+  toasts.show("That label is sure. It can’t be changed until the trial ends.", duration: 3s)
+  await sleep(3s)
+}
+
 pub fn cycle(crease: Int, is_backward: Bool = false) {
   bring_into_close_up(crease)
   if @is_solved { return }
@@ -157,7 +169,12 @@ pub fn cycle(crease: Int, is_backward: Bool = false) {
     return
   }
 
-  label = next_label(@current.labels[crease], is_backward)
+  if @current.is_held(crease) {
+    explain_sure_label()
+    return
+  }
+
+  label = next_label(@all_labels[crease], is_backward)
   change(game => game.label(crease, label))
 }
 
@@ -168,10 +185,18 @@ pub fn cycle_spoke(spoke: Int) {
 
 pub fn start_over() { change(game => game.start_over()) }
 
-// Makes a change that Undo can take back.
+pub fn begin_trial() { change(game => game.begin_trial()) }
+
+pub fn rub_out() { change(game => game.rub_out()) }
+
+pub fn keep() { change(game => game.keep()) }
+
+// Makes a change that Undo can take back. A key that doesn't apply just now makes none.
 fn change(make: fn(edit Game)) {
-  @history.record(@current.work())
+  before = @current.work()
   make(edit @current)
+  if @current.work() == before { return }
+  @history.record(before)
   finish_change()
 }
 
@@ -186,11 +211,13 @@ pub fn redo_step() {
 }
 
 fn revisit(work: Work) {
-  for crease, label in work.labels {
-    if label != @current.labels[crease] { bring_into_close_up(crease) }
+  var then = @current
+  then.restore(work)
+  for crease, label in then.all_labels() {
+    if label != @all_labels[crease] { bring_into_close_up(crease) }
   }
 
-  @current.restore(work)
+  @current = then
   finish_change()
 }
 

@@ -2,7 +2,10 @@
 //
 // Most of those tests play the first cocktail napkin, whose answer here was worked out by hand. Its
 // starting labels are the valleys C2–D3 and C2–B3, and the ridges B3–C4 and D3–E3.
+import json
 import test_tabs { BrowserTab, css, open_tab }
+
+import ./logic/helpers { labels_of }
 
 pub const first_ridges: List<Text> = ["A2–C2", "D1–D3", "D3–C4", "C4–C5"]
 pub const first_valleys: List<Text> = ["C1–C2", "A3–B3", "B3–B5", "C4–E4"]
@@ -53,3 +56,34 @@ pub fn napkin_name(tab: BrowserTab) -> Text { tab.texts(css(".napkin-name")).joi
 
 // What each kind's tab says under its title, such as "1 done" or "4 × 4".
 pub fn done_counts(tab: BrowserTab) -> List<Text> { tab.texts(css(".kind small")) }
+
+pub fn remark(tab: BrowserTab) -> Text { tab.texts(css(".remark p")).join("") }
+
+// Labels blank creases, as in "I6–J7 ridge, I6–J6 valley".
+pub fn label(tab: BrowserTab, labels: Str) {
+  for pair in labels.split(',') {
+    (name, kind) = pair.trim().cut(' ')
+    if kind == "ridge" { tab.click(crease(name)) } else { tab.right_click(crease(name)) }
+  }
+}
+
+// The creases that are in pencil, as in "C4–E4: ridge, in pencil".
+pub fn pencil_shown(tab: BrowserTab) -> List<Text> {
+  creases_shown(tab).filter(it => it.contains("in pencil"))
+}
+
+// Banquet No. 5 with every label that single points force. Its answer makes I6–J6 and J6–J7 ridges,
+// and I6–J7 and J6–K6 valleys.
+const stall = "VVVRVRRRRVVVRRRRVVVRRVVVVVRVVVVVRRVRVVVRRVVRVRVVVRVRVRVRVRRRRVVVRRVRRRV..R.V.RRVRRRR"
+  + "VRRRRRVRVRRVRRVRVVRRVRVRVVRVRVVVRVVR"
+
+pub const progress_at_stall = "4 creases left · 42 of 45 points flat"
+
+pub fn open_stall() -> BrowserTab {
+  tab = test_tabs.open_blank_tab()
+  labels = json.encode(labels_of(stall))
+  sheet = `{"napkin":{"kind":"banquet","number":5},"is_solved":false,"labels":` + labels + `}`
+  tab.store(:local, "napkins", `{"sheets":[` + sheet + `]}`)
+  tab.visit("/")
+  tab
+}

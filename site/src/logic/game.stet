@@ -131,6 +131,13 @@ pub fn Game.restore(edit self, work: Work) {
   @trial = work.trial
 }
 
+// The game as it would be if any pencil were kept.
+pub fn Game.as_if_kept(self) -> Game {
+  var kept = self
+  kept.keep()
+  kept
+}
+
 pub fn Game.is_untouched(self) -> Bool { @labels == @puzzle.givens and @trial is none }
 
 pub fn Game.blanks(self) -> Int { @labels.count(label => label == :blank) }

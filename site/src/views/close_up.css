@@ -30,7 +30,8 @@ text { fill: var(--faded); font-size: 26px; text-anchor: middle; dominant-baseli
   text-align: center;
 }
 
-@media (width >= 56rem) and (height < 47rem) {
+@media (width >= 56rem) and (height < 52rem) {
   .close-up { gap: 0.25rem }
-  .figures { width: min(100%, 21.5rem); margin-inline: auto }
+  .figures { width: min(100%, max(18rem, 44dvh)); margin-inline: auto }
+  .promise { padding: 0.5rem }
 }

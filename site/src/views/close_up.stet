@@ -19,7 +19,7 @@ fn nearest(x: F64) -> Int { x.round().to_int() else panic("off the drawing") }
 pub view CloseUp() {
   point = play.pattern.points[play.selected]
   standing = play.standings[play.selected]
-  labels = point.labels(play.current.labels)
+  labels = point.labels(play.all_labels)
 
   <section class="close-up" aria-label="Close-up">
     <header aria-live="polite">

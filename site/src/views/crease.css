@@ -1,7 +1,7 @@
 .crease { cursor: pointer; outline: none; -webkit-tap-highlight-color: transparent }
 .locked { cursor: default }
 .click-area { fill: transparent }
-.glow, .thread, .pin { pointer-events: none }
+.glow, .thread, .pin, .sleeve, .blot { pointer-events: none }
 
 .glow {
   stroke: var(--brass);
@@ -21,6 +21,9 @@
 .ridge .pin { fill: var(--ridge) }
 .valley .pin { fill: var(--valley) }
 
+.sleeve { fill: white; stroke: var(--ink); stroke-width: 3 }
+.blot { fill: var(--ink); stroke: white; stroke-width: 2.5 }
+
 .hinted .glow { stroke: #f0b429; stroke-width: 30; opacity: 0.9 }
 
 @media (prefers-reduced-motion: no-preference) {
@@ -30,3 +33,6 @@
 @keyframes beckon {
   to { opacity: 0.35 }
 }
+
+/* A sleeve would hide the usual glow. */
+.crease:has(.sleeve) .glow { stroke-width: 44 }

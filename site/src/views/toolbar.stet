@@ -15,6 +15,7 @@ pub view Toolbar() {
   }
 
   <div class="toolbar">
+    <TrialButtons/>
     // This stays one button as its job changes, so that it keeps the keyboard's focus.
     <button class="primary" on.click={press_main_button(event.click_count)}>
       if play.is_solved {
@@ -46,6 +47,17 @@ pub view Toolbar() {
     <Tool label="How to play" icon={icons.circle_question_mark} on.click={@shows_help = true}/>
   </div>
   if @shows_help { <Help on.close={@shows_help = false}/> }
+}
+
+// All of these are always there, so that none appears under the second half of a double click.
+view TrialButtons() {
+  <div class="trial" role="group" aria-label="Trial in pencil">
+    <button disabled={play.is_in_trial or play.is_solved} on.click={play.begin_trial()}>
+      "Try it"
+    </button>
+    <button disabled={not play.is_in_trial} on.click={play.rub_out()}>"Rub out"</button>
+    <button disabled={not play.is_in_trial} on.click={play.keep()}>"Keep"</button>
+  </div>
 }
 
 view Tool(label: Str, icon: icons.Drawing, ...button) {

@@ -1,11 +1,12 @@
 // What the head waiter has to say: how to begin, a hint, or a word of praise.
 import ../logic/hint { Hint }
 import ../logic/rules
+import ../logic/trial { Trial }
 import ../play
 import ./checklist { tally }
 
 fn advice(hint: Hint) -> Text {
-  crease = play.pattern.creases[hint.step.crease].name()
+  crease = crease_name(hint.step.crease)
   conclusion = "{crease} is a {hint.step.label.name}"
   match hint.reason {
     :mistake => "A small slip, I’m afraid. {crease} should be a {hint.step.label.name}."
@@ -21,6 +22,14 @@ fn advice(hint: Hint) -> Text {
     :told => "Between ourselves, {conclusion}."
   }
 }
+
+fn trial_remark(trial: Trial) -> Text {
+  guess = trial.guess
+    else return "You’re writing in pencil. The first crease that you label is your guess."
+  "Your guess is that {crease_name(guess)} is a {trial.pencil[guess].name}. Pencil what that forces, and see if a point breaks."
+}
+
+fn crease_name(crease: Int) -> Text { play.pattern.creases[crease].name() }
 
 fn point_name(at: Int) -> Text { play.pattern.points[at].spot.name() }
 
@@ -40,6 +49,8 @@ pub view Waiter() {
         </small>
       } else if play.offered_hint is some(hint) {
         <p>{advice(hint)}</p>
+      } else if play.current.trial is some(trial) {
+        <p>{trial_remark(trial)}</p>
       } else if play.current.blanks() == 0 {
         <p>"Every crease has a label, but not every point is happy. Look for a “!”."</p>
       } else if play.on_table.kind == :banquet {

@@ -1,10 +1,8 @@
-import test_tabs { BrowserTab, css, open_tab }
+import test_tabs { css, open_tab }
 
-import ../steps { crease, napkin_name, point, progress, solve_first_napkin, state_of }
+import ../steps { crease, napkin_name, point, progress, remark, solve_first_napkin, state_of }
 
 with test_tabs
-
-fn remark(tab: BrowserTab) -> Text { tab.texts(css(".remark p")).join("") }
 
 test "a hint explains a step, marks its crease, and labels it only if asked" {
   tab = open_tab("/")

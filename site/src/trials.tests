@@ -1,0 +1,113 @@
+// Trials in pencil, as a player sees them.
+import test_tabs { BrowserTab, css, open_tab }
+
+import ./steps {
+  crease, creases_shown, done_counts, label, open_stall, pencil_shown, point, progress,
+  progress_at_stall, remark, state_of,
+}
+
+with test_tabs
+
+fn is_in_trial(tab: BrowserTab) -> Bool { tab.is_disabled("Try it") and tab.is_enabled("Rub out") }
+
+// A trial on Cocktail No. 1.
+fn open_trial(pencil: Str) -> BrowserTab {
+  tab = open_tab("/")
+  tab.click("Try it")
+  label(tab, pencil)
+  tab
+}
+
+test "every way of labeling writes in pencil, on the napkin and in the close-up" {
+  tab = open_tab("/")
+  tab.press("t")
+  expect remark(tab) == "You’re writing in pencil. The first crease that you label is your guess."
+  tab.press("1")
+  tab.click("Crease 4, west: blank")
+  tab.right_click(crease("C4–E4"))
+  tab.press_in(crease("C4–C5"), "enter")
+  expect pencil_shown(tab) == [
+    "C1–C2: ridge, in pencil, the guess",
+    "A2–C2: ridge, in pencil",
+    "C4–E4: valley, in pencil",
+    "C4–C5: ridge, in pencil",
+  ]
+  expect tab.count(css(".board .sleeve")) == 4 and progress(tab).starts_with("8 creases")
+  expect tab.name_of(css(".board .crease:has(.blot)")).starts_with("C1–C2")
+  tab.click(point("C2"))
+  expect tab.count(css(".disc .sleeve")) == 2
+  expect tab.name_of(css(".disc .crease:has(.blot)"))
+    == "Crease 1, north: ridge, in pencil, the guess"
+  expect tab.texts(css(".standing")) == ["breaks a rule"]
+  expect tab.has_text(css(".checklist"), "Here: 2 ridges, 2 valleys.")
+}
+
+test "a sure label can't be changed during a trial, and rubbing out leaves it as it was" {
+  tab = open_stall()
+  stall = creases_shown(tab)
+  tab.click("Try it")
+  label(tab, "J6–K6 valley, I6–J6 valley")
+  expect state_of(tab, point("J6")) == "breaks a rule"
+  for _ in 0..2 { tab.click(crease("I6–H7")) }
+  expect state_of(tab, crease("I6–H7")) == "ridge, sure" and tab.count(css(".toast")) == 1
+  expect tab.is_visible("That label is sure. It can’t be changed until the trial ends.")
+  tab.click("Rub out")
+  expect creases_shown(tab) == stall and progress(tab) == progress_at_stall
+  expect not is_in_trial(tab)
+}
+
+test "the answer in pencil gives every point its tick, but finishes nothing until it's kept" {
+  tab = open_stall()
+  tab.click("Try it")
+  label(tab, "I6–J6 ridge, J6–J7 ridge, I6–J7 valley, J6–K6 valley")
+  expect tab.count(css(".point.flat")) == 45 and progress(tab) == progress_at_stall
+  expect not remark(tab).contains("Impeccable") and done_counts(tab)[3] == "10 × 10"
+  tab.click("Keep")
+  expect remark(tab).starts_with("Impeccable") and done_counts(tab)[3] == "1 done"
+  tab.press("t")
+  expect tab.is_disabled("Try it") and not is_in_trial(tab)
+}
+
+test "the guess stays the guess when it's switched, and clearing it clears all the pencil" {
+  tab = open_trial("C4–E4 ridge, D3–C4 ridge")
+  expect state_of(tab, point("C4")) == "breaks a rule"
+  tab.click(crease("C4–E4"))
+  expect pencil_shown(tab) == ["D3–C4: ridge, in pencil", "C4–E4: valley, in pencil, the guess"]
+  expect remark(tab).starts_with("Your guess is that C4–E4 is a valley.")
+  tab.click(crease("C4–E4"))
+  expect tab.count(css(".board .blank")) == 8 and is_in_trial(tab)
+  tab.click(crease("A2–C2"))
+  expect pencil_shown(tab) == ["A2–C2: ridge, in pencil, the guess"]
+}
+
+test "beginning, each pencil change and each ending are one step for Undo and Redo" {
+  tab = open_tab("/")
+  look = (creases_shown(tab), false)
+  var looks: List<(List<Text>, Bool)> = [look]
+  for control in ["Try it", "C4–E4: blank", "D3–C4: blank", each("Rub out", "Keep", "Start over")] {
+    tab.click(control)
+    looks.push((creases_shown(tab), is_in_trial(tab)))
+  }
+
+  expect pencil_shown(tab) == [] and not is_in_trial(tab)
+  for earlier in reverse looks[..4] {
+    tab.click("Undo")
+    expect (creases_shown(tab), is_in_trial(tab)) == earlier
+  }
+
+  expect tab.is_disabled("Undo")
+  for later in looks[1..] {
+    tab.click("Redo")
+    expect (creases_shown(tab), is_in_trial(tab)) == later
+  }
+}
+
+test "R rubs out and K keeps, and a key that doesn't apply is no step for Undo" {
+  tab = open_tab("/")
+  for key in "r k".words() { tab.press(key) }
+  expect tab.is_disabled("Undo")
+  for key in "t 1 t r t 4 t k".words() { tab.press(key) }
+  expect state_of(tab, crease("C1–C2")) == "blank" and state_of(tab, crease("A2–C2")) == "ridge"
+  for _ in 0..6 { tab.click("Undo") }
+  expect tab.is_disabled("Undo")
+}
