@@ -1,17 +1,32 @@
 // The linen drawer: what's kept in the browser between visits.
 import json { Json }
 
-import ./logic/game { Game }
+import ./logic/game { Game, Work }
 import ./logic/puzzle { Puzzle }
 import ./logic/rules { Label, extends }
+import ./logic/trial { Trial }
 import ./making/napkin { Kind, Napkin }
 
 // A napkin is done once it has been finished, whatever its labels are now. `name` says again which
 // napkin this is, so that damage can't pass it off as another's. Earlier versions didn't write it.
-data Sheet { napkin: Napkin, labels: List<Label>, is_done: Bool, name: Text? = none }
-  where name is none or name == napkin.name()
+// A trial is `pencil` and `guess`, and not an object of its own, since `sheets_in` counts braces.
+data Sheet {
+  napkin: Napkin,
+  labels: List<Label>,
+  is_done: Bool,
+  name: Text? = none,
+  pencil: List<Label>? = none,
+  guess: Int? = none,
+} where name is none or name == napkin.name()
 
 Sheet is Json { is_done as "is_solved" }
+
+fn Sheet.work(self) -> Work {
+  if @pencil is none and @guess is none { return Work { labels: @labels } }
+
+  // A guess that has lost its pencil fits no napkin, and so counts as damage.
+  Work { labels: @labels, trial: Trial { pencil: @pencil else [], guess: @guess } }
+}
 
 // There's one sheet for each napkin that has been opened, with the latest last. `is_salvaged` says
 // that they're what could be read of a damaged text.
@@ -76,16 +91,17 @@ pub fn Drawer.is_damaged(self, napkin: Napkin, puzzle: Puzzle) -> Bool {
 }
 
 fn Drawer.has_misfit(self, napkin: Napkin, puzzle: Puzzle) -> Bool {
-  labels = @labels_of(napkin)
-  not labels.is_empty() and not extends(labels, puzzle.givens)
+  work = @work_of(napkin)
+  work != Work { labels: [] } and not work.fits(puzzle)
 }
 
-// Starts this napkin afresh if its labels don't fit. It returns whether there was any damage.
+// Starts this napkin afresh if its labels or its trial don't fit. It returns whether there was any
+// damage.
 pub fn Drawer.mend(edit self, napkin: Napkin, puzzle: Puzzle) -> Bool {
   claim result == (old self).is_damaged(napkin, puzzle) and not @is_damaged(napkin, puzzle)
-  claim if extends((old self).labels_of(napkin), puzzle.givens) { identical(@sheets, old @sheets) }
+  claim if (old self).work_of(napkin).fits(puzzle) { identical(@sheets, old @sheets) }
   claim every other: Napkin {
-    other == napkin or @labels_of(other) == (old self).labels_of(other)
+    other == napkin or @work_of(other) == (old self).work_of(other)
   }
 
   claim every other: Napkin {
@@ -104,11 +120,11 @@ pub fn Drawer.mend(edit self, napkin: Napkin, puzzle: Puzzle) -> Bool {
 }
 
 pub fn Drawer.put(edit self, napkin: Napkin, game: Game) {
-  claim @labels_of(napkin) == game.labels and @latest() == napkin
+  claim @work_of(napkin) == game.work() and @latest() == napkin
 
   // Saving one napkin never costs the player their work on another.
   claim every other: Napkin {
-    other == napkin or @labels_of(other) == (old self).labels_of(other)
+    other == napkin or @work_of(other) == (old self).work_of(other)
   }
 
   // Only its answer makes a napkin done, and no labels take that away.
@@ -119,13 +135,20 @@ pub fn Drawer.put(edit self, napkin: Napkin, game: Game) {
 
   is_done = @is_done(napkin) or game.is_solved()
   @sheets.retain(sheet => sheet.napkin != napkin)
-  @sheets.push(Sheet { napkin, labels: game.labels, is_done, name: napkin.name() })
+  @sheets.push(Sheet {
+    napkin,
+    labels: game.labels,
+    is_done,
+    name: napkin.name(),
+    pencil: game.trial?.pencil,
+    guess: game.trial?.guess,
+  })
 }
 
 // Makes this napkin the latest. Looking at a napkin never changes anyone's labels.
 pub fn Drawer.open(edit self, napkin: Napkin) {
   claim @latest() == napkin and @latest_of(napkin.kind) == napkin
-  claim every other: Napkin { @labels_of(other) == (old self).labels_of(other) }
+  claim every other: Napkin { @work_of(other) == (old self).work_of(other) }
   claim every other: Napkin { @is_done(other) == (old self).is_done(other) }
 
   opened = @sheets.first_where(sheet => sheet.napkin == napkin)
@@ -134,8 +157,9 @@ pub fn Drawer.open(edit self, napkin: Napkin) {
   @sheets.push(opened)
 }
 
-pub fn Drawer.labels_of(self, napkin: Napkin) -> List<Label> {
-  @sheets.first_where(sheet => sheet.napkin == napkin)?.labels else []
+pub fn Drawer.work_of(self, napkin: Napkin) -> Work {
+  found = @sheets.first_where(sheet => sheet.napkin == napkin) else return Work { labels: [] }
+  found.work()
 }
 
 fn Drawer.is_done(self, napkin: Napkin) -> Bool {

@@ -1,5 +1,6 @@
 import test_tabs { BrowserTab, css }
 
+import ./logic/helpers
 import ./steps { creases_shown, done_counts, napkin_name, progress }
 
 // An entry is spelled out, and not saved by the test, since players already have text of this
@@ -27,6 +28,14 @@ fn save_of(texts: [Text]) -> Text { `{"sheets":[` + texts.join(",") + `]}` }
 const first_cocktail = entry("cocktail", 1, "VRRVVVRVRRVR", true)
 const second_cocktail = entry("cocktail", 2, "RVRRVVRRVVRVRVVRVRVRVVRR", true)
 const first_luncheon = entry("luncheon", 1, "VRVR.....V.R.......V.RR..V.RV.VR.", false)
+
+// Gives an entry a trial.
+fn with_trial(text: Str, letters: Str, guess: Int) -> Text {
+  pencil = json.encode(helpers.labels_of(letters))
+  text[..text.size - 1] + `,"pencil":` + pencil + `,"guess":` + "{guess}" + `}`
+}
+
+const begun_cocktail = entry("cocktail", 1, "..RVV.R.R...", false)
 const sound_save = save_of([first_cocktail, second_cocktail, first_luncheon])
 const misspelled_save = sound_save.replace(`["valley","ridge","ridge"`, `["valley","rigde","ridge"`)
 
@@ -99,12 +108,13 @@ test "the notice stays until it's dismissed, and covers no tab or crease" with t
   expect test_tabs.becomes_true(2s, () => notices(tab) == 0)
 }
 
-// These are finished, begun, and only looked at. The last has a slip, and the first one's labels
-// happen to fit its pins.
+// These are finished, begun, in a trial, and only looked at. The last has a slip, and the first
+// one's labels happen to fit its pins.
 const entries: List<Text> = [
   first_cocktail,
   second_cocktail,
   first_luncheon,
+  with_trial(entry("cocktail", 5, "R.V.", false), ".V.R", 3),
   entry("cocktail", 4, "", false),
   entry("cocktail", 3, "RR..V..V...R", false),
 ]
@@ -169,6 +179,36 @@ const damaged_entries: List<Text> = [
   entry("cocktail", 1, "VRRVVVRVRRV", true),
   entry("cocktail", 1, "VRRRVVRVRRVR", true),
 ]
+
+// These have pencil on a sure label, a guess that's blank or no crease, too little pencil, pencil
+// with no guess, a guess with no pencil, and a trial on a finished napkin.
+const damaged_trials: List<Text> = [
+  with_trial(begun_cocktail, "..V.......R.", 10),
+  with_trial(begun_cocktail, "..........R.", 11),
+  with_trial(begun_cocktail, "..........R.", 12),
+  with_trial(begun_cocktail, "..........R.", -1),
+  with_trial(begun_cocktail, "..........R", 10),
+  with_trial(begun_cocktail, "..........R.", 10).replace("guess", "gess"),
+  with_trial(begun_cocktail, "..........R.", 10).replace("pencil", "pencl"),
+  with_trial(first_cocktail, "............", 10).replace(`,"guess":10`, ""),
+]
+
+test "a saved trial opens with its guess, even when another entry is damaged" with test_tabs {
+  in_trial = with_trial(begun_cocktail, ".........VR.", 10)
+  tab = open_with(save_of([each(second_cocktail, second_cocktail[1..]), in_trial]))
+  expect steps.pencil_shown(tab)
+    == ["D3–C4: valley, in pencil", "C4–E4: ridge, in pencil, the guess"]
+  expect progress(tab).starts_with("7 creases")
+}
+
+test "a trial that doesn't fit its napkin is damage, and costs no other napkin" with test_tabs {
+  set_time_limit(120s)
+  text = save_of([second_cocktail, first_luncheon, damaged_trials[each(0..damaged_trials.size)]])
+  tab = open_with(text)
+  expect progress(tab).starts_with("8 creases") and tab.is_enabled("Try it")
+  expect notices(tab) == 1 and tab.stored(:local, "napkins.unread") == text
+  expect_other_napkins_kept(tab)
+}
 
 type Arrival = before_opening | while_open | unheard
 

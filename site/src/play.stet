@@ -49,7 +49,7 @@ fn opening_napkin() -> Napkin {
 
 fn resume(napkin: Napkin) -> Game {
   var game = Game(napkin.puzzle())
-  game.restore(Work { labels: @saved.value.labels_of(napkin) })
+  game.restore(@saved.value.work_of(napkin))
   game
 }
 
@@ -93,9 +93,9 @@ fn finish_change() {
 
 // Undo is cleared, since it would erase the other tab's work.
 fn follow_other_tab() {
-  before = @current.labels
-  @current.restore(Work { labels: @saved.value.labels_of(@on_table) })
-  if @current.labels == before { return }
+  before = @current.work()
+  @current.restore(@saved.value.work_of(@on_table))
+  if @current.work() == before { return }
   @history.clear()
   @offered_hint = none
 }

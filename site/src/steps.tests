@@ -61,7 +61,7 @@ pub fn remark(tab: BrowserTab) -> Text { tab.texts(css(".remark p")).join("") }
 
 // Labels blank creases, as in "I6–J7 ridge, I6–J6 valley".
 pub fn label(tab: BrowserTab, labels: Str) {
-  for pair in labels.split(',') {
+  for pair in labels.split(',').list().filter(it => not it.is_empty()) {
     (name, kind) = pair.trim().cut(' ')
     if kind == "ridge" { tab.click(crease(name)) } else { tab.right_click(crease(name)) }
   }

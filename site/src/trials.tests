@@ -62,6 +62,10 @@ test "the answer in pencil gives every point its tick, but finishes nothing unti
   label(tab, "I6–J6 ridge, J6–J7 ridge, I6–J7 valley, J6–K6 valley")
   expect tab.count(css(".point.flat")) == 45 and progress(tab) == progress_at_stall
   expect not remark(tab).contains("Impeccable") and done_counts(tab)[3] == "10 × 10"
+  trial = creases_shown(tab)
+  tab.reload()
+  expect creases_shown(tab) == trial and done_counts(tab)[3] == "10 × 10"
+  expect state_of(tab, crease("I6–J6")) == "ridge, in pencil, the guess"
   tab.click("Keep")
   expect remark(tab).starts_with("Impeccable") and done_counts(tab)[3] == "1 done"
   tab.press("t")
@@ -110,4 +114,33 @@ test "R rubs out and K keeps, and a key that doesn't apply is no step for Undo" 
   expect state_of(tab, crease("C1–C2")) == "blank" and state_of(tab, crease("A2–C2")) == "ridge"
   for _ in 0..6 { tab.click("Undo") }
   expect tab.is_disabled("Undo")
+}
+
+test "a trial stays with its napkin, shows in another tab, and comes back after Start over" {
+  (first, second) = (open_tab("/"), open_tab("/"))
+  label(first, "A2–C2 ridge")
+  first.click("Try it")
+  label(first, "C4–E4 ridge")
+  trial = creases_shown(first)
+  expect trial.has("A2–C2: ridge, sure") and trial.has("C4–E4: ridge, in pencil, the guess")
+  expect creases_shown(second) == trial and progress(second).starts_with("7 creases")
+  second.click("Next napkin")
+  expect not is_in_trial(second) and pencil_shown(second) == []
+  second.click("Previous napkin")
+  expect is_in_trial(second) and creases_shown(second) == trial
+  second.click("Start over")
+  for tab in [first, second] {
+    expect progress(tab).starts_with("8 creases") and not is_in_trial(tab)
+  }
+
+  second.click("Undo")
+  for tab in [first, second] { expect creases_shown(tab) == trial }
+}
+
+test "a trial with no guess yet is saved too, and one tab can't undo another's pencil" {
+  first = open_trial("")
+  second = open_tab("/")
+  expect is_in_trial(second) and first.is_enabled("Undo")
+  label(second, "C4–E4 ridge")
+  expect first.is_disabled("Undo") and progress(first).starts_with("8 creases")
 }

@@ -1,11 +1,8 @@
 // A trial: labels in pencil, on creases that have no sure label.
-import json { Json }
-
 import ./rules { Label, extends }
 
 // `pencil` has a label for each crease, and `guess` is the crease that was penciled first.
 pub data Trial { pencil: List<Label>, guess: Int? = none }
-pub Trial is Json
 
 pub fn Trial.blank(creases: Size) -> Trial { Trial { pencil: List.filled(creases, Label.blank) } }
 
