@@ -2,7 +2,7 @@
 import ./puzzle { Puzzle }
 import ./rules { Label, extends, relabeled }
 import ./standing { Standing }
-import ./trial { Trial }
+import ./trial { Finding, Trial }
 
 // `labels` has just the sure ones. Any pencil is in the trial.
 pub type Game {
@@ -104,6 +104,18 @@ pub fn Game.keep(edit self) {
 
   @labels = @all_labels()
   @trial = none
+}
+
+pub fn Game.finding(self) -> Finding? {
+  @trial.map(trial => trial.finding(@puzzle.pattern, @labels))
+}
+
+// This does nothing unless the trial has shown its guess to be wrong.
+pub fn Game.conclude(edit self) {
+  if @finding() is not some(:conclusive(_)) { return }
+  trial = @trial.take() else return
+  guess = trial.guess else panic("a conclusive trial has a guess")
+  @labels[guess] = rules.other(trial.pencil[guess])
 }
 
 pub fn Game.start_over(edit self) {

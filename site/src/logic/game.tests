@@ -45,3 +45,16 @@ test "the answer in pencil isn't a finish, and a finished napkin takes no trial"
   game.begin_trial()
   expect game.is_solved() and game.trial is none
 }
+
+test "Conclude gives the guess's crease the other label, but only once a forced point breaks" {
+  var game = in_a_trial()
+  game.label(4, :valley)
+  game.label(6, :ridge)
+  before = game.work()
+  game.conclude()
+  expect game.work() == before and game.finding() == some(:unforced(1, 6))
+  game.label(4, :ridge)
+  expect game.finding() == some(:conclusive(0))
+  game.conclude()
+  expect game.work() == Work { labels: labels_of("RV.RVV.") }
+}

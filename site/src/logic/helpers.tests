@@ -104,3 +104,43 @@ pub fn is_real_stack(wedges: [Int], labels: [Label], layers: [Int]) -> Bool {
 //       /         \
 //      5           6
 pub fn twin_points() -> Pattern { pattern_of(4, "A1-B2 B1-B2 D1-D2 E1-D2 B2-D2 B2-A3 D2-E3") }
+
+// This and the next three are a slow model of a trial, from the ticket's words. They use none of the
+// code for trials, and none for the rules but `obeys`.
+pub fn breaks_point(point: Point, labels: [Label]) -> Bool {
+  var ways: List<List<Label>> = [[]]
+  for crease in point.creases {
+    choices = [Label.ridge, :valley].filter(it => labels[crease] == :blank or labels[crease] == it)
+    ways = ways.flat_map(way => choices.map(choice => way + [choice]))
+  }
+
+  not ways.any(way => rules.obeys(point.wedges, way))
+}
+
+pub fn breaks_any_point(pattern: Pattern, labels: [Label]) -> Bool {
+  pattern.points.any(point => breaks_point(point, labels))
+}
+
+// The sure labels, the guess and the forced pencil.
+pub fn with_forced(pattern: Pattern, sure: [Label], pencil: [Label], guess: Int) -> List<Label> {
+  var known: List<Label> = sure
+  known[guess] = pencil[guess]
+  loop {
+    before = copy known
+    for crease, label in pencil {
+      if label == :blank or known[crease] != :blank { continue }
+      var opposite = copy before
+      opposite[crease] = if label == :ridge { :valley } else { :ridge }
+      if pattern.points.any(it => it.creases.has(crease) and breaks_point(it, opposite)) {
+        known[crease] = label
+      }
+    }
+
+    if known == before { return known }
+  }
+}
+
+pub fn may_conclude(pattern: Pattern, sure: [Label], pencil: [Label], guess: Int) -> Bool {
+  not breaks_any_point(pattern, sure)
+    and breaks_any_point(pattern, with_forced(pattern, sure, pencil, guess))
+}
