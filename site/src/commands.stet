@@ -4,7 +4,16 @@ import widgets/shortcuts
 import ./logic/grid { Direction }
 import ./play
 
-pub type Command = hint | try_it | rub_out | keep | undo | redo | move(Direction) | cycle_spoke(Int)
+pub type Command =
+  | hint
+  | try_it
+  | rub_out
+  | keep
+  | conclude
+  | undo
+  | redo
+  | move(Direction)
+  | cycle_spoke(Int)
 
 fn bind(id: Command, label: Str, keys: shortcuts.Keys) -> shortcuts.Command<Command> {
   shortcuts.Command { id, label, keys }
@@ -16,6 +25,7 @@ pub fn named_keys() -> List<shortcuts.Command<Command>> {
     bind(:try_it, "Try it, in pencil", "t"),
     bind(:rub_out, "Rub out the pencil", "r"),
     bind(:keep, "Keep the pencil", "k"),
+    bind(:conclude, "Conclude that the guess is wrong", "c"),
     bind(:undo, "Undo", "mod+z"),
     bind(:redo, "Redo", "mod+shift+z"),
   ]
@@ -33,9 +43,9 @@ pub fn all_keys() -> List<shortcuts.Command<Command>> {
 
 // Whether a command runs again while its key is held. Hints that did would give the napkin away.
 table repeats(command: Command) -> Bool {
-  :undo or :redo or :move(_)   => true
-  :hint or :cycle_spoke(_)     => false
-  :try_it or :rub_out or :keep => false
+  :undo or :redo or :move(_)                => true
+  :hint or :cycle_spoke(_)                  => false
+  :try_it or :rub_out or :keep or :conclude => false
 }
 
 pub fn run(command: Command, is_repeat: Bool) {
@@ -47,6 +57,7 @@ pub fn run(command: Command, is_repeat: Bool) {
     :try_it => play.begin_trial()
     :rub_out => play.rub_out()
     :keep => play.keep()
+    :conclude => play.conclude()
     :move(direction) => play.move_selection(direction)
     :cycle_spoke(spoke) => play.cycle_spoke(spoke)
   }

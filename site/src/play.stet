@@ -36,6 +36,7 @@ pub live can_undo = @history.can_undo()
 pub live can_redo = @history.can_redo()
 pub live pattern = @current.puzzle.pattern
 pub live is_in_trial = @current.trial is not none
+pub live finding = @current.finding()
 
 // Points are judged by sure labels and pencil together, but only sure labels count as progress.
 pub live all_labels = @current.all_labels()
@@ -190,6 +191,8 @@ pub fn begin_trial() { change(game => game.begin_trial()) }
 pub fn rub_out() { change(game => game.rub_out()) }
 
 pub fn keep() { change(game => game.keep()) }
+
+pub fn conclude() { change(game => game.conclude()) }
 
 // Makes a change that Undo can take back. A key that doesn't apply just now makes none.
 fn change(make: fn(edit Game)) {

@@ -47,7 +47,8 @@ test "a sure label can't be changed during a trial, and rubbing out leaves it as
   stall = creases_shown(tab)
   tab.click("Try it")
   label(tab, "J6–K6 valley, I6–J6 valley")
-  expect state_of(tab, point("J6")) == "breaks a rule"
+  expect state_of(tab, point("J6")) == "breaks a rule" and tab.is_disabled("Conclude")
+  expect remark(tab) == "J6 breaks a rule, but that proves nothing: I6–J6 isn’t forced."
   for _ in 0..2 { tab.click(crease("I6–H7")) }
   expect state_of(tab, crease("I6–H7")) == "ridge, sure" and tab.count(css(".toast")) == 1
   expect tab.is_visible("That label is sure. It can’t be changed until the trial ends.")
@@ -74,10 +75,11 @@ test "the answer in pencil gives every point its tick, but finishes nothing unti
 
 test "the guess stays the guess when it's switched, and clearing it clears all the pencil" {
   tab = open_trial("C4–E4 ridge, D3–C4 ridge")
-  expect state_of(tab, point("C4")) == "breaks a rule"
+  expect state_of(tab, point("C4")) == "breaks a rule" and tab.is_enabled("Conclude")
   tab.click(crease("C4–E4"))
   expect pencil_shown(tab) == ["D3–C4: ridge, in pencil", "C4–E4: valley, in pencil, the guess"]
   expect remark(tab).starts_with("Your guess is that C4–E4 is a valley.")
+    and tab.is_disabled("Conclude")
   tab.click(crease("C4–E4"))
   expect tab.count(css(".board .blank")) == 8 and is_in_trial(tab)
   tab.click(crease("A2–C2"))
@@ -88,7 +90,12 @@ test "beginning, each pencil change and each ending are one step for Undo and Re
   tab = open_tab("/")
   look = (creases_shown(tab), false)
   var looks: List<(List<Text>, Bool)> = [look]
-  for control in ["Try it", "C4–E4: blank", "D3–C4: blank", each("Rub out", "Keep", "Start over")] {
+  for control in [
+    "Try it",
+    "C4–E4: blank",
+    "D3–C4: blank",
+    each("Rub out", "Keep", "Conclude", "Start over"),
+  ] {
     tab.click(control)
     looks.push((creases_shown(tab), is_in_trial(tab)))
   }
@@ -108,9 +115,9 @@ test "beginning, each pencil change and each ending are one step for Undo and Re
 
 test "R rubs out and K keeps, and a key that doesn't apply is no step for Undo" {
   tab = open_tab("/")
-  for key in "r k".words() { tab.press(key) }
+  for key in "r k c".words() { tab.press(key) }
   expect tab.is_disabled("Undo")
-  for key in "t 1 t r t 4 t k".words() { tab.press(key) }
+  for key in "t 1 t r t 4 c t k".words() { tab.press(key) }
   expect state_of(tab, crease("C1–C2")) == "blank" and state_of(tab, crease("A2–C2")) == "ridge"
   for _ in 0..6 { tab.click("Undo") }
   expect tab.is_disabled("Undo")
@@ -143,4 +150,52 @@ test "a trial with no guess yet is saved too, and one tab can't undo another's p
   expect is_in_trial(second) and first.is_enabled("Undo")
   label(second, "C4–E4 ridge")
   expect first.is_disabled("Undo") and progress(first).starts_with("8 creases")
+}
+
+test "a guess whose forced pencil breaks a point can be concluded, and Undo brings the trial back" {
+  tab = open_stall()
+  tab.click("Try it")
+  label(tab, "I6–J7 ridge, I6–J6 valley")
+  expect tab.count(css(".point.broken")) == 0 and tab.is_disabled("Conclude")
+  label(tab, "J6–J7 valley")
+  expect state_of(tab, point("J6")) == "breaks a rule" and progress(tab).starts_with("4 creases")
+  expect remark(tab) == "If I6–J7 is a ridge, J6 breaks a rule. You may conclude."
+  if each(false, true) { tab.press("c") } else { tab.click("Conclude") }
+  expect ["I6–J7", "I6–J6", "J6–J7"].map(it => state_of(tab, crease(it)))
+    == ["valley", "blank", "blank"]
+  expect progress(tab).starts_with("3 creases") and not is_in_trial(tab)
+  tab.click("Undo")
+  expect pencil_shown(tab) == [
+    "I6–J6: valley, in pencil",
+    "I6–J7: ridge, in pencil, the guess",
+    "J6–J7: valley, in pencil",
+  ]
+}
+
+test "pencil that's written before its reason is forced once the reason is there" {
+  tab = open_stall()
+  tab.click("Try it")
+  label(tab, "I6–J6 valley, J6–J7 valley")
+  expect remark(tab).ends_with("J6–J7 isn’t forced.") and tab.is_disabled("Conclude")
+  label(tab, "I6–J7 ridge")
+  expect tab.is_enabled("Conclude")
+}
+
+test "nothing can be concluded while the sure labels break a point by themselves" {
+  tab = open_tab("/")
+  label(tab, "C1–C2 ridge")
+  tab.click("Try it")
+  label(tab, "A3–B3 ridge")
+  expect state_of(tab, point("B3")) == "breaks a rule" and tab.is_disabled("Conclude")
+  expect remark(tab) == "C2 breaks a rule even without the pencil, so this trial proves nothing."
+}
+
+test "concluding the last crease finishes the napkin" {
+  tab = open_tab("/")
+  for _ in 0..14 { tab.press("h") }
+  last = "{tab.name_of(css(".board .blank")).cut(':').0}"
+  tab.click("Try it")
+  label(tab, "{last} {if steps.first_ridges.has(last) { "valley" } else { "ridge" }}")
+  tab.click("Conclude")
+  expect remark(tab).starts_with("Impeccable") and done_counts(tab)[0] == "1 done"
 }

@@ -57,6 +57,9 @@ view TrialButtons() {
     </button>
     <button disabled={not play.is_in_trial} on.click={play.rub_out()}>"Rub out"</button>
     <button disabled={not play.is_in_trial} on.click={play.keep()}>"Keep"</button>
+    <button disabled={play.finding is not some(:conclusive(_))} on.click={play.conclude()}>
+      "Conclude"
+    </button>
   </div>
 }
 

@@ -1,7 +1,7 @@
 // What the head waiter has to say: how to begin, a hint, or a word of praise.
 import ../logic/hint { Hint }
 import ../logic/rules
-import ../logic/trial { Trial }
+import ../logic/trial { Finding, Trial }
 import ../play
 import ./checklist { tally }
 
@@ -23,10 +23,18 @@ fn advice(hint: Hint) -> Text {
   }
 }
 
-fn trial_remark(trial: Trial) -> Text {
+fn trial_remark(trial: Trial, finding: Finding) -> Text {
   guess = trial.guess
     else return "You’re writing in pencil. The first crease that you label is your guess."
-  "Your guess is that {crease_name(guess)} is a {trial.pencil[guess].name}. Pencil what that forces, and see if a point breaks."
+  guessed = "{crease_name(guess)} is a {trial.pencil[guess].name}"
+  match finding {
+    :no_break => "Your guess is that {guessed}. Pencil what that forces, and see if a point breaks."
+    :conclusive(at) => "If {guessed}, {point_name(at)} breaks a rule. You may conclude."
+    :broken_anyway(at) =>
+      "{point_name(at)} breaks a rule even without the pencil, so this trial proves nothing."
+    :unforced(at, crease) =>
+      "{point_name(at)} breaks a rule, but that proves nothing: {crease_name(crease)} isn’t forced."
+  }
 }
 
 fn crease_name(crease: Int) -> Text { play.pattern.creases[crease].name() }
@@ -49,8 +57,8 @@ pub view Waiter() {
         </small>
       } else if play.offered_hint is some(hint) {
         <p>{advice(hint)}</p>
-      } else if play.current.trial is some(trial) {
-        <p>{trial_remark(trial)}</p>
+      } else if play.current.trial is some(trial) and play.finding is some(finding) {
+        <p>{trial_remark(trial, finding)}</p>
       } else if play.current.blanks() == 0 {
         <p>"Every crease has a label, but not every point is happy. Look for a “!”."</p>
       } else if play.on_table.kind == :banquet {
