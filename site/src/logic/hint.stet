@@ -18,7 +18,7 @@ pub type Reason =
 
 pub data Hint { step: Step, reason: Reason }
 
-fn reason_at(at: Int, point: Point, crease: Int) -> Reason {
+pub fn reason_at(at: Int, point: Point, crease: Int) -> Reason {
   (a, b) = rules.narrow_sides(point.wedges).first() else return :counting(at)
   if crease == point.creases[a] or crease == point.creases[b] {
     :narrow_wedge(at)
@@ -57,7 +57,7 @@ spec fn is_justified(game: Game, hint: Hint) -> Bool {
   }
 }
 
-fn first_mistake(game: Game) -> Hint? {
+pub fn first_mistake(game: Game) -> Hint? {
   claim if result is some(hint) { helps(game, hint.step) } else { is_on_track(game) }
   claim if result is some(hint) { hint.reason == :mistake and is_justified(game, hint) }
 
@@ -70,7 +70,7 @@ fn first_mistake(game: Game) -> Hint? {
   none
 }
 
-fn nearest_first(pattern: Pattern, near: Int) -> List<Int> {
+pub fn nearest_first(pattern: Pattern, near: Int) -> List<Int> {
   proved require 0 <= near < pattern.points.size
   claim never panics
   claim every at: Int { result.has(at) == (0 <= at < pattern.points.size) }

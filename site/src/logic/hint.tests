@@ -1,4 +1,5 @@
 import ../making/napkin { Napkin }
+import ./forcing
 import ./game { Work }
 import ./helpers { all_partial_labelings, foldable_points, labels_of, pattern_of, twin_points }
 import ./puzzle { Puzzle }
@@ -71,11 +72,25 @@ test "a reason at one point is true, for every kind of point and every way to la
   for point in points {
     var hints = 0
     for labels in all_partial_labelings(point.creases.size) {
-      step = deduction.forced_at(point, labels) else continue
-      i = point.creases.find(step.crease) else panic("not one of the point's creases")
-      reason = reason_at(0, point, step.crease)
-      expect is_true_reason(reason, point.wedges, point.labels(labels), i, step.label)
-      hints += 1
+      if forcing.is_broken(point, labels) { continue }
+
+      // In a trial, a hint may give any of the labels that a point forces, and not just the first.
+      for i, crease in point.creases {
+        for label in [rules.Label.ridge, :valley] {
+          if labels[crease] != :blank or not forcing.forces(point, labels, Step { crease, label }) {
+            continue
+          }
+
+          expect is_true_reason(
+            reason_at(0, point, crease),
+            point.wedges,
+            point.labels(labels),
+            i,
+            label,
+          )
+          hints += 1
+        }
+      }
     }
 
     expect hints > 0
