@@ -5,9 +5,9 @@ import extra/undo
 import widgets/toasts
 
 import ./drawer { Drawer }
+import ./logic/advice { Advice }
 import ./logic/game { Game, Work }
 import ./logic/grid { Direction }
-import ./logic/hint { Hint }
 import ./logic/rules { Label }
 import ./making/napkin { Kind, Napkin }
 
@@ -29,7 +29,7 @@ pub var current = resume(@on_table)
 // The position of the point that the close-up shows.
 pub var selected = 0
 
-pub var offered_hint: Hint? = none
+pub var offered_hint: Advice? = none
 var history = undo.History<Work>.new()
 
 pub live can_undo = @history.can_undo()
@@ -43,6 +43,12 @@ pub live all_labels = @current.all_labels()
 pub live standings = @current.as_if_kept().standings()
 pub live sure_standings = if @is_in_trial { @current.standings() } else { @standings }
 pub live is_solved = @current.is_solved()
+
+pub live hinted_crease: Int? = match @offered_hint {
+  some(:label(next) | :guess(next) | :pencil(next)) => next.step.crease
+  some(:conclude(_)) => @current.trial?.guess
+  else => none
+}
 
 fn opening_napkin() -> Napkin {
   Napkin.named(router.query("napkin") else "") else @saved.value.latest()
@@ -227,17 +233,21 @@ fn revisit(work: Work) {
 // The first call explains a step, and the second takes it.
 pub fn ask_for_hint() {
   if @offered_hint is some(offered) {
-    step = offered.step
-    bring_into_close_up(step.crease)
-    change(game => game.label(step.crease, step.label))
+    if @hinted_crease is some(crease) { bring_into_close_up(crease) }
+    change(game => offered.apply(edit game))
     return
   }
 
-  next = Hint.next(@current, @selected) else return
-  match next.reason {
-    :narrow_wedge(at) | :wedge_cancels(at) | :counting(at) => select(at)
-    :mistake | :dead_end | :told => bring_into_close_up(next.step.crease)
+  if @current.trial is some(trial) and trial.guess is none { rub_out() }
+  advice = Advice.next(@current, @selected) else return
+  match advice {
+    :label(next) | :guess(next) | :pencil(next) => match next.reason {
+      :narrow_wedge(at) | :wedge_cancels(at) | :counting(at) => select(at)
+      :mistake | :dead_end | :told => bring_into_close_up(next.step.crease)
+    }
+    :conclude(at) => select(at)
+    :keep | :rub_out => {}
   }
 
-  @offered_hint = next
+  @offered_hint = advice
 }

@@ -67,7 +67,9 @@ test "the answer in pencil gives every point its tick, but finishes nothing unti
   tab.reload()
   expect creases_shown(tab) == trial and done_counts(tab)[3] == "10 × 10"
   expect state_of(tab, crease("I6–J6")) == "ridge, in pencil, the guess"
-  tab.click("Keep")
+  tab.click("Hint")
+  expect remark(tab) == "Every crease has a label, and no point breaks. Keep your pencil."
+  tab.click(each("Keep", "Keep it"))
   expect remark(tab).starts_with("Impeccable") and done_counts(tab)[3] == "1 done"
   tab.press("t")
   expect tab.is_disabled("Try it") and not is_in_trial(tab)
@@ -181,13 +183,19 @@ test "pencil that's written before its reason is forced once the reason is there
   expect tab.is_enabled("Conclude")
 }
 
-test "nothing can be concluded while the sure labels break a point by themselves" {
+test "sure labels that break a point rule out Conclude, and a hint mends them and ends the trial" {
   tab = open_tab("/")
   label(tab, "C1–C2 ridge")
   tab.click("Try it")
   label(tab, "A3–B3 ridge")
   expect state_of(tab, point("B3")) == "breaks a rule" and tab.is_disabled("Conclude")
   expect remark(tab) == "C2 breaks a rule even without the pencil, so this trial proves nothing."
+  tab.click("Hint")
+  expect remark(tab)
+    == "A small slip, I’m afraid. C1–C2 should be a valley. Mending it rubs out the trial."
+  tab.click("Label it")
+  expect state_of(tab, crease("C1–C2")) == "valley" and state_of(tab, crease("A3–B3")) == "blank"
+  expect not is_in_trial(tab)
 }
 
 test "concluding the last crease finishes the napkin" {
@@ -198,4 +206,64 @@ test "concluding the last crease finishes the napkin" {
   label(tab, "{last} {if steps.first_ridges.has(last) { "valley" } else { "ridge" }}")
   tab.click("Conclude")
   expect remark(tab).starts_with("Impeccable") and done_counts(tab)[0] == "1 done"
+}
+
+test "at the stall, hints pencil just what the break needs, each with its reason, and conclude" {
+  tab = open_stall()
+  var said = List<Text>()
+  for button in ["Pencil it", "Pencil it", "Pencil it", "Conclude it"] {
+    expect progress(tab) == progress_at_stall
+    tab.click("Hint")
+    said.push("{tab.name_of(css(".board .hinted")).cut(':').0}: {remark(tab)}")
+    tab.click(button)
+  }
+
+  expect said == [
+    "J6–J7: No single point helps now. Try J6–J7 as a valley in pencil, and we’ll follow what that forces.",
+    "I6–J7: The narrow wedge at J7 needs one of each, so I6–J7 is a ridge.",
+    "I6–J6: J6 has 0 ridges, 4 valleys. They can only end up two apart if I6–J6 is a ridge.",
+    "J6–J7: If J6–J7 is a valley, I6 breaks a rule. So it’s a ridge.",
+  ]
+  expect progress(tab).starts_with("3 creases") and not is_in_trial(tab)
+  expect state_of(tab, crease("J6–J7")) == "ridge"
+}
+
+test "pencil is never called a slip, and a trial that settles nothing is rubbed out" {
+  tab = open_stall()
+  stall = creases_shown(tab)
+  tab.click("Try it")
+  label(tab, "J6–K6 ridge")
+  tab.click("Hint")
+  expect remark(tab) == "Nothing more is forced, so this trial settles nothing. Rub it out."
+  tab.click("Rub it out")
+  expect creases_shown(tab) == stall and not is_in_trial(tab)
+}
+
+test "a hint counts only forced pencil, and replaces pencil that says the opposite" {
+  tab = open_tab("/?napkin=luncheon-3")
+  tab.click(point("D6"))
+  for key in "1 2 2 t 3 4 4 h".words() { tab.press(key) }
+  expect remark(tab)
+    == "Unforced pencil aside, D6 has 2 ridges, 1 valley. They can only end up two apart if D6–C7 is a ridge."
+  tab.press("h")
+  expect state_of(tab, crease("D6–C7")) == "ridge, in pencil"
+}
+
+test "with no guess yet, a hint ends the trial and goes as usual" {
+  tab = open_trial("")
+  tab.click("Hint")
+  expect not is_in_trial(tab) and remark(tab).ends_with("must match: C1–C2 is a valley.")
+  tab.click("Label it")
+  expect state_of(tab, crease("C1–C2")) == "valley"
+  for _ in 0..2 { tab.click("Undo") }
+  expect is_in_trial(tab)
+}
+
+test "a hint is withdrawn when a trial begins, changes or ends" {
+  tab = open_tab("/")
+  for key in "t 1 4 r".words() {
+    if key != "1" { tab.press("h") }
+    tab.press(key)
+    expect tab.is_visible("Hint") and tab.count(css(".hinted")) == 0
+  }
 }

@@ -106,6 +106,11 @@ pub fn Game.keep(edit self) {
   @trial = none
 }
 
+// The labels that a hint may reason from, which leaves out any pencil that isn't forced.
+pub fn Game.grounded(self) -> List<Label> {
+  if @trial is some(trial) { trial.grounded(@puzzle.pattern, @labels) } else { @labels }
+}
+
 pub fn Game.finding(self) -> Finding? {
   @trial.map(trial => trial.finding(@puzzle.pattern, @labels))
 }

@@ -33,7 +33,7 @@ pub view CreaseButton(
 
   <g
     class="crease {label.name}"
-    class.hinted={play.offered_hint?.step.crease == crease}
+    class.hinted={play.hinted_crease == crease}
     class.locked={is_given or play.current.is_held(crease) or play.is_solved}
     transform="matrix({dx / length} {dy / length} {-dy / length} {dx / length} {from.0} {from.1})"
     role="button"

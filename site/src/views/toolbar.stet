@@ -1,7 +1,19 @@
 import icons { Icon }
 
+import ../logic/advice { Advice }
 import ../play
 import ./help { Help }
+
+fn hint_button_words(offered: Advice?) -> Str {
+  advice = offered else return "Hint"
+  match advice {
+    :label(_) => "Label it"
+    :guess(_) | :pencil(_) => "Pencil it"
+    :conclude(_) => "Conclude it"
+    :keep => "Keep it"
+    :rub_out => "Rub it out"
+  }
+}
 
 pub view Toolbar() {
   var shows_help = false
@@ -18,13 +30,7 @@ pub view Toolbar() {
     <TrialButtons/>
     // This stays one button as its job changes, so that it keeps the keyboard's focus.
     <button class="primary" on.click={press_main_button(event.click_count)}>
-      if play.is_solved {
-        "Another napkin"
-      } else if play.offered_hint is none {
-        "Hint"
-      } else {
-        "Label it"
-      }
+      if play.is_solved { "Another napkin" } else { {hint_button_words(play.offered_hint)} }
     </button>
     <Tool
       label="Undo"

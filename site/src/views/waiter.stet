@@ -1,11 +1,25 @@
 // What the head waiter has to say: how to begin, a hint, or a word of praise.
+import ../logic/advice { Advice }
 import ../logic/hint { Hint }
 import ../logic/rules
-import ../logic/trial { Finding, Trial }
+import ../logic/trial { Finding }
 import ../play
 import ./checklist { tally }
 
-fn advice(hint: Hint) -> Text {
+fn advice_words(advice: Advice) -> Text {
+  match advice {
+    :label(hint) if play.is_in_trial => "{reasoning(hint)} Mending it rubs out the trial."
+    :label(hint) | :guess(hint) | :pencil(hint) => reasoning(hint)
+    :conclude(at) => {
+      (crease, label) = the_guess() else panic("there's no guess to conclude from")
+      "If {crease} is a {label.name}, {point_name(at)} breaks a rule. So it’s a {rules.other(label).name}."
+    }
+    :keep => "Every crease has a label, and no point breaks. Keep your pencil."
+    :rub_out => "Nothing more is forced, so this trial settles nothing. Rub it out."
+  }
+}
+
+fn reasoning(hint: Hint) -> Text {
   crease = crease_name(hint.step.crease)
   conclusion = "{crease} is a {hint.step.label.name}"
   match hint.reason {
@@ -14,19 +28,23 @@ fn advice(hint: Hint) -> Text {
     :wedge_cancels(at) =>
       "The narrow wedge at {point_name(at)} takes one of each, so the other two creases there "
         + "must match: {conclusion}."
-    :counting(at) =>
-      "{point_name(at)} has {tally_at(at)}. They can only end up two apart if {conclusion}."
+    :counting(at) => "{tally_at(at)}. They can only end up two apart if {conclusion}."
     :dead_end =>
-      "No single point helps now. Try {crease} as a {rules.other(hint.step.label).name}, follow "
-        + "what that forces, and a rule breaks. So {conclusion}."
+      "No single point helps now. Try {crease} as a {rules.other(hint.step.label).name} in "
+        + "pencil, and we’ll follow what that forces."
     :told => "Between ourselves, {conclusion}."
   }
 }
 
-fn trial_remark(trial: Trial, finding: Finding) -> Text {
-  guess = trial.guess
+fn the_guess() -> (Text, rules.Label)? {
+  guess = try play.current.trial?.guess
+  (crease_name(guess), play.all_labels[guess])
+}
+
+fn trial_remark(finding: Finding) -> Text {
+  (name, label) = the_guess()
     else return "You’re writing in pencil. The first crease that you label is your guess."
-  guessed = "{crease_name(guess)} is a {trial.pencil[guess].name}"
+  guessed = "{name} is a {label.name}"
   match finding {
     :no_break => "Your guess is that {guessed}. Pencil what that forces, and see if a point breaks."
     :conclusive(at) => "If {guessed}, {point_name(at)} breaks a rule. You may conclude."
@@ -41,7 +59,13 @@ fn crease_name(crease: Int) -> Text { play.pattern.creases[crease].name() }
 
 fn point_name(at: Int) -> Text { play.pattern.points[at].spot.name() }
 
-fn tally_at(at: Int) -> Text { tally(play.pattern.points[at].labels(play.current.labels)) }
+// The close-up counts all pencil, so this says if its own count leaves some out.
+fn tally_at(at: Int) -> Text {
+  point = play.pattern.points[at]
+  counted = point.labels(play.current.grounded())
+  aside = if counted == point.labels(play.all_labels) { "" } else { "Unforced pencil aside, " }
+  "{aside}{point_name(at)} has {tally(counted)}"
+}
 
 pub view Waiter() {
   <section class="waiter" aria-label="The head waiter">
@@ -55,10 +79,10 @@ pub view Waiter() {
         <small>
           "Whether the whole napkin folds flat at once is a harder question, and isn’t checked."
         </small>
-      } else if play.offered_hint is some(hint) {
-        <p>{advice(hint)}</p>
-      } else if play.current.trial is some(trial) and play.finding is some(finding) {
-        <p>{trial_remark(trial, finding)}</p>
+      } else if play.offered_hint is some(advice) {
+        <p>{advice_words(advice)}</p>
+      } else if play.finding is some(finding) {
+        <p>{trial_remark(finding)}</p>
       } else if play.current.blanks() == 0 {
         <p>"Every crease has a label, but not every point is happy. Look for a “!”."</p>
       } else if play.on_table.kind == :banquet {

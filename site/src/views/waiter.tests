@@ -60,11 +60,19 @@ test "hints lead through a banquet napkin, and a trial starts from the label tha
     if remark(tab).starts_with("No single point") {
       name = "{tab.name_of(css(".board .hinted")).cut(':').0}"
       advice = remark(tab)
+      while not tab.is_visible("Conclude it") {
+        for _ in 0..2 { tab.press("h") }
+        expect progress(tab).starts_with("{blanks} crease")
+      }
+
+      (last, broken) = (remark(tab), tab.texts(css(".close-up:has(.standing.broken) h2"))[0])
       tab.press("h")
       label = state_of(tab, crease(name))
+      tried = if label == "ridge" { "valley" } else { "ridge" }
       expect advice
-        == "No single point helps now. Try {name} as a {if label == "ridge" { "valley" } else { "ridge" }}, "
-          + "follow what that forces, and a rule breaks. So {name} is a {label}."
+        == "No single point helps now. Try {name} as a {tried} in pencil, and we’ll follow what that forces."
+      expect last
+        == "If {name} is a {tried}, {broken.cut(' ').1 else ""} breaks a rule. So it’s a {label}."
       concluded.add(label)
     } else {
       tab.press("h")
