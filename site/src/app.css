@@ -60,7 +60,7 @@ footer {
 }
 
 @media (width >= 56rem) and (height < 52rem) {
-  .menu-card { gap: 0.4rem; padding: 1rem 1.25rem; font-size: 0.95rem }
+  .menu-card { gap: max(0.4rem, 9dvh - 3.75rem); padding: 1rem 1.25rem; font-size: 0.95rem }
 }
 
 @media (width < 56rem) {
@@ -68,4 +68,15 @@ footer {
   header, footer { justify-content: center; text-align: center }
   h1 { font-size: 1.75rem }
   .menu-card { padding: 1.25rem }
+}
+
+/* Below the napkin, the buttons and the head waiter come first, so that a trial can be followed
+   without scrolling. The buttons are above his words, and so stay put as those change. */
+@media (width < 56rem) {
+  .menu-card { grid-template-rows: none; gap: 0.5rem; padding-block-start: 1rem }
+}
+
+@media (width < 36rem) {
+  main { row-gap: 0.25rem }
+  header { row-gap: 0.25rem }
 }

@@ -222,7 +222,7 @@ test "at the stall, hints pencil just what the break needs, each with its reason
     "J6–J7: No single point helps now. Try J6–J7 as a valley in pencil, and we’ll follow what that forces.",
     "I6–J7: The narrow wedge at J7 needs one of each, so I6–J7 is a ridge.",
     "I6–J6: J6 has 0 ridges, 4 valleys. They can only end up two apart if I6–J6 is a ridge.",
-    "J6–J7: If J6–J7 is a valley, I6 breaks a rule. So it’s a ridge.",
+    "J6–J7: If J6–J7 is a valley, I6 breaks a rule. So J6–J7 is a ridge.",
   ]
   expect progress(tab).starts_with("3 creases") and not is_in_trial(tab)
   expect state_of(tab, crease("J6–J7")) == "ridge"

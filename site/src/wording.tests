@@ -61,6 +61,13 @@ fn visit_every_screen(look: fn(BrowserTab)) {
   expect tab.is_visible("Another napkin")
   look(tab)
 
+  // This has a trial with no guess, one to conclude, a break that proves nothing, and their hints.
+  tab.click("Start over")
+  for key in "t 1 h 1 4 4 h h".words() {
+    tab.press(key)
+    look(tab)
+  }
+
   look(steps.open_jammed_point())
   look(open_tab("/?napkin=banquet-1"))
 }

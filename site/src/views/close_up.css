@@ -32,6 +32,6 @@ text { fill: var(--faded); font-size: 26px; text-anchor: middle; dominant-baseli
 
 @media (width >= 56rem) and (height < 52rem) {
   .close-up { gap: 0.25rem }
-  .figures { width: min(100%, max(18rem, 44dvh)); margin-inline: auto }
+  .figures { width: min(100%, max(17.5rem, 41dvh)); margin-inline: auto }
   .promise { padding: 0.5rem }
 }

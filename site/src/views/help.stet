@@ -21,6 +21,22 @@ pub view Help(on.close) {
       "a point that settles a crease. At a banquet, you’ll sometimes have to try a crease both "
       "ways, and follow each until one breaks a rule."
     </p>
+    <h3>"Trying a crease in pencil"</h3>
+    <p>
+      "Press “Try it”, and you write in pencil, which is drawn in a white sleeve. Your earlier labels "
+      "are sure, and stay as they are. The first crease that you pencil is your guess, and has a dark "
+      "blot. Clearing it clears all the pencil."
+    </p>
+    <ul>
+      <li><b>"Rub out"</b> " removes the pencil."</li>
+      <li><b>"Keep"</b> " makes it all sure, right or wrong."</li>
+      <li>
+        <b>"Conclude"</b>
+        " removes it, and gives your guess the opposite label, as sure. For that, "
+        "the guess and the pencil that it forces must break a point, and your sure labels alone must "
+        "break none. A label is forced if its opposite would break a point."
+      </li>
+    </ul>
     <h3>"What “lies flat” means"</h3>
     <p>
       "It means that a small circle of cloth around that one point can be folded flat. It says "

@@ -36,3 +36,12 @@ test "the help says which napkins need a trial" {
       + "ways, and follow each until one breaks a rule.",
   ]
 }
+
+test "the help explains a trial, and gives the key for each of its buttons" {
+  tab = open_help()
+  expect tab.has_text(css(".help"), "The first crease that you pencil is your guess")
+  expect tab.texts(css(".help ul b")) == ["Rub out", "Keep", "Conclude"]
+  expect tab.texts(css(".help dl"))[0].contains(
+    "Try it, in pencil T Rub out the pencil R Keep the pencil K Conclude that the guess is wrong C"
+  )
+}

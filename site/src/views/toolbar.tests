@@ -59,3 +59,34 @@ test "whatever the card says, its buttons stay under the finger" {
     expect (tab.bounding_box(css(main_button)).y - first.y).abs() < first.height / 2.0
   }
 }
+
+// These take the hints at the stall up to Conclude, and then try pencil that isn't forced.
+const trial_keys = "h h h h h h h r t 1 2 2 5 5 h h h h"
+
+test "the buttons stay under the finger through a trial, beside the napkin or below it" {
+  set_time_limit(120s)
+  (width, height) = each((390, 780), (900, 700), (1024, 768), (1280, 800), (1366, 650))
+  tab = steps.open_stall()
+  tab.resize(width, height)
+  first = tab.bounding_box(css(".trial"))
+  for key in trial_keys.words() {
+    tab.press(key)
+    expect (tab.bounding_box(css(".trial")).y - first.y).abs() < first.height / 2.0
+  }
+}
+
+test "a phone shows the whole napkin, the head waiter's words and the buttons together" {
+  set_time_limit(120s)
+  tab = steps.open_stall()
+  tab.resize(390, 780)
+  disc = tab.bounding_box(css(".disc"))
+  for key in trial_keys.words() {
+    tab.press(key)
+    boxes = tab.bounding_boxes(css(".board, .remark, .toolbar .primary, .trial button"))
+    expect boxes.size == 7 and tab.bounding_box(css(".disc")) == disc
+    for box in boxes {
+      expect box.x >= 0.0 and box.x + box.width <= 390.0
+      expect box.y >= 0.0 and box.y + box.height <= 780.0
+    }
+  }
+}

@@ -20,3 +20,10 @@ small { display: block; margin-top: 0.25rem; color: var(--faded); font-size: 0.9
 .legend { display: flex; flex-wrap: wrap; gap: 0 1.25rem; margin: 0; padding: 0; color: var(--faded) }
 .legend li { display: flex; gap: 0.35rem; align-items: center; margin: 0; font-style: italic }
 .legend svg { width: auto; height: 1rem; fill: currentColor }
+.legend .penciled { height: 1.25rem }
+
+/* There's room for his longest words, so that the close-up below them stays under the finger. */
+@media (width < 56rem) {
+  .waiter { order: -1; min-height: 7.5rem; border-block-end: 1px solid var(--rule) }
+  h2 { display: none }
+}

@@ -5,6 +5,7 @@ import ../logic/rules
 import ../logic/trial { Finding }
 import ../play
 import ./checklist { tally }
+import ./crease { Sleeve }
 
 fn advice_words(advice: Advice) -> Text {
   match advice {
@@ -12,7 +13,7 @@ fn advice_words(advice: Advice) -> Text {
     :label(hint) | :guess(hint) | :pencil(hint) => reasoning(hint)
     :conclude(at) => {
       (crease, label) = the_guess() else panic("there's no guess to conclude from")
-      "If {crease} is a {label.name}, {point_name(at)} breaks a rule. So it’s a {rules.other(label).name}."
+      "If {crease} is a {label.name}, {point_name(at)} breaks a rule. So {crease} is a {rules.other(label).name}."
     }
     :keep => "Every crease has a label, and no point breaks. Keep your pencil."
     :rub_out => "Nothing more is forced, so this trial settles nothing. Rub it out."
@@ -87,7 +88,7 @@ pub view Waiter() {
         <p>"Every crease has a label, but not every point is happy. Look for a “!”."</p>
       } else if play.on_table.kind == :banquet {
         <p>
-          "A banquet fold. When no single point helps, try a crease both ways, and see which breaks a rule."
+          "A banquet fold. When no single point helps, press “Try it”, and follow a guess in pencil."
         </p>
       } else {
         <p>
@@ -117,5 +118,13 @@ view Legend() {
       <svg viewBox="-16 -14 32 28" aria-hidden="true"><path d="M0 -11l13 11l-13 11l-13 -11Z"/></svg>
       "pinned for you"
     </li>
+    for is_guess in [false, true] {
+      <li>
+        <svg class="penciled" viewBox="-4 -27 84 54" aria-hidden="true">
+          <Sleeve length={76.0} is_guess={is_guess}/>
+        </svg>
+        if is_guess { "your guess" } else { "pencil" }
+      </li>
+    }
   </ul>
 }

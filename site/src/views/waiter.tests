@@ -72,7 +72,7 @@ test "hints lead through a banquet napkin, and a trial starts from the label tha
       expect advice
         == "No single point helps now. Try {name} as a {tried} in pencil, and we’ll follow what that forces."
       expect last
-        == "If {name} is a {tried}, {broken.cut(' ').1 else ""} breaks a rule. So it’s a {label}."
+        == "If {name} is a {tried}, {broken.cut(' ').1 else ""} breaks a rule. So {name} is a {label}."
       concluded.add(label)
     } else {
       tab.press("h")
@@ -109,4 +109,10 @@ test "a double click on the last hint leaves the finished napkin on the table" {
   for _ in 0..15 { tab.press("h") }
   tab.double_click("Label it")
   expect napkin_name(tab) == "Cocktail No. 1" and remark(tab).starts_with("Impeccable.")
+}
+
+test "the legend draws pencil and the guess as the napkin does" {
+  tab = open_tab("/")
+  expect tab.texts(css(".legend li:has(.sleeve)")) == ["pencil", "your guess"]
+  expect tab.texts(css(".legend li:has(.blot)")) == ["your guess"]
 }
