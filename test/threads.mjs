@@ -1,6 +1,7 @@
 #!/usr/bin/env node
 // Ridges are solid and red, and valleys dashed and blue, wherever they're drawn. This reads the
-// pixels along each line, so it doesn't matter which style sheet or rule gets that wrong.
+// pixels along each line, so it doesn't matter which style sheet or rule gets that wrong. It reads
+// those beside each line too, where pencil and the guess differ from sure labels in light and dark.
 import assert from "node:assert/strict"
 
 import { withPage } from "./support/chromium.mjs"
@@ -16,6 +17,17 @@ const lines = {
   valley: [onNapkin("C2–B3"), inCloseUp("northeast"), onNapkin("B3–B5"), inCloseUp("south")],
 }
 
+// Then the player begins a trial, and pencils C4–E4 as the guess, a valley, and C4–C5 as a ridge.
+const trialClicks = [
+  ".trial button", onNapkin("C4–E4"), onNapkin("C4–E4"), onNapkin("C4–C5"), `[aria-label^="Point C4:"]`,
+]
+
+const inTrial = [
+  [[onNapkin("C4–E4"), inCloseUp("east")], "dashed blue", "outlined, with a blot"],
+  [[onNapkin("C4–C5"), inCloseUp("south")], "solid red", "outlined"],
+  [[onNapkin("A3–B3"), inCloseUp("northwest")], "solid red", "plain"],
+]
+
 // These two run in the page.
 async function click(selector) {
   while (!document.querySelector(selector)) await new Promise(requestAnimationFrame)
@@ -23,8 +35,9 @@ async function click(selector) {
   await new Promise(requestAnimationFrame)
 }
 
-// It leaves out a line's ends, where the points are, and the place of any pin.
-async function pixelsAlong(selectors, png) {
+// It leaves out a line's ends, where the points are, and the place of any pin. `aside` is a distance
+// from the line, in the drawing's units.
+async function pixelsAlong(selectors, png, aside = 0) {
   const picture = await createImageBitmap(new Blob([Uint8Array.from(atob(png), c => c.charCodeAt())]))
   const pen = new OffscreenCanvas(picture.width, picture.height).getContext("2d")
   pen.drawImage(picture, 0, 0)
@@ -34,8 +47,7 @@ async function pixelsAlong(selectors, png) {
     const pixels = []
     for (let percent = 15; percent <= 85; percent += 0.5) {
       if (isPinned && Math.abs(percent - 50) < 13) continue
-      const { x, y } = thread
-        .getPointAtLength(thread.getTotalLength() * percent / 100)
+      const { x, y } = new DOMPoint(thread.getTotalLength() * percent / 100, aside)
         .matrixTransform(thread.getScreenCTM())
       pixels.push([...pen.getImageData(x * devicePixelRatio, y * devicePixelRatio, 1, 1).data])
     }
@@ -65,6 +77,15 @@ function inkOf(pixels) {
   return inked.reduce((commonest, ink) => count(ink) > count(commonest) ? ink : commonest)
 }
 
+const darkShare = pixels =>
+  pixels.filter(([red, green, blue]) => Math.max(red, green, blue) < 100).length / pixels.length
+
+// `near` is along a sleeve's edge, and `far` is outside it.
+function surroundOf(near, far) {
+  if (darkShare(near) < 0.9) return darkShare(near) + darkShare(far) < 0.05 ? "plain" : "smudged"
+  return darkShare(far) > 0.05 ? "outlined, with a blot" : "outlined"
+}
+
 await withPage("/?napkin=cocktail-1", async ({ run, screenshot }) => {
   for (const selector of clicks) await run(click, selector)
   const png = await screenshot()
@@ -74,6 +95,16 @@ await withPage("/?napkin=cocktail-1", async ({ run, screenshot }) => {
     for (const [at, pixels] of drawn.entries()) {
       assert.equal(lookOf(pixels), look, `${selectors[at]} is ${lookOf(pixels)}, not ${look}`)
       assert.equal(inkOf(pixels), inkOf(drawn[0]), `${selectors[at]} isn't the legend's color`)
+    }
+  }
+
+  for (const selector of trialClicks) await run(click, selector)
+  const trialPng = await screenshot()
+  for (const [selectors, look, surround] of inTrial) {
+    const [on, near, far] =
+      await Promise.all([0, 11, 18].map(aside => run(pixelsAlong, selectors, trialPng, aside)))
+    for (const [at, selector] of selectors.entries()) {
+      assert.deepEqual([selector, lookOf(on[at]), surroundOf(near[at], far[at])], [selector, look, surround])
     }
   }
 })

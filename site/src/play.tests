@@ -1,5 +1,6 @@
 import test_tabs { css, open_tab }
 
+import ./logic/helpers
 import ./steps {
   choose_kind, crease, done_counts, napkin_name, progress, solve_first_napkin, state_of,
 }
@@ -191,6 +192,11 @@ type Move =
   | click(Position)
   | right_click(Position)
   | click_in_other_tab(Position)
+  | try_it
+  | try_and_click(Position)
+  | rub_out
+  | keep
+  | conclude
   | undo
   | redo
   | start_over
@@ -200,21 +206,41 @@ type Move =
 
 type Moves = List<Move> where it.size <= 12
 
-// The first napkin's labels as letters, with capitals for those that are pinned.
+// The first napkin's labels as letters, with capitals for those that are pinned. In pencil, a ridge
+// is p and a valley is q, with a capital for the guess. A + at the end says that a trial is on.
 const start = "...VV.R.R..."
 const answer = "vrrVVvRvRrvr"
 
 fn letters_shown(tab: test_tabs.BrowserTab) -> Text {
   steps.creases_shown(tab)
-    .map(words => match words.cut_text(": ").1 else "" {
-      "blank" => "."
-      "ridge" => "r"
-      "valley" => "v"
-      "ridge, pinned" => "R"
-      "valley, pinned" => "V"
-      else => "?"
-    })
-    .join("")
+      .map(words => match words.cut_text(": ").1 else "" {
+        "blank" => "."
+        "ridge" | "ridge, sure" => "r"
+        "valley" | "valley, sure" => "v"
+        "ridge, in pencil" => "p"
+        "valley, in pencil" => "q"
+        "ridge, in pencil, the guess" => "P"
+        "valley, in pencil, the guess" => "Q"
+        "ridge, pinned" => "R"
+        "valley, pinned" => "V"
+        else => "?"
+      })
+      .join("")
+    + (if tab.is_enabled("Rub out") { "+" } else { "" })
+}
+
+// Replaces each letter of `from` with the one at the same place in `to`, and drops the +.
+fn ended(labels: Str, from: Str, to: Str) -> Text {
+  labels[..start.size].bytes.map(it => "{Char(from.find(it).map(at => to[at]) else it)}").join("")
+}
+
+fn rubbed_out(labels: Str) -> Text { ended(labels, "pqPQ", "....") }
+
+fn can_conclude(labels: Str) -> Bool {
+  guess = labels.bytes.find_where(it => it is 'P' | 'Q') else return false
+  sure = helpers.labels_of(rubbed_out(labels).upper_ascii())
+  pencil = helpers.labels_of(ended(labels, "rvRVpqPQ", "....RVRV"))
+  helpers.may_conclude(Napkin { kind: :cocktail, number: 1 }.puzzle().pattern, sure, pencil, guess)
 }
 
 data Model { labels: Text = start, past: List<Text> = [], future: List<Text> = [] }
@@ -226,8 +252,23 @@ fn Model.change_to(edit self, labels: Str) {
   @labels = labels
 }
 
+fn Model.try_it(edit self) {
+  if @labels != answer and not @labels.has('+') { @change_to(@labels + "+") }
+}
+
+fn Model.penciled(self, at: Int, cycle: Str) -> Text {
+  is_guess = @labels[at] is 'P' | 'Q' or not (@labels.has('P') or @labels.has('Q'))
+  letters = cycle
+    .replace("r", if is_guess { "P" } else { "p" })
+    .replace("v", if is_guess { "Q" } else { "q" })
+  now = letters.find(@labels[at]) else return @labels
+  if is_guess and now == 2 { return rubbed_out(@labels) + "+" }
+  "{@labels[..at]}{Char(letters[(now + 1) % 3])}{@labels[at + 1..]}"
+}
+
 // `cycle` has the letters in the order that this kind of click goes through them.
 fn Model.clicked(self, at: Int, cycle: Str) -> Text {
+  if @labels.has('+') { return @penciled(at, cycle) }
   now = cycle.find(@labels[at]) else return @labels
   if @labels == answer {
     @labels
@@ -236,7 +277,7 @@ fn Model.clicked(self, at: Int, cycle: Str) -> Text {
   }
 }
 
-test "two tabs agree with a plain model of clicks, undo and saving" (moves: Moves) {
+test "two tabs agree with a plain model of clicks, trials, undo and saving" (moves: Moves) {
   set_time_limit(120s)
   (tab, other) = (open_tab("/"), open_tab("/"))
   var model = Model {}, was_ever_finished = false
@@ -255,6 +296,28 @@ test "two tabs agree with a plain model of clicks, undo and saving" (moves: Move
         labels = model.clicked(at, ".rv")
         if labels != model.labels { model = Model { labels } }
       }
+      :try_it => {
+        tab.press("t")
+        model.try_it()
+      }
+      :try_and_click(at) => {
+        tab.press("t")
+        model.try_it()
+        tab.click(steps.crease_at(at))
+        model.change_to(model.clicked(at, ".rv"))
+      }
+      :rub_out => {
+        tab.press("r")
+        model.change_to(rubbed_out(model.labels))
+      }
+      :keep => {
+        tab.press("k")
+        model.change_to(ended(model.labels, "pqPQ", "rvrv"))
+      }
+      :conclude => {
+        tab.press("c")
+        if can_conclude(model.labels) { model.change_to(ended(model.labels, "pqPQ", "..vr")) }
+      }
       :undo => {
         tab.press("ctrl+z")
         if model.past.pop() is some(labels) {
@@ -272,6 +335,11 @@ test "two tabs agree with a plain model of clicks, undo and saving" (moves: Move
         model.change_to(start)
       }
       :finish => for at in 0..answer.size {
+        if model.labels.has('+') {
+          tab.click("Rub out")
+          model.change_to(rubbed_out(model.labels))
+        }
+
         if model.labels[at] == answer[at] { continue }
         is_forward = model.clicked(at, ".rv")[at] == answer[at]
         if is_forward {
@@ -300,6 +368,8 @@ test "two tabs agree with a plain model of clicks, undo and saving" (moves: Move
     expect tab.is_disabled("Undo") == model.past.is_empty()
     expect tab.is_disabled("Redo") == model.future.is_empty()
     expect tab.is_disabled("Start over") == (model.labels == start)
-    expect progress(tab).starts_with("{model.labels.bytes.count(it => it == '.')} crease")
+    expect other.is_enabled("Conclude") == can_conclude(model.labels)
+    expect progress(tab)
+      .starts_with("{rubbed_out(model.labels).bytes.count(it => it == '.')} crease")
   }
 }
