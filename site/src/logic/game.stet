@@ -117,6 +117,19 @@ pub fn Game.finding(self) -> Finding? {
 
 // This does nothing unless the trial has shown its guess to be wrong.
 pub fn Game.conclude(edit self) {
+  claim identical(@puzzle, old @puzzle)
+  claim if (old self).finding() is some(:conclusive(_)) {
+    @trial is none
+      and old @trial is some(trial)
+      and trial.guess is some(guess)
+      and @labels == relabeled(old @labels, guess, rules.other(trial.pencil[guess]))
+  } else {
+    @work() == (old self).work()
+  }
+
+  // If the sure labels were right, they still are.
+  claim if extends(@puzzle.answer, old @labels) { extends(@puzzle.answer, @labels) }
+
   if @finding() is not some(:conclusive(_)) { return }
   trial = @trial.take() else return
   guess = trial.guess else panic("a conclusive trial has a guess")

@@ -28,11 +28,11 @@ pub fn reason_at(at: Int, point: Point, crease: Int) -> Reason {
 }
 
 // Whether a step changes a crease that isn't right yet to what the answer has.
-spec fn helps(game: Game, step: Step) -> Bool {
+pub spec fn helps(game: Game, step: Step) -> Bool {
   step.label == game.puzzle.answer[step.crease] and step.label != game.labels[step.crease]
 }
 
-spec fn is_on_track(game: Game) -> Bool { rules.extends(game.puzzle.answer, game.labels) }
+pub spec fn is_on_track(game: Game) -> Bool { rules.extends(game.puzzle.answer, game.labels) }
 
 spec fn is_stuck(game: Game) -> Bool {
   every point in game.puzzle.pattern.points { deduction.forced_at(point, game.labels) is none }

@@ -1,5 +1,5 @@
 // A trial: labels in pencil, on creases that have no sure label.
-import ./deduction { Step }
+import ./deduction { Step, completes }
 import ./forcing
 import ./pattern { Pattern }
 import ./rules { Label, extends }
@@ -41,6 +41,13 @@ pub fn Trial.written(self, crease: Int, label: Label) -> Trial {
 }
 
 pub fn Trial.steps(self) -> List<Step> {
+  claim every step: Step {
+    result.has(step)
+      == (0 <= step.crease < @pencil.size
+        and step.label != :blank
+        and @pencil[step.crease] == step.label)
+  }
+
   List
     .filled_by(@pencil.size, crease => Step { crease, label: @pencil[crease] })
     .filter(step => step.label != :blank)
@@ -48,8 +55,30 @@ pub fn Trial.steps(self) -> List<Step> {
 
 // The sure labels, the guess, and the pencil that those force.
 pub fn Trial.grounded(self, pattern: Pattern, sure: [Label]) -> List<Label> {
+  proved require @fits(sure) and sure.size == pattern.creases.size
+  claim never panics except ["deep recursion"]
+  claim terminates
+  claim extends(result, sure) and extends(@over(sure), result)
+  claim if @guess is none {
+    result == sure
+  } else {
+    forcing.breaks(pattern, result) == @is_refuted(pattern, sure)
+  }
+
   guess = @guess else return sure
-  forcing.follow(pattern, rules.relabeled(sure, guess, @pencil[guess]), @steps())
+  guessed = rules.relabeled(sure, guess, @pencil[guess])
+  known = forcing.follow(pattern, guessed, @steps())
+  prove every labels: List<Label> {
+    if extends(labels, known) and forcing.breaks(pattern, known) { forcing.breaks(pattern, labels) }
+  } by {
+    if extends(labels, known) { forcing.still_breaks(pattern, labels, known) }
+  }
+
+  prove every labels: List<Label> {
+    if extends(labels, sure) and labels[guess] == @pencil[guess] { extends(labels, guessed) }
+  }
+
+  known
 }
 
 // What a trial has shown so far.
@@ -62,9 +91,67 @@ pub type Finding =
   // This point breaks only through pencil that isn't forced, such as that on this crease.
   | unforced(point: Int, crease: Int)
 
+// Whether the guess and the forced pencil break a point, in whatever order that's found: wherever
+// they might come to rest, a point is broken.
+pub spec fn Trial.is_refuted(self, pattern: Pattern, sure: [Label]) -> Bool {
+  guess = @guess else return false
+  every labels: List<Label> {
+    not (extends(labels, sure)
+      and labels[guess] == @pencil[guess]
+      and forcing.is_at_rest(pattern, labels, @steps()))
+  }
+}
+
+proof fn refuted_guess_is_wrong(trial: Trial, pattern: Pattern, sure: [Label]) {
+  require trial.fits(sure) and sure.size == pattern.creases.size
+  require trial.is_refuted(pattern, sure)
+  claim trial.guess is some(guess) and every answer: List<Label> {
+    if completes(pattern, answer, sure) { answer[guess] != trial.pencil[guess] }
+  }
+
+  prove every answer: List<Label> {
+    if completes(pattern, answer, sure) { forcing.is_at_rest(pattern, answer, trial.steps()) }
+  } by {
+    if completes(pattern, answer, sure) { forcing.an_answer_breaks_nothing(pattern, answer) }
+  }
+}
+
 pub fn Trial.finding(self, pattern: Pattern, sure: [Label]) -> Finding {
+  proved require @fits(sure) and sure.size == pattern.creases.size
+  claim never panics except ["deep recursion"]
+  claim terminates
+  claim (result is :conclusive(_))
+    == (not forcing.breaks(pattern, sure) and @is_refuted(pattern, sure))
+  claim (result is :broken_anyway(_)) == forcing.breaks(pattern, sure)
+  claim (result is :no_break) == not forcing.breaks(pattern, @over(sure))
+
+  // A right guess is never refuted.
+  claim if result is :conclusive(_) {
+    @guess is some(guess) and every answer: List<Label> {
+      if completes(pattern, answer, sure) { answer[guess] != @pencil[guess] }
+    }
+  }
+
+  // The point that's named is one that the player sees broken.
+  claim if result is :conclusive(at) | :broken_anyway(at) | :unforced(at, _) {
+    0 <= at < pattern.points.size and forcing.is_broken(pattern.points[at], @over(sure))
+  }
+
+  prove every point in pattern.points {
+    if forcing.is_broken(point, sure) { forcing.is_broken(point, @over(sure)) }
+  } by {
+    forcing.stays_broken(point, @over(sure), sure)
+  }
+
   if forcing.broken_point(pattern, sure) is some(at) { return :broken_anyway(at) }
   known = @grounded(pattern, sure)
+  prove every point in pattern.points {
+    if forcing.is_broken(point, known) { forcing.is_broken(point, @over(sure)) }
+  } by {
+    forcing.stays_broken(point, @over(sure), known)
+  }
+
+  proof if @is_refuted(pattern, sure) { refuted_guess_is_wrong(self, pattern, sure) }
   if forcing.broken_point(pattern, known) is some(at) { return :conclusive(at) }
   all = @over(sure)
   at = forcing.broken_point(pattern, all) else return :no_break
