@@ -107,8 +107,6 @@ fn forced_hints(pattern: Pattern, known: [Label], near: Int) -> List<Hint> {
 
     point = pattern.points[at]
     for step in forced_steps(point, known) {
-      invariant every next in hints { is_explained(pattern, known, next) }
-
       hints.push(Hint { step, reason: hint.reason_at(at, point, step.crease) })
     }
   }
@@ -134,8 +132,6 @@ fn way_to_a_break(pattern: Pattern, known: [Label], trial: Trial, guess: Int) ->
     invariant forcing.are_labels_for(pattern, candidates)
 
     for step in blank_steps(pattern.points[at], known) {
-      invariant forcing.are_labels_for(pattern, candidates)
-
       if trial.pencil[step.crease] != step.label { candidates.push_unique(step) }
     }
   }

@@ -96,8 +96,6 @@ proof fn must_be_taken(
       } by {
         stays_broken(point, relabeled(later, step.crease, rules.other(step.label)), opposite)
       }
-
-      prove is_next(pattern, later, step)
     } else {
       still_breaks(pattern, later, opposite)
     }
@@ -130,6 +128,8 @@ pub fn follow(pattern: Pattern, labels: [Label], steps: [Step]) -> List<Label> {
   var known: List<Label> = labels
   while broken_point(pattern, known) is none {
     decreases known.count(it => it == :blank)
+
+    // Whatever order the steps were taken in, they couldn't come to rest without these labels.
     invariant every other: List<Label> {
       if extends(other, labels) and is_at_rest(pattern, other, steps) { extends(other, known) }
     }

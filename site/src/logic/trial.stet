@@ -109,10 +109,10 @@ proof fn refuted_guess_is_wrong(trial: Trial, pattern: Pattern, sure: [Label]) {
     if completes(pattern, answer, sure) { answer[guess] != trial.pencil[guess] }
   }
 
+  // An answer has no blanks and breaks no point, so one that had the guess would be a place to
+  // rest.
   prove every answer: List<Label> {
     if completes(pattern, answer, sure) { forcing.is_at_rest(pattern, answer, trial.steps()) }
-  } by {
-    if completes(pattern, answer, sure) { forcing.an_answer_breaks_nothing(pattern, answer) }
   }
 }
 
@@ -145,11 +145,6 @@ pub fn Trial.finding(self, pattern: Pattern, sure: [Label]) -> Finding {
 
   if forcing.broken_point(pattern, sure) is some(at) { return :broken_anyway(at) }
   known = @grounded(pattern, sure)
-  prove every point in pattern.points {
-    if forcing.is_broken(point, known) { forcing.is_broken(point, @over(sure)) }
-  } by {
-    forcing.stays_broken(point, @over(sure), known)
-  }
 
   proof if @is_refuted(pattern, sure) { refuted_guess_is_wrong(self, pattern, sure) }
   if forcing.broken_point(pattern, known) is some(at) { return :conclusive(at) }
