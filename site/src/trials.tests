@@ -267,3 +267,17 @@ test "a hint is withdrawn when a trial begins, changes or ends" {
     expect tab.is_visible("Hint") and tab.count(css(".hinted")) == 0
   }
 }
+
+// A browser may keep the keys from the page while a disabled button has the focus. Aiming the
+// pointer makes this run in a real one.
+test "the keys still work after a trial's button has disabled itself" {
+  tab = open_tab("/")
+  tab.point_at("Try it", 20.0, 10.0)
+  tab.pointer_down()
+  tab.pointer_up()
+  tab.press("1")
+  expect pencil_shown(tab) == ["C1–C2: ridge, in pencil, the guess"]
+  tab.press_in("Conclude", "enter")
+  tab.press("t")
+  expect state_of(tab, crease("C1–C2")) == "valley, sure"
+}
