@@ -10,8 +10,10 @@ sizes.
 - **Click a point** to see its wedges in the close-up, where you can label its creases too. Once the
   point lies flat, a swatch of its cloth folds itself up.
 - **Ask for a hint,** and the head waiter explains the next step, or points out a slip.
-- **With a keyboard,** the arrows move between points, 1 to 8 label creases, and H gives a hint.
-  Only the arrows, undo and redo repeat while they're held.
+- **Press "Try it"** to follow a guess in pencil, as [Trials](#trials) explains.
+- **With a keyboard,** the arrows move between points, 1 to 8 label creases, and H gives a hint. T
+  begins a trial, and R, K and C rub it out, keep it and conclude. Only the arrows, undo and redo
+  repeat while they're held.
 
 Your labels are kept in the browser, and each size opens at the napkin that you last had there. The
 address names the napkin, so you can send it to a friend. Once you've finished a napkin it stays
@@ -20,7 +22,7 @@ back, until a reload, another napkin or another tab's labels clear the history.
 
 If a napkin's saved entry can't be read, that napkin starts afresh and isn't done, and the others
 keep their work. The page says so once, and keeps the damaged text in the browser's storage under
-"napkins.unread". Labels that don't fit their napkin count as damage too.
+"napkins.unread". Labels or a trial that don't fit their napkin count as damage too.
 
 It's written in Stet, whose pages are experimental. It has only been tried in Chromium.
 
@@ -58,6 +60,10 @@ the *guess*, even if its label is switched. Clearing it clears all the pencil, a
 a new guess. Points' signs and the close-up judge all labels together. The progress line, the finish
 and "done" go by sure labels alone.
 
+Pencil is drawn in an outlined white sleeve, and the guess has a dark blot. A screen reader hears
+"sure", "in pencil" or "in pencil, the guess" after the label. Where the card is below the napkin,
+as on a phone, the buttons and the head waiter come before the close-up.
+
 - **Rub out** removes the pencil.
 - **Keep** makes it all sure, right or wrong.
 - **Conclude** removes the pencil, and gives the guess's crease the opposite label, as sure. It's
@@ -82,8 +88,8 @@ pencil only what the break needs. In a trial, a hint gives the first of these th
 With no guess yet, asking for a hint ends the trial at once, and the hint is the usual one.
 
 Beginning a trial, each pencil change and each ending are steps for Undo and Redo. Taking a hint is
-one step, even if it both begins a trial and makes the guess. Start over ends a trial too. A trial is
-saved with its napkin, and other tabs show it.
+one step, even if it both begins a trial and makes the guess. Start over ends a trial too. A trial
+is saved with its napkin, and other tabs show it.
 
 ## Limits
 
@@ -98,8 +104,10 @@ saved with its napkin, and other tabs show it.
   Only the latest damaged text is kept aside, and only once the browser has room for it.
 - An entry names its napkin twice, but those of an earlier version don't until the next save. If
   damage before then gives one another napkin's number, and its labels happen to fit that napkin's
-  pins, it can pass for that napkin's own, against rules 7 and 8. Of two such entries for one napkin,
-  the page keeps the one with fewer slips.
+  pins, it can pass for that napkin's own, against rules 7 and 8. Of two such entries for one
+  napkin, the page keeps the one with fewer slips.
+- Hints reach a break with no pencil to spare, but not always by the shortest way that there is.
+- A tab that still runs an earlier version shows only sure labels, and drops all trials if it saves.
 - With both a mouse and a touch screen, a finger may get the mouse's smaller target at the one point
   that the mouse came to last.
 
@@ -132,27 +140,42 @@ does.
 - The close-up's verdict on each rule is right. The count is broken just when no way of filling the
   blanks leaves it two apart, and the wedge rule just when a narrow wedge has two of a kind.
 
+**Trials**
+- Pencil never covers a sure label. Beginning a trial, labeling during one and rubbing it out each
+  leave the sure labels as they were, and Keep adds just the pencil to them (rules 10 and 11).
+- The first crease that's penciled is the guess until it's cleared, which clears all the pencil.
+- Conclude is available just when the sure labels break no point, and the guess and the forced
+  pencil do. It changes only the guess's crease, to the opposite label, and if the sure labels were
+  right, they still are (rule 9).
+- A point that a trial's finding names is broken. That the crease it names is unforced is only
+  tested.
+
 **Saving**
-- Putting one napkin's labels in the saved list leaves every other napkin's as they were, and
-  marking a napkin as the latest changes no napkin's labels.
+- Putting one napkin's labels and trial in the saved list leaves every other napkin's as they were,
+  and marking a napkin as the latest changes no napkin's labels or trial.
 - Putting labels there marks their napkin as done if they're its answer. Apart from that, neither of
   those steps gives or takes away any napkin's mark.
-- Starting a napkin afresh because its labels don't fit leaves every other napkin's labels and mark
-  alone, and never happens to labels that do fit. Reading the saved text, and counting the marks,
+- Starting a napkin afresh because its labels or trial don't fit leaves every other napkin's work
+  and mark alone, and never happens if both do fit. Reading the saved text, and counting the marks,
   are only tested.
 
 **Hints**
-- A hint always has the answer's label, for a crease that doesn't have it yet, and there's a hint
-  until the napkin is solved.
-- It points out a slip just when the player has made one. If it names a point, that point does force
-  the label. If it's a trial, no single point helps, and the page's own deduction from the other
-  label reaches a broken point. That a player gets there too, by forced steps, is only tested.
+- There's a hint until the napkin is solved. One that offers a sure label has the answer's, for a
+  crease that doesn't have it yet.
+- Outside a trial, the step that's found for a hint is a slip just when the player has made one. If
+  it names a point, that point does force the label. If it calls for a trial, no single point helps,
+  and the page's own deduction from the guess reaches a broken point. That further hints get there
+  too, with no pencil to spare, is only tested.
+- In a trial with a guess, a hint is the first of the five that applies, and the point that it names
+  for a label does force it. Pencil is never called a slip.
+- Taking a hint leaves right sure labels right (rule 9), and makes no pencil sure unless it's Keep
+  (rule 10). That the page withdraws a hint when the labels change is only tested.
 
-Deduction, checking a puzzle, judging its points and finding a hint always end, and never panic,
-unless they run out of stack or memory. That takes it that they're given a label for each crease,
-and a point that exists, which is checked at run time where it isn't proved. The other claims hold
-for calls that return. It isn't proved that designing a napkin ends, or that it or the page never
-panics.
+Deduction, checking a puzzle, judging its points or a trial, and finding a hint always end, and
+never panic, unless they run out of stack or memory. That takes it that they're given a label for
+each crease, and a point that exists, which is checked at run time where it isn't proved. The other
+claims hold for calls that return. It isn't proved that designing a napkin ends, or that it or the
+page never panics.
 
 ## What's only tested
 
@@ -169,15 +192,19 @@ panics.
 - What the page draws and says: each point's sign, each crease's place and label, the close-up, the
   hints and the help.
 - That ridges are solid and red, and valleys dashed and blue, on the napkin, in the close-up and in
-  the legend. test/threads.mjs reads the built page's pixels in Chromium.
-- Clicks, keys, undo, the count of done napkins, and saving in the browser. Two tabs are compared
-  with a plain model.
+  the legend, and that pencil and the guess differ from sure labels in light and dark.
+  test/threads.mjs reads the built page's pixels in Chromium.
+- That hints finish all 100 banquets, and that a slow model of a trial refuses Conclude without any
+  one label that they penciled. The same goes for hints that start from a player's own pencil.
+- Clicks, keys, trials, undo, the count of done napkins, and saving in the browser. Two tabs are
+  compared with a plain model.
 - Rule 8, and the notice. Each character of five entries is lost or changed, and a save is cut short
   at every length.
 - That the mouse finds the middle half of the shortest creases, on one napkin of each size, and that
   a point still takes a click on its dot and a tap in its halo.
-- That the napkin gets its share of the window, and that the buttons stay put while the card is
-  beside it. Where the card is below it, or the window is very short, they can still shift.
+- That the napkin gets its share of the window, and that the buttons stay put. Where the window is
+  very short, they can still shift.
+- That at 390×780, the whole napkin, the head waiter's words and the buttons are in view together.
 - That two wedges of a swatch overlap as the crease between them says, and that every swatch ends in
   an order that real cloth could take, with its face on top just when ridges outnumber valleys.
 
@@ -187,7 +214,7 @@ The shading and the folding swatch are illustrations, and no rule depends on the
 
 | In site/src | What it has |
 |-|-|
-| logic/ | The rules, deduction, puzzles, games and hints, with most of the claims |
+| logic/ | The rules, deduction, puzzles, games, trials and hints, with most of the claims |
 | making/ | Designing patterns and choosing their starting labels, from a seed |
 | pictures/ | The geometry of the shading and of the folding swatch, and the order of its layers |
 | play.stet, drawer.stet, commands.stet | The page's state, what's saved, and the keys |
