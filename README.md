@@ -147,8 +147,8 @@ does.
 - Conclude is available just when the sure labels break no point, and the guess and the forced
   pencil do. It changes only the guess's crease, to the opposite label, and if the sure labels were
   right, they still are (rule 9).
-- A point that a trial's finding names is broken. That the crease it names is unforced is only
-  tested.
+- The point that's picked for the head waiter to name is broken. Picking an unforced crease there
+  is only tested.
 
 **Saving**
 - Putting one napkin's labels and trial in the saved list leaves every other napkin's as they were,
