@@ -11,12 +11,13 @@ sizes.
   point lies flat, a swatch of its cloth folds itself up.
 - **Ask for a hint,** and the head waiter explains the next step, or points out a slip.
 - **Press "Try it"** to follow a guess in pencil, as [Trials](#trials) explains.
+- **Press "Copy link"** to send the napkin as it stands, as [Links](#links) explains.
 - **With a keyboard,** the arrows move between points, 1 to 8 label creases, and H gives a hint. T
   begins a trial, and R, K and C rub it out, keep it and conclude. Only the arrows, undo and redo
   repeat while they're held.
 
 Your labels are kept in the browser, and each size opens at the napkin that you last had there. The
-address names the napkin, so you can send it to a friend. Once you've finished a napkin it stays
+address names the napkin, and carries none of your labels. Once you've finished a napkin it stays
 done, and counts once, however often you start it over. Start over doesn't ask first. Undo takes it
 back, until a reload, another napkin or another tab's labels clear the history.
 
@@ -46,6 +47,8 @@ It's written in Stet, whose pages are experimental. It has only been tried in Ch
 9. If the sure labels are right, neither Conclude nor a hint ever gives a wrong sure label.
 10. Pencil never becomes sure unless the player keeps it.
 11. Rub out leaves the labels just as they were before the trial.
+12. A link shows just the ridges and valleys that the player saw when they copied it.
+13. Opening a link never changes the player's work on another napkin.
 
 The two crease rules don't quite guarantee that a point folds flat. With wedges of 45°, 45°, 135°
 and 135°, for one, they allow a labeling whose cloth would pass through itself. The page says that
@@ -90,6 +93,30 @@ With no guess yet, asking for a hint ends the trial at once, and the hint is the
 Beginning a trial, each pencil change and each ending are steps for Undo and Redo. Taking a hint is
 one step, even if it both begins a trial and makes the guess. Start over ends a trial too. A trial
 is saved with its napkin, and other tabs show it.
+
+## Links
+
+"Copy link" copies a link to the napkin with every label on it, right or wrong, and changes nothing.
+If the browser refuses, a dialog shows the link to copy by hand. A trial goes with the link, so
+pencil arrives as pencil, with the same guess (rules 10 and 12).
+
+Opening a link replaces the opener's labels and trial on that napkin, as one step for Undo, and the
+address becomes the plain one. If nothing differs, there's no step. The labels are then the opener's
+own, so a link to a finished napkin makes it done, and no link takes that mark away.
+
+Work is *displaced* if one of the opener's labels is cleared or switched, or goes from sure to
+pencil or back, or if their guess is no longer the guess. A link that only adds to their work
+displaces none. The notice of displaced work stays until it's dismissed, the labels change or
+another napkin is opened.
+
+A link is damaged if its labels are cut short, can't be read, don't fit the pins or make a trial
+that can't be, or if it names no napkin. None of its labels is used, and the page says so until
+that's dismissed. With no napkin named, the latest one opens.
+
+A link looks like `?napkin=cocktail-1&labels=nvbrvvbrbrbrb`. The first letter is `t` if a trial is
+on, and `n` if not. Then each crease has one: `b` for blank, `r` and `v` for a sure ridge and
+valley, `p` and `q` for those in pencil, and `P` or `Q` for the guess. Links that have been sent
+rely on these letters.
 
 ## Limits
 
