@@ -8,6 +8,7 @@ import ./drawer { Drawer }
 import ./logic/advice { Advice }
 import ./logic/game { Game, Work }
 import ./logic/grid { Direction }
+import ./logic/link
 import ./logic/rules { Label }
 import ./making/napkin { Kind, Napkin }
 
@@ -50,9 +51,9 @@ pub live hinted_crease: Int? = match @offered_hint {
   else => none
 }
 
-fn opening_napkin() -> Napkin {
-  Napkin.named(router.query("napkin") else "") else @saved.value.latest()
-}
+fn napkin_in_address() -> Napkin? { Napkin.named(router.query("napkin") else "") }
+
+fn opening_napkin() -> Napkin { napkin_in_address() else @saved.value.latest() }
 
 fn resume(napkin: Napkin) -> Game {
   var game = Game(napkin.puzzle())
@@ -109,13 +110,26 @@ fn follow_other_tab() {
 
 pub fn done_count(kind: Kind) -> Int { @saved.value.done_count(kind) }
 
-// This runs as the page opens too, so a napkin from a link is remembered like any other.
+// This runs as the page opens too, so a napkin from a link is remembered like any other. A link's
+// labels are taken just once, since the address then loses them.
 task remember_napkin {
   restart on @on_table
 
   napkin = @on_table
+  if router.query("labels") is some(letters) { open_link(letters) }
   router.replace("?napkin={napkin.name()}")
   if @saved.value.latest() != napkin { save(it => it.open(napkin)) }
+}
+
+// If the link names no napkin, the one on the table isn't the one that its labels were meant for.
+fn open_link(letters: Str) {
+  found = if napkin_in_address() == @on_table { link.read(letters, @current.puzzle) } else { none }
+  work = found else {
+    toasts.show("That link was damaged, so its labels weren’t used.", kind: :warning, duration: 0s)
+    return
+  }
+
+  change(game => game.restore(work))
 }
 
 pub fn open(napkin: Napkin) {

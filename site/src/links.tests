@@ -1,0 +1,151 @@
+// Links to a napkin as it stands, as their sender and their opener see them.
+import test_tabs { BrowserTab, css, open_tab }
+
+import ./steps {
+  crease, creases_shown, done_counts, label, napkin_name, pencil_shown, progress, remark, state_of,
+}
+
+with test_tabs
+
+// These are written out, since links that have been sent have to go on working.
+const plain_address = "/?napkin=cocktail-1"
+const the_link = "{plain_address}&labels=nvbrvvbrbrbrb"
+const trial_link = "{plain_address}&labels=tbbrvvbrbrqPb"
+const finished_link = "{plain_address}&labels=nvrrvvvrvrrvr"
+
+const damage_notice = "That link was damaged, so its labels weren’t used."
+
+fn notices(tab: BrowserTab) -> List<Text> {
+  tab.texts(css(".toast")).map(it => "{it.replace("×", "").trim()}")
+}
+
+// The creases that have a label and no pin.
+fn labeled(tab: BrowserTab) -> List<Text> {
+  creases_shown(tab).filter(it => not it.ends_with("blank") and not it.ends_with("pinned"))
+}
+
+fn expect_the_link_shown(tab: BrowserTab) {
+  expect labeled(tab) == ["C1–C2: valley", "A2–C2: ridge", "C4–E4: ridge"]
+  expect progress(tab) == "5 creases left · 1 of 4 points flat"
+  expect tab.address() == plain_address
+}
+
+test "a link's labels are the opener's own, to change and to find after a reload" {
+  tab = open_tab(the_link)
+  expect_the_link_shown(tab)
+  expect notices(tab) == []
+  tab.click(crease("C4–E4"))
+  tab.reload()
+  expect labeled(tab) == ["C1–C2: valley", "A2–C2: ridge", "C4–E4: valley"]
+}
+
+test "a link is one step for Undo and Redo, and leaves other napkins alone" {
+  tab = open_tab("/?napkin=cocktail-2")
+  label(tab, "A1–B2 ridge")
+  tab.click("Previous napkin")
+  label(tab, "A3–B3 valley")
+  tab.visit(the_link)
+  expect_the_link_shown(tab)
+  tab.click("Undo")
+  expect labeled(tab) == ["A3–B3: valley"] and progress(tab).starts_with("7 creases")
+  expect tab.is_disabled("Undo")
+  tab.click("Redo")
+  expect_the_link_shown(tab)
+  tab.click("Next napkin")
+  expect labeled(tab) == ["A1–B2: ridge"] and progress(tab).starts_with("15 creases")
+}
+
+test "a link that changes nothing makes no step and no notice" {
+  link = each(the_link, trial_link)
+  tab = open_tab(link)
+  expect tab.is_enabled("Undo")
+  tab.visit(link)
+  expect tab.is_disabled("Undo") and notices(tab) == [] and tab.address() == plain_address
+}
+
+test "going back to a link doesn't open it again" {
+  tab = open_tab(the_link)
+  tab.click(crease("C4–E4"))
+  tab.visit("/?napkin=cocktail-2")
+  tab.back()
+  expect state_of(tab, crease("C4–E4")) == "valley" and tab.address() == plain_address
+}
+
+test "a link's pencil stays pencil, with its guess" {
+  tab = open_tab(trial_link)
+  expect labeled(tab)
+    == ["A2–C2: ridge, sure", "D3–C4: valley, in pencil", "C4–E4: ridge, in pencil, the guess"]
+  tab.reload()
+  expect pencil_shown(tab).size == 2 and progress(tab).starts_with("7 creases")
+  tab.click("Rub out")
+  expect labeled(tab) == ["A2–C2: ridge"]
+}
+
+test "a link to a finished napkin makes it done, and no later link takes that away" {
+  tab = open_tab(finished_link)
+  expect remark(tab).starts_with("Impeccable") and done_counts(tab)[0] == "1 done"
+  tab.visit(the_link)
+  expect_the_link_shown(tab)
+  expect done_counts(tab)[0] == "1 done"
+}
+
+// The last three name no napkin, though their labels fit the one that opens.
+test "none of a damaged link is used, and the page says so" {
+  tab = open_tab("/")
+  label(tab, "A3–B3 valley")
+  saved = tab.stored(:local, "napkins")
+  tab.visit(
+    each(
+      the_link[..the_link.size - 1],
+      trial_link[..trial_link.size - 1],
+      "{plain_address}&labels=",
+      "{plain_address}&labels",
+      "{plain_address}&labels=%ff%",
+      "{plain_address}&labels=nvbrrvbrbrbrb",
+      the_link.replace("cocktail-1", "cocktail-101"),
+      the_link.replace("cocktail", "cocktal"),
+      the_link.replace("napkin=cocktail-1&", ""),
+    )
+  )
+  test_tabs.wait(1m)
+  expect notices(tab) == [damage_notice] and tab.stored(:local, "napkins") == saved
+  expect labeled(tab) == ["A3–B3: valley"] and progress(tab).starts_with("7 creases")
+  expect tab.is_disabled("Undo") and tab.address() == plain_address
+  tab.reload()
+  expect notices(tab) == []
+}
+
+// The link's labels fit the third cocktail's pins too.
+test "a link never labels the napkin that was open before it, or the one that's opened next" {
+  tab = open_tab("/?napkin=cocktail-3")
+  tab.visit(finished_link)
+  expect napkin_name(tab) == "Cocktail No. 1"
+  for _ in 0..2 { tab.click("Next napkin") }
+  expect labeled(tab) == [] and notices(tab) == [] and tab.address() == "/?napkin=cocktail-3"
+}
+
+test "a link opens over a damaged save, which is told and kept aside" {
+  tab = test_tabs.open_blank_tab()
+  tab.store(:local, "napkins", "nonsense")
+  tab.visit(the_link)
+  expect notices(tab) == ["Some saved work couldn’t be read, so that part starts afresh."]
+  expect tab.stored(:local, "napkins.unread") == "nonsense" and tab.is_enabled("Undo")
+  tab.reload()
+  expect_the_link_shown(tab)
+}
+
+test "a link opens when nothing can be saved" {
+  tab = test_tabs.open_blank_tab()
+  tab.set_storage_full(true)
+  tab.visit(the_link)
+  expect_the_link_shown(tab)
+}
+
+test "a tab that's already open follows a link, and the Undo of it" {
+  first = open_tab("/")
+  label(first, "A3–B3 valley")
+  second = open_tab(the_link)
+  expect_the_link_shown(first)
+  second.click("Undo")
+  expect labeled(first) == ["A3–B3: valley"]
+}
