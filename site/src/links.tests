@@ -14,9 +14,11 @@ const trial_link = "{plain_address}&labels=tbbrvvbrbrqPb"
 const finished_link = "{plain_address}&labels=nvrrvvvrvrrvr"
 
 const damage_notice = "That link was damaged, so its labels weren’t used."
+const displaced_notice = "The link replaced your work. Undo brings it back."
 
+// What each toast says, without its buttons.
 fn notices(tab: BrowserTab) -> List<Text> {
-  tab.texts(css(".toast")).map(it => "{it.replace("×", "").trim()}")
+  tab.texts(css(".toast")).map(it => "{it.replace("×", "").replace("Undo it", "").trim()}")
 }
 
 // The creases that have a label and no pin.
@@ -46,6 +48,7 @@ test "a link is one step for Undo and Redo, and leaves other napkins alone" {
   label(tab, "A3–B3 valley")
   tab.visit(the_link)
   expect_the_link_shown(tab)
+  expect notices(tab) == [displaced_notice]
   tab.click("Undo")
   expect labeled(tab) == ["A3–B3: valley"] and progress(tab).starts_with("7 creases")
   expect tab.is_disabled("Undo")
@@ -53,6 +56,73 @@ test "a link is one step for Undo and Redo, and leaves other napkins alone" {
   expect_the_link_shown(tab)
   tab.click("Next napkin")
   expect labeled(tab) == ["A1–B2: ridge"] and progress(tab).starts_with("15 creases")
+}
+
+test "the notice comes just when a label or a guess is lost, and Undo brings back any work" {
+  set_time_limit(120s)
+  (sure, pencil, link, is_displaced) = each<(Text, Text?, Text, Bool)>(
+    ("A2–C2 ridge", none, the_link, false),
+    ("A2–C2 valley", none, the_link, true),
+    ("C4–E4 ridge", none, trial_link, true),
+    ("A2–C2 ridge", "", the_link, false),
+    ("", "C4–E4 ridge", the_link, true),
+    ("", "C4–E4 ridge", trial_link, false),
+    ("", "C4–E4 valley", trial_link, true),
+    ("", "C4–E4 ridge, A3–B3 ridge", trial_link, true),
+    ("", "D3–C4 valley, C4–E4 ridge", trial_link, true),
+  )
+  tab = open_tab("/")
+  label(tab, sure)
+  if pencil is some(labels) {
+    tab.click("Try it")
+    label(tab, labels)
+  }
+
+  own = creases_shown(tab)
+  tab.visit(link)
+  expect creases_shown(tab) == creases_shown(open_tab(link, browser: "friend"))
+  expect notices(tab) == if is_displaced { [displaced_notice] } else { [] }
+  tab.click(if is_displaced { "Undo it" } else { "Undo" })
+  expect creases_shown(tab) == own and tab.is_enabled("Rub out") == (pencil is not none)
+  expect tab.is_disabled("Undo")
+}
+
+fn open_over_own_work() -> BrowserTab {
+  tab = open_tab("/")
+  label(tab, "A3–B3 valley")
+  tab.visit(the_link)
+  tab
+}
+
+test "the notice of displaced work stays for just as long as Undo would bring that back" {
+  tab = open_over_own_work()
+  tab.click("Hint")
+  test_tabs.wait(1m)
+  expect notices(tab) == [displaced_notice]
+  match each("Undo", "Next napkin", "Label it", "another tab") {
+    "another tab" => label(open_tab("/"), "D1–D3 ridge")
+    button => tab.click(button)
+  }
+
+  expect test_tabs.becomes_true(2s, () => notices(tab) == [])
+}
+
+test "a link's notices cover no tab or crease, and dismissing one changes nothing" {
+  set_time_limit(120s)
+  tab = test_tabs.open_blank_tab()
+  tab.add_touch_screen()
+  tab.visit(trial_link)
+  tab.visit(each(the_link, the_link[..the_link.size - 1]))
+  shown = creases_shown(tab)
+  test_tabs.wait(1s)
+  for (width, height) in [(1280, 800), (390, 780)] {
+    tab.resize(width, height)
+    toast = tab.bounding_box(css(".toast"))
+    expect not tab.bounding_boxes(css(".kind, .board .crease")).any(it => it.overlaps(toast))
+  }
+
+  tab.click("Dismiss")
+  expect test_tabs.becomes_true(2s, () => notices(tab) == []) and creases_shown(tab) == shown
 }
 
 test "a link that changes nothing makes no step and no notice" {
@@ -91,6 +161,7 @@ test "a link to a finished napkin makes it done, and no later link takes that aw
 
 // The last three name no napkin, though their labels fit the one that opens.
 test "none of a damaged link is used, and the page says so" {
+  set_time_limit(120s)
   tab = open_tab("/")
   label(tab, "A3–B3 valley")
   saved = tab.stored(:local, "napkins")

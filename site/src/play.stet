@@ -92,9 +92,15 @@ task mend_damage {
   save(_ => {})
 }
 
-// Every change of the labels ends here. A hint about the old ones may no longer make sense.
-fn finish_change() {
+// A hint about the old labels may no longer make sense, and nor may an offer to undo a link.
+fn withdraw_offers() {
   @offered_hint = none
+  offer_displaced_work.stop()
+}
+
+// Every change of the labels ends here.
+fn finish_change() {
+  withdraw_offers()
   (napkin, game) = (@on_table, @current)
   save(it => it.put(napkin, game))
 }
@@ -105,7 +111,7 @@ fn follow_other_tab() {
   @current.restore(@saved.value.work_of(@on_table))
   if @current.work() == before { return }
   @history.clear()
-  @offered_hint = none
+  withdraw_offers()
 }
 
 pub fn done_count(kind: Kind) -> Int { @saved.value.done_count(kind) }
@@ -129,7 +135,19 @@ fn open_link(letters: Str) {
     return
   }
 
+  is_displacing = work.displaces(@current.work())
   change(game => game.restore(work))
+  if is_displacing { offer_displaced_work() }
+}
+
+// This doesn't time out, since a link may be opened in a tab that isn't looked at until later.
+action offer_displaced_work() {
+  skip if running
+
+  notice = "The link replaced your work. Undo brings it back."
+  if await toasts.show_with_button(notice, "Undo it", kind: :warning, duration: 0s) {
+    undo_step()
+  }
 }
 
 pub fn open(napkin: Napkin) {
@@ -138,7 +156,7 @@ pub fn open(napkin: Napkin) {
   @current = resume(napkin)
   @selected = 0
   @history.clear()
-  @offered_hint = none
+  withdraw_offers()
 }
 
 pub fn open_kind(kind: Kind) {

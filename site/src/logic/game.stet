@@ -24,6 +24,15 @@ pub fn Work.fits(self, puzzle: Puzzle) -> Bool {
   trial.fits(@labels) and @labels != puzzle.answer
 }
 
+// Whether putting this in the place of `earlier` loses one of its labels, or its guess.
+pub fn Work.displaces(self, earlier: Work) -> Bool {
+  if not extends(@labels, earlier.labels) { return true }
+  before = earlier.trial else return false
+  if before.guess is none { return false }
+  after = @trial else return true
+  after.guess != before.guess or not extends(after.pencil, before.pencil)
+}
+
 pub fn Game.new(puzzle: Puzzle) -> Game {
   claim identical(result.puzzle, puzzle) and result.labels == puzzle.givens
   claim result.trial is none
