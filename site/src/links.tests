@@ -2,7 +2,8 @@
 import test_tabs { BrowserTab, css, open_tab }
 
 import ./steps {
-  crease, creases_shown, done_counts, label, napkin_name, pencil_shown, progress, remark, state_of,
+  copy_link, crease, creases_shown, done_counts, label, napkin_name, pencil_shown, progress, remark,
+  state_of,
 }
 
 with test_tabs
@@ -219,4 +220,64 @@ test "a tab that's already open follows a link, and the Undo of it" {
   expect_the_link_shown(first)
   second.click("Undo")
   expect labeled(first) == ["A3–B3: valley"]
+}
+
+const three_labels = "A2–C2 ridge, C1–C2 valley, C4–E4 ridge"
+
+test "a copied link has every label, right or wrong, and doesn't follow later moves" {
+  tab = open_tab("/")
+  label(tab, three_labels)
+  link = copy_link(tab)
+  expect link == the_link and notices(tab) == ["Link copied."]
+  label(tab, "A3–B3 valley")
+  friend = open_tab(link, browser: "friend")
+  expect_the_link_shown(friend)
+  expect notices(friend) == []
+  friend.click("Hint")
+  expect remark(friend) == "A small slip, I’m afraid. C4–E4 should be a valley."
+}
+
+test "copying changes nothing, even in a trial with a hint on offer" {
+  tab = open_tab("/")
+  label(tab, "A2–C2 ridge")
+  tab.click("Try it")
+  label(tab, "C4–E4 ridge, D3–C4 valley, A3–B3 ridge")
+  for button in ["Undo", "Hint"] { tab.click(button) }
+  before = (tab.screen(), tab.stored(:local, "napkins"))
+  expect copy_link(tab) == trial_link
+  tab.hover(css("h1"))
+  test_tabs.wait(10s)
+  expect (tab.screen(), tab.stored(:local, "napkins")) == before
+}
+
+test "copying again, with the button's tooltip showing, gives the napkin as it is then" {
+  tab = open_tab("/")
+  expect copy_link(tab) == "{plain_address}&labels=nbbbvvbrbrbbb"
+  tab.press("t")
+  expect copy_link(tab) == "{plain_address}&labels=tbbbvvbrbrbbb"
+}
+
+test "a link to an untouched napkin shows it untouched" {
+  link = copy_link(open_tab("/", browser: "friend"))
+  tab = open_over_own_work()
+  tab.visit(link)
+  expect labeled(tab) == [] and notices(tab) == [displaced_notice]
+}
+
+test "a banquet goes from a desk to a phone, where all is in view together" {
+  set_time_limit(120s)
+  desk = open_tab("/?napkin=banquet-5")
+  for _ in 0..76 * 2 { desk.press("h") }
+  expect progress(desk) == steps.progress_at_stall
+  phone = test_tabs.open_blank_tab(browser: "phone")
+  phone.add_touch_screen()
+  phone.resize(390, 780)
+  phone.visit(copy_link(desk))
+  expect creases_shown(phone).size == 120 and creases_shown(phone) == creases_shown(desk)
+  boxes = phone.bounding_boxes(css(".board, .remark, .toolbar button"))
+  expect boxes.size == 12 and boxes.has(phone.bounding_box("Copy link"))
+  for box in boxes {
+    expect box.x >= 0.0 and box.x + box.width <= 390.0
+    expect box.y >= 0.0 and box.y + box.height <= 780.0
+  }
 }

@@ -1,4 +1,5 @@
 // The game that's on the table, and all that the player can do to it.
+import browser
 import router
 import storage
 import extra/undo
@@ -127,6 +128,12 @@ task remember_napkin {
   if @saved.value.latest() != napkin { save(it => it.open(napkin)) }
 }
 
+// A whole link to the napkin as it stands.
+pub fn link_to_work() -> Text {
+  page = window.location.origin + window.location.pathname
+  "{page}?napkin={@on_table.name()}&labels={link.write(@current.work())}"
+}
+
 // If the link names no napkin, the one on the table isn't the one that its labels were meant for.
 fn open_link(letters: Str) {
   found = if napkin_in_address() == @on_table { link.read(letters, @current.puzzle) } else { none }
@@ -145,9 +152,7 @@ action offer_displaced_work() {
   skip if running
 
   notice = "The link replaced your work. Undo brings it back."
-  if await toasts.show_with_button(notice, "Undo it", kind: :warning, duration: 0s) {
-    undo_step()
-  }
+  if await toasts.show_with_button(notice, "Undo it", kind: :warning, duration: 0s) { undo_step() }
 }
 
 pub fn open(napkin: Napkin) {

@@ -203,6 +203,8 @@ type Move =
   | finish
   | reload
   | look_at_next
+  | copy_link
+  | open_link
 
 type Moves = List<Move> where it.size <= 12
 
@@ -277,10 +279,13 @@ fn Model.clicked(self, at: Int, cycle: Str) -> Text {
   }
 }
 
-test "two tabs agree with a plain model of clicks, trials, undo and saving" (moves: Moves) {
+test "two tabs agree with a plain model of clicks, trials, links, undo and saving" (moves: Moves) {
   set_time_limit(120s)
   (tab, other) = (open_tab("/"), open_tab("/"))
   var model = Model {}, was_ever_finished = false
+
+  // Until one is copied, the link is a friend's.
+  var link = "/?napkin=cocktail-1&labels=tbbrvvbrbrqPb", linked = "..rVV.R.RqP.+"
   for move in moves {
     match move {
       :click(at) => {
@@ -358,6 +363,20 @@ test "two tabs agree with a plain model of clicks, trials, undo and saving" (mov
         tab.click("Next napkin")
         tab.click("Previous napkin")
         model = Model { labels: model.labels }
+      }
+      :copy_link => {
+        link = steps.copy_link(tab)
+        linked = model.labels
+      }
+      :open_link => {
+        tab.visit(link)
+        loses_work = any at in 0..start.size {
+          model.labels[at] != '.' and model.labels[at] != linked[at]
+        }
+
+        expect tab.is_visible("Undo it") == loses_work
+        model = Model { labels: model.labels }
+        model.change_to(linked)
       }
     }
 

@@ -67,6 +67,13 @@ pub fn label(tab: BrowserTab, labels: Str) {
   }
 }
 
+// Returns the link without its site, which is how a test's tab takes an address.
+pub fn copy_link(tab: BrowserTab) -> Text {
+  tab.click(test_tabs.role(:button, "Copy link"))
+  rest = tab.copied()?.cut_text("://").1 else panic("no whole link was copied")
+  "/{rest.cut('/').1 else panic("no path")}"
+}
+
 // The creases that are in pencil, as in "C4–E4: ridge, in pencil".
 pub fn pencil_shown(tab: BrowserTab) -> List<Text> {
   creases_shown(tab).filter(it => it.contains("in pencil"))

@@ -1,4 +1,4 @@
-// Opens the built site in Chromium, for scripts that need its pixels. A page test can't read those.
+// Opens the built site in Chromium, for scripts that need what a page test lacks, such as pixels.
 import { spawn } from "node:child_process"
 import { once } from "node:events"
 import { mkdtemp, readFile, rm } from "node:fs/promises"
@@ -40,7 +40,8 @@ function connect(chromium) {
   }
 }
 
-// `look` gets `run`, which calls a function in the page, and `screenshot`, which gives base64.
+// `look` gets `run`, which calls a function in the page, `screenshot`, which gives base64, and
+// `send`, which makes any other call of the protocol.
 export async function withPage(address, look) {
   const server = await serve(process.env.SITE)
   const profile = await mkdtemp(join(tmpdir(), "napkin-"))
@@ -72,7 +73,7 @@ export async function withPage(address, look) {
       return result.value
     }
 
-    await look({ run, screenshot: async () => (await send("Page.captureScreenshot")).data })
+    await look({ run, send, screenshot: async () => (await send("Page.captureScreenshot")).data })
   }
 
   try {

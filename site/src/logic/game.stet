@@ -24,8 +24,24 @@ pub fn Work.fits(self, puzzle: Puzzle) -> Bool {
   trial.fits(@labels) and @labels != puzzle.answer
 }
 
+spec fn Work.is_sound(self) -> Bool {
+  if @trial is some(trial) { trial.fits(@labels) } else { true }
+}
+
+// A crease's sure label, its pencil, and whether it's the guess.
+spec fn Work.mark_at(self, at: Int) -> (Label, Label, Bool) {
+  trial = @trial else return (@labels[at], :blank, false)
+  (@labels[at], trial.pencil[at], trial.guess == at)
+}
+
 // Whether putting this in the place of `earlier` loses one of its labels, or its guess.
 pub fn Work.displaces(self, earlier: Work) -> Bool {
+  claim if @is_sound() and earlier.is_sound() and @labels.size == earlier.labels.size {
+    result == any at in 0..@labels.size {
+      earlier.mark_at(at) != (:blank, :blank, false) and earlier.mark_at(at) != @mark_at(at)
+    }
+  }
+
   if not extends(@labels, earlier.labels) { return true }
   before = earlier.trial else return false
   if before.guess is none { return false }

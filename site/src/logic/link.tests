@@ -1,5 +1,4 @@
 import ../making/napkin { Kind, Napkin }
-import ./game { Game }
 import ./helpers { labels_of }
 
 fn first_puzzle() -> Puzzle { Napkin { kind: :cocktail, number: 1 }.puzzle() }

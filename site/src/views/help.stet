@@ -37,6 +37,11 @@ pub view Help(on.close) {
         "break none. A label is forced if its opposite would break a point."
       </li>
     </ul>
+    <h3>"Sending a napkin"</h3>
+    <p>
+      "Press “Copy link”, the button with the chain, for a link to this napkin as it stands, pencil "
+      "and all. Opening it replaces the opener’s labels on that napkin, and Undo brings theirs back."
+    </p>
     <h3>"What “lies flat” means"</h3>
     <p>
       "It means that a small circle of cloth around that one point can be folded flat. It says "

@@ -45,3 +45,10 @@ test "the help explains a trial, and gives the key for each of its buttons" {
     "Try it, in pencil T Rub out the pencil R Keep the pencil K Conclude that the guess is wrong C"
   )
 }
+
+test "the help says what Copy link does" {
+  expect open_help().texts(css(".help h3 + p", showing: "Copy link")) == [
+    "Press “Copy link”, the button with the chain, for a link to this napkin as it stands, pencil "
+      + "and all. Opening it replaces the opener’s labels on that napkin, and Undo brings theirs back.",
+  ]
+}

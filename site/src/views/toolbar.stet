@@ -1,8 +1,10 @@
 import icons { Icon }
+import widgets/toasts
 
 import ../logic/advice { Advice }
 import ../play
 import ./help { Help }
+import ./uncopied { Uncopied }
 
 fn hint_button_words(offered: Advice?) -> Str {
   advice = offered else return "Hint"
@@ -18,6 +20,7 @@ fn hint_button_words(offered: Advice?) -> Str {
 pub view Toolbar() {
   var shows_help = false
   var was_solved = false
+  var uncopied_link: Text? = none
 
   // A double click mustn't skip the finish, or give away the next napkin's first hint.
   fn press_main_button(click_count: Int) {
@@ -26,33 +29,46 @@ pub view Toolbar() {
     if play.is_solved { play.open(play.on_table.moved(1)) } else { play.ask_for_hint() }
   }
 
+  fn copy_link() {
+    link = play.link_to_work()
+    if await Clipboard.write(link) {
+      toasts.show("Link copied.", kind: :success, duration: 3s)
+    } else {
+      @uncopied_link = link
+    }
+  }
+
   <div class="toolbar">
     <TrialButtons/>
     // This stays one button as its job changes, so that it keeps the keyboard's focus.
     <button class="primary" on.click={press_main_button(event.click_count)}>
       if play.is_solved { "Another napkin" } else { {hint_button_words(play.offered_hint)} }
     </button>
-    <Tool
-      label="Undo"
-      icon={icons.undo_2}
-      disabled={not play.can_undo}
-      on.click={play.undo_step()}
-    />
-    <Tool
-      label="Redo"
-      icon={icons.redo_2}
-      disabled={not play.can_redo}
-      on.click={play.redo_step()}
-    />
-    <Tool
-      label="Start over"
-      icon={icons.eraser}
-      disabled={play.current.is_untouched()}
-      on.click={play.start_over()}
-    />
-    <Tool label="How to play" icon={icons.circle_question_mark} on.click={@shows_help = true}/>
+    <div class="tools">
+      <Tool
+        label="Undo"
+        icon={icons.undo_2}
+        disabled={not play.can_undo}
+        on.click={play.undo_step()}
+      />
+      <Tool
+        label="Redo"
+        icon={icons.redo_2}
+        disabled={not play.can_redo}
+        on.click={play.redo_step()}
+      />
+      <Tool
+        label="Start over"
+        icon={icons.eraser}
+        disabled={play.current.is_untouched()}
+        on.click={play.start_over()}
+      />
+      <Tool label="Copy link" icon={icons.link} on.click={await copy_link()}/>
+      <Tool label="How to play" icon={icons.circle_question_mark} on.click={@shows_help = true}/>
+    </div>
   </div>
   if @shows_help { <Help on.close={@shows_help = false}/> }
+  if @uncopied_link is some(link) { <Uncopied link={link} on.close={@uncopied_link = none}/> }
 }
 
 // All of these are always there, so that none appears under the second half of a double click.

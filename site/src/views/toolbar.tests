@@ -82,11 +82,28 @@ test "a phone shows the whole napkin, the head waiter's words and the buttons to
   disc = tab.bounding_box(css(".disc"))
   for key in trial_keys.words() {
     tab.press(key)
-    boxes = tab.bounding_boxes(css(".board, .remark, .toolbar .primary, .trial button"))
-    expect boxes.size == 7 and tab.bounding_box(css(".disc")) == disc
+    boxes = tab.bounding_boxes(css(".board, .remark, .toolbar button"))
+    expect boxes.size == 12 and tab.bounding_box(css(".disc")) == disc
     for box in boxes {
       expect box.x >= 0.0 and box.x + box.width <= 390.0
       expect box.y >= 0.0 and box.y + box.height <= 780.0
+    }
+  }
+}
+
+// A touch screen has larger buttons, and "Another napkin" is the widest main one.
+test "on a phone, the tools share one row with the main button, and don't overlap" {
+  set_time_limit(120s)
+  tab = test_tabs.open_blank_tab()
+  if each(false, true) { tab.add_touch_screen() }
+  tab.visit(each("/", "/?napkin=cocktail-1&labels=nvrrvvvrvrrvr"))
+  for width in [320, 360, 390] {
+    tab.resize(width, 780)
+    boxes = tab.bounding_boxes(css("{main_button}, .tools button"))
+    expect boxes.size == 6 and not tab.overflows_horizontally(css("html, .toolbar"))
+    for at in 1..boxes.size {
+      expect boxes[at].y == boxes[0].y and boxes[at].width >= 24.0
+      expect boxes[at].x > boxes[at - 1].x + boxes[at - 1].width - 0.1
     }
   }
 }
