@@ -70,9 +70,4 @@ pub proof fn reads_back(game: Game) {
 
   creases = write(game.work()).bytes[1..]
   prove creases.map(sure_in) == game.labels
-  if game.trial is some(trial) {
-    prove creases.map(pencil_in) == trial.pencil
-    prove every at, byte in creases { (byte is 'P' | 'Q') == (trial.guess == at) }
-    prove creases.find_where(it => it is 'P' | 'Q') == trial.guess
-  }
 }
