@@ -106,8 +106,8 @@ own, so a link to a finished napkin makes it done, and no link takes that mark a
 
 Work is *displaced* if one of the opener's labels is cleared or switched, or goes from sure to
 pencil or back, or if their guess is no longer the guess. A link that only adds to their work
-displaces none. The notice of displaced work stays until it's dismissed, the labels change or
-another napkin is opened.
+displaces none. The notice of displaced work has a button for Undo, and stays until it's dismissed,
+the labels change or another napkin is opened.
 
 A link is damaged if its labels are cut short, can't be read, don't fit the pins or make a trial
 that can't be, or if it names no napkin. None of its labels is used, and the page says so until
@@ -135,6 +135,9 @@ rely on these letters.
   napkin, the page keeps the one with fewer slips.
 - Hints reach a break with no pencil to spare, but not always by the shortest way that there is.
 - A tab that still runs an earlier version shows only sure labels, and drops all trials if it saves.
+- Work that a link displaced is kept only for Undo, so it's gone once that history is cleared.
+- Damage that leaves a possible link isn't noticed, such as another napkin's number if the labels
+  fit its pins too. A link that's cut before the end of "&labels" is a plain address.
 - With both a mouse and a touch screen, a finger may get the mouse's smaller target at the one point
   that the mouse came to last.
 
@@ -186,6 +189,16 @@ does.
   and mark alone, and never happens if both do fit. Reading the saved text, and counting the marks,
   are only tested.
 
+**Links**
+- The letters that are written for a game read back as just its sure labels, its pencil and its
+  guess (rule 12). Putting them in an address, and on the opener's napkin, is only tested.
+- Letters are read only if they're just what would be written for work that fits the napkin, and so
+  never if there are too few or too many. Reading them never panics.
+- Work counts as displaced just when one of its sure labels, its penciled labels or its guess isn't
+  the same in the link.
+- A link's labels are saved as any others are, so the claims on saving cover other napkins' work
+  (rule 13). That they go to the napkin that the link names is only tested.
+
 **Hints**
 - There's a hint until the napkin is solved. One that offers a sure label has the answer's, for a
   crease that doesn't have it yet.
@@ -223,15 +236,17 @@ page never panics.
   test/threads.mjs reads the built page's pixels in Chromium.
 - That hints finish all 100 banquets, and that a slow model of a trial refuses Conclude without any
   one label that they penciled. The same goes for hints that start from a player's own pencil.
-- Clicks, keys, trials, undo, the count of done napkins, and saving in the browser. Two tabs are
-  compared with a plain model.
+- Clicks, keys, trials, links, undo, the count of done napkins, and saving in the browser. Two tabs
+  are compared with a plain model.
+- The notices about links. test/refused_copy.mjs has Chromium refuse to copy.
 - Rule 8, and the notice. Each character of five entries is lost or changed, and a save is cut short
   at every length.
 - That the mouse finds the middle half of the shortest creases, on one napkin of each size, and that
   a point still takes a click on its dot and a tap in its halo.
 - That the napkin gets its share of the window, and that the buttons stay put. Where the window is
   very short, they can still shift.
-- That at 390×780, the whole napkin, the head waiter's words and the buttons are in view together.
+- That at 390×780, the whole napkin, the head waiter's words and the buttons are in view together,
+  and that the tools share a row with the hint button from 320 pixels up, on a touch screen too.
 - That two wedges of a swatch overlap as the crease between them says, and that every swatch ends in
   an order that real cloth could take, with its face on top just when ridges outnumber valleys.
 
@@ -241,7 +256,7 @@ The shading and the folding swatch are illustrations, and no rule depends on the
 
 | In site/src | What it has |
 |-|-|
-| logic/ | The rules, deduction, puzzles, games, trials and hints, with most of the claims |
+| logic/ | The rules, deduction, puzzles, games, trials, hints and links, with most of the claims |
 | making/ | Designing patterns and choosing their starting labels, from a seed |
 | pictures/ | The geometry of the shading and of the folding swatch, and the order of its layers |
 | play.stet, drawer.stet, commands.stet | The page's state, what's saved, and the keys |
