@@ -143,8 +143,11 @@ rely on these letters.
 
 ## What's proved
 
-The proofs are about values, and stop where the page begins: none says what's drawn, or what a click
-does.
+The proofs cover the game's logic, and not the page around it. What's drawn, what a click does and
+what reaches the browser's storage are only tested.
+
+Where a rule below says *forced* of pencil, the proof takes the code's word for it. That the code
+means what [Trials](#trials) means by it is only tested. Rule 9 doesn't depend on that.
 
 **Points and wedges**
 - A pattern has a point just where its lines meet inside the cloth, with just the lines that meet
@@ -156,9 +159,9 @@ does.
 - The check of a labeled point means just rules 1 and 2.
 - Deduction never adds a label that some answer would contradict. So just one labeling keeps a
   puzzle's starting labels and obeys both rules at every point.
-- That answer passes the flatness check at each point, and at most a third of the creases are
-  labeled at the start. These, and that there's an answer at all, are checked on every puzzle as
-  it's made, and one that fails is thrown away. The proof is that none gets round the checks.
+- Every puzzle is checked as it's made: it has an answer, that answer passes the flatness check at
+  each point, and at most a third of the creases are labeled at the start. It's proved that no
+  puzzle is offered without passing.
 
 **Play**
 - A starting label can't be changed, even by damaged saved data. Earlier labels that fit the napkin
@@ -177,45 +180,49 @@ does.
 - Conclude is available just when the sure labels break no point, and the guess and the forced
   pencil do. It changes only the guess's crease, to the opposite label, and if the sure labels were
   right, they still are (rule 9).
-- The point that's picked for the head waiter to name is broken. Picking an unforced crease there
-  is only tested.
+- The point that's picked for the head waiter to call broken really is broken. Picking an unforced
+  crease there is only tested.
 
 **Saving**
-- Putting one napkin's labels and trial in the saved list leaves every other napkin's as they were,
-  and marking a napkin as the latest changes no napkin's labels or trial.
-- Putting labels there marks their napkin as done if they're its answer. Apart from that, neither of
-  those steps gives or takes away any napkin's mark.
-- Starting a napkin afresh because its labels or trial don't fit leaves every other napkin's work
-  and mark alone, and never happens if both do fit. Reading the saved text, and counting the marks,
-  are only tested.
+
+These are about one tab's list of saved napkins. Reading that list from the browser, writing it back
+and counting the done napkins are only tested. Nothing proves that one tab's save keeps another's.
+- Saving one napkin leaves every other napkin's labels and trial as they were. Remembering which
+  napkin was opened last changes no labels or trial.
+- Saving a napkin's answer marks it as done. No other save gives or takes away that mark, unless
+  the napkin starts afresh.
+- A napkin whose saved labels or trial don't fit starts afresh, and every other keeps its work and
+  its mark. That never happens to one whose labels and trial fit.
 
 **Links**
-- The letters that are written for a game read back as just its sure labels, its pencil and its
-  guess (rule 12). Putting them in an address, and on the opener's napkin, is only tested.
-- Letters are read only if they're just what would be written for work that fits the napkin, and so
-  never if there are too few or too many. Reading them never panics.
+- A link's letters read back as just the sender's sure labels, pencil and guess. The rest of rule 12
+  is only tested: putting them in the address, and on the opener's napkin.
+- Letters are accepted only if they could have been copied from that napkin, so never if there are
+  too few or too many. Reading them never panics.
 - Work counts as displaced just when one of its sure labels, its penciled labels or its guess isn't
   the same in the link.
-- A link's labels are saved as any others are, so the claims on saving cover other napkins' work
-  (rule 13). That they go to the napkin that the link names is only tested.
+- That a link leaves other napkins alone (rule 13) is proved only as far as Saving goes. That its
+  labels are saved like any others, and to the napkin that it names, is only tested.
 
 **Hints**
 - There's a hint until the napkin is solved. One that offers a sure label has the answer's, for a
   crease that doesn't have it yet.
-- Outside a trial, the step that's found for a hint is a slip just when the player has made one. If
-  it names a point, that point does force the label. If it calls for a trial, no single point helps,
-  and the page's own deduction from the guess reaches a broken point. That further hints get there
-  too, with no pencil to spare, is only tested.
-- In a trial with a guess, a hint is the first of the five that applies, and the point that it names
-  for a label does force it. Pencil is never called a slip.
+- Outside a trial, the search for a hint finds a slip just when the player has made one. If it names
+  a point, that point does force the label. If it calls for a trial, no single point helps, and
+  deduction from the guess breaks a point. That the player is offered what it found is only tested.
+- In a trial with a guess, a hint points out a slip just when a sure label is wrong, so pencil is
+  never called a slip. Otherwise it offers Conclude just when that's available. It offers Keep only
+  if that finishes the napkin.
+- With no slip and no Conclude, it offers forced pencil, or else Keep, or else Rub out. That it looks
+  for that pencil from just the sure labels, the guess and the pencil they force is only tested.
 - Taking a hint leaves right sure labels right (rule 9), and makes no pencil sure unless it's Keep
-  (rule 10). That the page withdraws a hint when the labels change is only tested.
+  (rule 10). That it does what it offered, and is withdrawn when the labels change, is only tested.
 
 Deduction, checking a puzzle, judging its points or a trial, and finding a hint always end, and
-never panic, unless they run out of stack or memory. That takes it that they're given a label for
-each crease, and a point that exists, which is checked at run time where it isn't proved. The other
-claims hold for calls that return. It isn't proved that designing a napkin ends, or that it or the
-page never panics.
+never panic, unless they run out of stack or memory. They need a label for each crease and a point
+that exists, and that's checked as they run wherever it isn't proved. Everything else above holds
+for code that runs to its end. It isn't proved that designing a napkin ends, or that it or the page
+never panics.
 
 ## What's only tested
 
