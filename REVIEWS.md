@@ -58,3 +58,61 @@ README.md names each of these, and they may be as you want them.
 - **Some damaged links get no warning.** One that's cut inside "&labels", or whose "&" has become
   "&amp;", opens as a plain address. With `cocktail-1` changed to `cocktail-3`, the finished link
   above fills No. 3 with No. 1's answer.
+
+## 2027-01-08, second review, of 336a2fb
+
+This looked where the first didn't, again on the built page in Chromium. Touch and high contrast
+were emulated. The code hasn't changed, so the two bugs above are still open.
+
+- **All 400 napkins** were finished by hints, with no error. On each, the middle half of every crease
+  is clear of other creases and of the mouse's target at each point. With all 400 saved, a click
+  takes about 30 ms, and one misspelled entry costs just its own napkin.
+- **Keys and fingers.** Held keys, Caps Lock, other keyboard layouts, keys on the swatch's slider,
+  double clicks on the help, and a tap on each blank crease of a banquet at 320 and 390 pixels.
+- **1,800 random clicks and keys** in two tabs. The swatch and the saved labels always matched what
+  was shown. Going Back to a page that another tab had changed kept both tabs' labels.
+- **41 window sizes,** from 320 to 3440 pixels wide. None scrolls sideways. The buttons shift in two
+  very short ones, as README.md allows, and by 24 pixels at 480×900, just before the finish.
+- **Storage that fills up and then has room again,** with one tab and with two.
+
+### Bugs
+
+**3. After one failed save, a tab can stop saving for good, though there's room again.** It takes
+storage that was full for a moment, so it's rare, but all later play in that tab is lost.
+
+- *Input.* Start with nothing saved.
+  1. Open Cocktail No. 1, and fill the site's storage, as another page on the same host could. From
+     the console:
+
+         for (let n = 1 << 22, i = 0; n; ) try { localStorage["x" + i++] = "x".repeat(n) } catch { n >>= 1 }
+
+  2. Click A2–C2. The page rightly says "Your changes couldn't be saved on this device." Dismiss that.
+  3. Make room again:
+
+         for (const key of Object.keys(localStorage)) if (key[0] == "x") delete localStorage[key]
+
+  4. Open `?napkin=cocktail-2` in a second tab, and close it without making a move.
+  5. In the first tab, finish Cocktail Nos. 1, 2 and 3. It says "3 done". Open No. 1's address again.
+- *Right answer.* All three are finished, and Cocktail says "3 done". README.md says that labels are
+  kept in the browser, and that a finished napkin stays done (rule 7). There was room for every move
+  in step 5, and without step 4 the next move saves everything.
+- *What it did.* No. 1 has 8 creases left, and nothing is done. No move in step 5 reached storage,
+  and the notice never came back. Waiting 35 seconds didn't help. If the notice isn't dismissed, it
+  stays up, and the work is lost just the same. The first tab also stops showing what other tabs
+  finish, though their work is kept.
+
+**More on bug 1: it doesn't need a link with labels.**
+
+- *Input.* With Cocktail No. 2 open, start the plain address `?napkin=banquet-5` in another tab, and
+  click A1–B2 in the first about 60 ms later.
+- *Right answer.* The ridge stays. Looking at one napkin shouldn't change another's labels.
+- *What it did.* The ridge was gone a second later, in 4 tries of 4. Of 16 tries from 30 to 120 ms,
+  8 lost it, and none did from 160 ms up.
+
+### For the owner to decide
+
+- **In a light high-contrast theme, the napkin's letters and numbers can hardly be seen.** They stay
+  pale green, on white. Hints name creases and points by them.
+- **After a click on a size, Left and Right change the size,** and don't move between points, though
+  Down and 1 to 8 still play the napkin. Click Luncheon, press 1 and 2, and then Right: Dinner opens,
+  and Undo is gone. A test asks for arrows to work so on the tabs, but the help doesn't mention it.
