@@ -40,9 +40,10 @@ function connect(chromium) {
   }
 }
 
-// `look` gets `run`, which calls a function in the page, `screenshot`, which gives base64, and
-// `send`, which makes any other call of the protocol.
-export async function withPage(address, look) {
+// `use` gets a function that opens a blank tab. A tab has `visit`, which starts loading an address,
+// `run`, which calls a function in the page, `screenshot`, which gives base64, and `send`, which
+// makes any other call of the protocol.
+export async function withBrowser(use) {
   const server = await serve(process.env.SITE)
   const profile = await mkdtemp(join(tmpdir(), "napkin-"))
   const flags = ["--headless", "--remote-debugging-pipe", `--user-data-dir=${profile}`]
@@ -57,13 +58,15 @@ export async function withPage(address, look) {
   const closed = once(chromium, "close")
   const call = connect(chromium)
 
-  async function visit() {
-    const { targetId } = await call("Target.createTarget", { url: "about:blank" })
+  // Each has its own window, since a hidden tab draws no frames.
+  async function openTab() {
+    const { targetId } = await call("Target.createTarget", { url: "about:blank", newWindow: true })
     const { sessionId } = await call("Target.attachToTarget", { targetId, flatten: true })
     const send = (method, params = {}) => call(method, params, sessionId)
     const screen = { width: 1280, height: 800, deviceScaleFactor: 3, mobile: false }
     await send("Emulation.setDeviceMetricsOverride", screen)
-    await send("Page.navigate", { url: `http://127.0.0.1:${server.address().port}${address}` })
+    const visit = address =>
+      send("Page.navigate", { url: `http://127.0.0.1:${server.address().port}${address}` })
 
     async function run(action, ...values) {
       const expression = `(${action})(...${JSON.stringify(values)})`
@@ -73,11 +76,11 @@ export async function withPage(address, look) {
       return result.value
     }
 
-    await look({ run, send, screenshot: async () => (await send("Page.captureScreenshot")).data })
+    return { visit, run, send, screenshot: async () => (await send("Page.captureScreenshot")).data }
   }
 
   try {
-    await Promise.race([visit(), closed.then(() => Promise.reject(new Error("Chromium stopped")))])
+    await Promise.race([use(openTab), closed.then(() => Promise.reject(new Error("Chromium stopped")))])
   } finally {
     server.close()
     call("Browser.close")
@@ -85,3 +88,9 @@ export async function withPage(address, look) {
     await rm(profile, { recursive: true, force: true, maxRetries: 5 })
   }
 }
+
+export const withPage = (address, look) => withBrowser(async openTab => {
+  const tab = await openTab()
+  await tab.visit(address)
+  await look(tab)
+})
