@@ -1,39 +1,10 @@
 import test_tabs { BrowserTab, css }
 
-import ./logic/helpers
-import ./steps { creases_shown, done_counts, napkin_name, progress }
-
-// An entry is spelled out, and not saved by the test, since players already have text of this
-// shape.
-fn entry(kind: Str, number: Int, letters: Str, is_solved: Bool) -> Text {
-  labels = letters.bytes.map(letter => match letter {
-    'R' => `"ridge"`
-    'V' => `"valley"`
-    else => `"blank"`
-  })
-
-  `{"napkin":{"kind":"`
-    + kind
-    + `","number":`
-    + "{number}"
-    + `},"labels":[`
-    + labels.join(",")
-    + `],"is_solved":`
-    + "{is_solved}"
-    + `}`
-}
-
-fn save_of(texts: [Text]) -> Text { `{"sheets":[` + texts.join(",") + `]}` }
+import ./steps { creases_shown, done_counts, entry, napkin_name, progress, save_of, with_trial }
 
 const first_cocktail = entry("cocktail", 1, "VRRVVVRVRRVR", true)
 const second_cocktail = entry("cocktail", 2, "RVRRVVRRVVRVRVVRVRVRVVRR", true)
 const first_luncheon = entry("luncheon", 1, "VRVR.....V.R.......V.RR..V.RV.VR.", false)
-
-// Gives an entry a trial.
-fn with_trial(text: Str, letters: Str, guess: Int) -> Text {
-  pencil = json.encode(helpers.labels_of(letters))
-  text[..text.size - 1] + `,"pencil":` + pencil + `,"guess":` + "{guess}" + `}`
-}
 
 const begun_cocktail = entry("cocktail", 1, "..RVV.R.R...", false)
 const sound_save = save_of([first_cocktail, second_cocktail, first_luncheon])

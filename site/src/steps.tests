@@ -94,3 +94,31 @@ pub fn open_stall() -> BrowserTab {
   tab.visit("/")
   tab
 }
+
+// An earlier version's entry. It's spelled out, and not saved by the test, since players already
+// have text of this shape.
+pub fn entry(kind: Str, number: Int, letters: Str, is_solved: Bool) -> Text {
+  labels = letters.bytes.map(letter => match letter {
+    'R' => `"ridge"`
+    'V' => `"valley"`
+    else => `"blank"`
+  })
+
+  `{"napkin":{"kind":"`
+    + kind
+    + `","number":`
+    + "{number}"
+    + `},"labels":[`
+    + labels.join(",")
+    + `],"is_solved":`
+    + "{is_solved}"
+    + `}`
+}
+
+pub fn save_of(texts: [Text]) -> Text { `{"sheets":[` + texts.join(",") + `]}` }
+
+// Gives an entry a trial.
+pub fn with_trial(text: Str, letters: Str, guess: Int) -> Text {
+  pencil = json.encode(labels_of(letters))
+  text[..text.size - 1] + `,"pencil":` + pencil + `,"guess":` + "{guess}" + `}`
+}

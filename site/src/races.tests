@@ -1,0 +1,123 @@
+// Two tabs that act before either has seen the other's writes. Each gets a browser of its own with
+// a copy of the same storage, and what they wrote is then put together key by key, as a browser
+// does it. None of this knows which keys the page uses.
+import test_tabs { BrowserTab, open_tab }
+
+import ./steps { creases_shown, done_counts, progress }
+
+with test_tabs
+
+type Texts = Map<Text, Text>
+
+fn texts_in(tab: BrowserTab) -> Texts {
+  Map.of(tab.stored_keys(:local), key => (key, tab.stored(:local, key) else panic("no text")))
+}
+
+fn open_over(texts: Texts, browser: Str, address: Str) -> BrowserTab {
+  tab = test_tabs.open_blank_tab(browser: browser)
+  for key, text in texts { tab.store(:local, key, text) }
+  tab.visit(address)
+  tab
+}
+
+// The first napkin is begun, the second has a trial, and the third is finished.
+const earlier_save = steps.save_of([
+  steps.entry("cocktail", 1, "..RVV.R.R...", false),
+  steps.with_trial(
+    steps.entry("cocktail", 2, "..RR.V.R.......R.RV...R.", false),
+    "R.......................",
+    0,
+  ),
+  steps.entry("cocktail", 3, "VRRVVRRVRVVR", true),
+])
+
+type Past = nothing | earlier_version | played_since
+
+// Damage is to the first napkin's entry, wherever that's kept.
+table Damage | replacement: Str {
+  undamaged  | `"number":1},"labels":[`
+  unreadable | `"number":1},"labels":`
+  misfit     | `"number":1},"labels":["blank",`
+}
+
+fn texts_after(past: Past, damage: Damage) -> Texts {
+  var texts = Texts()
+  if past != :nothing { texts["napkins"] = earlier_save }
+  if past == :played_since {
+    tab = open_over(texts, "past", "/?napkin=cocktail-1")
+    tab.click(steps.crease("D1–D3"))
+    texts = texts_in(tab)
+  }
+
+  for _, edit text in texts {
+    text = text.replace(Damage.undamaged.replacement, damage.replacement)
+  }
+
+  texts
+}
+
+type Act = label | try_it | rub_out | undo | finish_by_link | look_around
+type Acts = List<Act> where it.size <= 3
+
+// Plays one napkin, and only looks at others. It returns whether that one was ever finished.
+fn play(tab: BrowserTab, acts: [Act], finished_link: Str) -> Bool {
+  var was_finished = false
+  for act in acts {
+    match act {
+      :label => tab.press("1")
+      :try_it => tab.press("t")
+      :rub_out => tab.press("r")
+      :undo => tab.press("ctrl+z")
+      :finish_by_link => tab.visit(finished_link)
+      :look_around => for way in ["Previous", "Next", "Next", "Previous"] {
+        tab.click("{way} napkin")
+      }
+    }
+
+    was_finished = was_finished or progress(tab).starts_with("0 creases")
+  }
+
+  was_finished
+}
+
+const finished_links: List<Text> = [
+  "/?napkin=cocktail-1&labels=nvrrvvvrvrrvr",
+  "/?napkin=cocktail-2&labels=nrvrrvvrrvvrvrvvrvrvrvvrr",
+]
+
+test "whatever two tabs do at once, each napkin is as its own tab left it" (
+  past: Past,
+  damage: Damage,
+  acts: (Acts, Acts),
+  is_first_later: Bool,
+) {
+  set_time_limit(120s)
+  before = texts_after(past, damage)
+  var after = copy before
+  var expected = List<List<Text>>()
+  var done = if past == :nothing { 0 } else { 1 }
+  var written = List<Texts>()
+  for at, own_acts in [acts.0, acts.1] {
+    tab = open_over(before, "tab {at}", "/?napkin=cocktail-{at + 1}")
+    if play(tab, own_acts, finished_links[at]) { done += 1 }
+    expected.push(creases_shown(tab))
+    written.push(texts_in(tab))
+  }
+
+  if is_first_later { written.reverse() }
+  for texts in written {
+    after.retain((key, _) => texts.has(key) or not before.has(key))
+    for key, text in texts {
+      if before.get(key) != text { after[key] = text }
+    }
+  }
+
+  tab = open_over(after, "afterward", "/?napkin=cocktail-1")
+  for creases in expected {
+    expect creases_shown(tab) == creases
+    tab.click("Next napkin")
+  }
+
+  expect progress(tab).starts_with(if past == :nothing { "8 creases" } else { "0 creases" })
+  expect done_counts(tab)[0] == if done == 0 { "4 × 4" } else { "{done} done" }
+}
