@@ -46,3 +46,85 @@ test "the next move saves what couldn't be saved, and keeps what another tab sav
   fresh.click("Next napkin")
   expect state_of(fresh, crease("A1–B2")) == "ridge" and progress(fresh).starts_with("15 creases")
 }
+
+type Side = Int where 0 <= it < 2
+
+// Each tab goes back and forth between the first two napkins, and clicks one crease of each.
+type Event = click(Side) | switch_napkin(Side) | dismiss(Side) | reload(Side) | fill | make_room
+type Events = List<Event> where it.size <= 12
+
+const clicked: List<Text> = ["A2–C2", "A1–B2"]
+const cycle: List<Text> = ["blank", "ridge", "valley"]
+
+// A napkin's work is its crease's place in `cycle`. `has_dismissed` lasts until saving works.
+data TabModel { napkin: Int, unsaved: Map<Int, Int> = Map(), has_dismissed: Bool = false }
+data Model { tabs: List<TabModel>, saved: Map<Int, Int> = Map(), is_full: Bool = false }
+
+fn Model.work(self, side: Int, napkin: Int) -> Int {
+  @tabs[side].unsaved.get(napkin) else @saved.get(napkin) else 0
+}
+
+fn Model.save(edit self, side: Int) {
+  if @is_full { return }
+  for napkin, work in replace(edit @tabs[side].unsaved, Map()) {
+    if @saved.get(napkin) == work { continue }
+    @saved[napkin] = work
+    _ = @tabs[1 - side].unsaved.swap_remove(napkin)
+    for edit tab in @tabs { tab.has_dismissed = false }
+  }
+}
+
+test "however storage fills and empties, each move is saved or the player is warned" (
+  is_full_at_first: Bool,
+  events: Events,
+) {
+  set_time_limit(120s)
+  tabs = [open_tab("/?napkin=cocktail-1"), open_tab("/?napkin=cocktail-2")]
+  var model = Model { tabs: [TabModel { napkin: 0 }, TabModel { napkin: 1 }] }
+  opening: List<Event> = if is_full_at_first { [:fill, :click(0), :make_room] } else { [] }
+  for event in opening + events + [:make_room, :click(0), :click(1)] {
+    match event {
+      :click(side) => {
+        napkin = model.tabs[side].napkin
+        tabs[side].click(crease(clicked[napkin]))
+        work = (model.work(side, napkin) + 1) % cycle.size
+        model.tabs[side].unsaved[napkin] = work
+        if model.saved.get(napkin) == work { _ = model.tabs[side].unsaved.swap_remove(napkin) }
+        model.save(side)
+        if not model.is_full { expect not is_warned(tabs[side]) }
+        if not model.tabs[side].unsaved.is_empty() {
+          expect is_warned(tabs[side]) or model.tabs[side].has_dismissed
+        }
+      }
+      :switch_napkin(side) => {
+        tabs[side].click(
+          if model.tabs[side].napkin == 0 { "Next napkin" } else { "Previous napkin" }
+        )
+        model.tabs[side].napkin = 1 - model.tabs[side].napkin
+        model.save(side)
+      }
+      :dismiss(side) => if is_warned(tabs[side]) {
+        tabs[side].click("Dismiss")
+        model.tabs[side].has_dismissed = true
+      }
+      :reload(side) => {
+        tabs[side].reload()
+        model.tabs[side] = TabModel { napkin: model.tabs[side].napkin }
+      }
+      :fill | :make_room => {
+        model.is_full = event == :fill
+        tabs[0].set_storage_full(model.is_full)
+      }
+    }
+
+    for side, tab in model.tabs {
+      expect state_of(tabs[side], crease(clicked[tab.napkin]))
+        == cycle[model.work(side, tab.napkin)]
+    }
+  }
+
+  for napkin, name in clicked {
+    fresh = open_tab("/?napkin=cocktail-{napkin + 1}")
+    expect state_of(fresh, crease(name)) == cycle[model.saved.get(napkin) else 0]
+  }
+}
