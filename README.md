@@ -49,6 +49,8 @@ It's written in Stet, whose pages are experimental. It has only been tried in Ch
 11. Rub out leaves the labels just as they were before the trial.
 12. A link shows just the ridges and valleys that the player saw when they copied it.
 13. Opening a link never changes the player's work on another napkin.
+14. What the player does in one tab never costs them work on another napkin, however close together
+    the tabs act. Just looking at a napkin changes no work, even its own.
 
 The two crease rules don't quite guarantee that a point folds flat. With wedges of 45°, 45°, 135°
 and 135°, for one, they allow a labeling whose cloth would pass through itself. The page says that
@@ -124,17 +126,21 @@ rely on these letters.
   and Cocktail Nos. 39 and 79 are one puzzle in disguise.
 - The swatch's flaps are stiff, so where six or eight creases meet, they may clip or jump past each
   other on the way. Fully folded, they're in an order that real cloth could take.
-- A browser that's killed may lose its last minute of play. If two tabs save within a few
-  milliseconds, one change may be lost.
+- A browser that's killed may lose its last minute of play.
+- If two tabs change the same napkin at nearly the same moment, either change may stand, even if the
+  other one finished it.
 - Labels that don't fit a napkin are only noticed when it's opened, and it counts as done until then
   if it was before. Damage that leaves a possible entry, such as "ridge" for "blank", isn't noticed.
   Only the latest damaged text is kept aside, and only once the browser has room for it.
-- An entry names its napkin twice, but those of an earlier version don't until the next save. If
+- An entry names its napkin twice, but those of the first versions don't until this one opens. If
   damage before then gives one another napkin's number, and its labels happen to fit that napkin's
   pins, it can pass for that napkin's own, against rules 7 and 8. Of two such entries for one
   napkin, the page keeps the one with fewer slips.
 - Hints reach a break with no pencil to spare, but not always by the shortest way that there is.
-- A tab that still runs an earlier version shows only sure labels, and drops all trials if it saves.
+- An earlier version doesn't see work that this one saved. If a tab still runs one, its work on a
+  napkin shows here only until this version has changed that napkin. Its done marks always count,
+  even if this version's entry is damaged. A version from before trials drops the trials that other
+  earlier versions saved.
 - Work that a link displaced is kept only for Undo, so it's gone once that history is cleared.
 - Damage that leaves a possible link isn't noticed, such as another napkin's number if the labels
   fit its pins too. A link that's cut before the end of "&labels" is a plain address.
@@ -266,8 +272,13 @@ The shading and the folding swatch are illustrations, and no rule depends on the
 | logic/ | The rules, deduction, puzzles, games, trials, hints and links, with most of the claims |
 | making/ | Designing patterns and choosing their starting labels, from a seed |
 | pictures/ | The geometry of the shading and of the folding swatch, and the order of its layers |
-| play.stet, drawer.stet, commands.stet | The page's state, what's saved, and the keys |
+| play.stet, commands.stet | The page's state, and the keys |
+| drawer.stet, shelf.stet | What's saved, and where in the browser's storage it goes |
 | app.stet, views/ | The markup, with a style sheet beside each file |
+
+Each napkin is saved under a key of its own, such as "napkins/dinner-7", which only a move on that
+napkin may write (rule 14). Earlier versions kept them all under "napkins". That's still read, and
+is rewritten only to mend damage or to name its entries.
 
 A change to making/, to deduction or to the order of a pattern's creases can change which napkin a
 number gives, and the tests then fail on making/published.txt. Mend the code and not that file, or
@@ -275,4 +286,5 @@ players' addresses and saved labels would point at other napkins.
 
 The page uses Stet's look, icons, tabs, dialog, toasts, tooltips, shortcuts and undo. It leaves out
 extra/zoomable, whose double click and arrow keys are needed here for labeling and moving. The
-close-up does the magnifying instead.
+close-up does the magnifying instead. It also leaves out `storage.slot`, which has just one key, and
+`storage.records`, which loads only after the page has opened and saves a moment after a move.

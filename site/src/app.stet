@@ -11,6 +11,9 @@ import ./views/picker { KindTabs, NumberStepper }
 import ./views/toolbar { Toolbar }
 import ./views/waiter { Waiter }
 
+// Nothing is written to the browser's storage unless it has waited on the shelf.
+claim never uses Storage.set except [play.write_waiting]
+
 view Page() {
   var listener = shortcuts.Listener()
 

@@ -10,7 +10,7 @@ import ./making/napkin { Kind, Napkin }
 // A napkin is done once it has been finished, whatever its labels are now. `name` says again which
 // napkin this is, so that damage can't pass it off as another's. Earlier versions didn't write it.
 // A trial is `pencil` and `guess`, and not an object of its own, since `sheets_in` counts braces.
-data Sheet {
+pub data Sheet {
   napkin: Napkin,
   labels: List<Label>,
   is_done: Bool,
@@ -19,7 +19,18 @@ data Sheet {
   guess: Int? = none,
 } where name is none or name == napkin.name()
 
-Sheet is Json { is_done as "is_solved" }
+pub Sheet is Json {
+  is_saved = true
+  is_done as "is_solved"
+}
+
+pub fn Sheet.blank(napkin: Napkin) -> Sheet { Sheet { napkin, labels: [], is_done: false } }
+
+// This is none if the text is damaged, or is another napkin's.
+pub fn Sheet.read(text: Str, napkin: Napkin) -> Sheet? {
+  sheet = try json.try_decode<Sheet>(text)
+  if sheet.napkin == napkin { sheet } else { none }
+}
 
 fn Sheet.work(self) -> Work {
   if @pencil is none and @guess is none { return Work { labels: @labels } }
@@ -32,9 +43,11 @@ fn Sheet.work(self) -> Work {
 // that they're what could be read of a damaged text.
 pub data Drawer { sheets: List<Sheet> = [], is_salvaged: Bool = false }
 
-// A drawer is mended before it's saved, so that mark is never written. It can't be skipped, though,
-// or the slot would see nothing to save in a mended drawer, and would leave the damaged text there.
-pub Drawer is Json { omits_defaults = true }
+// A drawer is mended before it's saved, so that mark is never written.
+pub Drawer is Json {
+  is_saved = true
+  omits_defaults = true
+}
 
 // Reads every sheet that can be read, however damaged the rest of the text is.
 pub fn Drawer.read(text: Str) -> Drawer {
@@ -90,7 +103,7 @@ pub fn Drawer.is_damaged(self, napkin: Napkin, puzzle: Puzzle) -> Bool {
   @is_salvaged or @has_misfit(napkin, puzzle)
 }
 
-fn Drawer.has_misfit(self, napkin: Napkin, puzzle: Puzzle) -> Bool {
+pub fn Drawer.has_misfit(self, napkin: Napkin, puzzle: Puzzle) -> Bool {
   work = @work_of(napkin)
   work != Work { labels: [] } and not work.fits(puzzle)
 }
@@ -133,16 +146,21 @@ pub fn Drawer.put(edit self, napkin: Napkin, game: Game) {
     @is_done(other) == ((old self).is_done(other) or is_finished_now)
   }
 
-  is_done = @is_done(napkin) or game.is_solved()
-  @sheets.retain(sheet => sheet.napkin != napkin)
-  @sheets.push(Sheet {
+  @lay(Sheet {
     napkin,
     labels: game.labels,
-    is_done,
+    is_done: game.is_solved(),
     name: napkin.name(),
     pencil: game.trial?.pencil,
     guess: game.trial?.guess,
   })
+}
+
+// Replaces one napkin's work, and keeps any mark that it's done.
+pub fn Drawer.lay(edit self, sheet: Sheet) {
+  is_done = sheet.is_done or @is_done(sheet.napkin)
+  @sheets.retain(it => it.napkin != sheet.napkin)
+  @sheets.push(Sheet { ..sheet, is_done })
 }
 
 // Makes this napkin the latest. Looking at a napkin never changes anyone's labels.
@@ -151,20 +169,18 @@ pub fn Drawer.open(edit self, napkin: Napkin) {
   claim every other: Napkin { @work_of(other) == (old self).work_of(other) }
   claim every other: Napkin { @is_done(other) == (old self).is_done(other) }
 
-  opened = @sheets.first_where(sheet => sheet.napkin == napkin)
-    else Sheet { napkin, labels: [], is_done: false }
+  opened = @sheet_of(napkin)
   @sheets.retain(sheet => sheet.napkin != napkin)
   @sheets.push(opened)
 }
 
-pub fn Drawer.work_of(self, napkin: Napkin) -> Work {
-  found = @sheets.first_where(sheet => sheet.napkin == napkin) else return Work { labels: [] }
-  found.work()
+pub fn Drawer.sheet_of(self, napkin: Napkin) -> Sheet {
+  @sheets.first_where(sheet => sheet.napkin == napkin) else Sheet.blank(napkin)
 }
 
-fn Drawer.is_done(self, napkin: Napkin) -> Bool {
-  @sheets.first_where(sheet => sheet.napkin == napkin)?.is_done else false
-}
+pub fn Drawer.work_of(self, napkin: Napkin) -> Work { @sheet_of(napkin).work() }
+
+pub fn Drawer.is_done(self, napkin: Napkin) -> Bool { @sheet_of(napkin).is_done }
 
 pub fn Drawer.latest_of(self, kind: Kind) -> Napkin {
   @sheets.last_where(sheet => sheet.napkin.kind == kind)?.napkin else Napkin { kind, number: 1 }

@@ -224,8 +224,8 @@ test "a saved entry whose number is damaged can't pass for another napkin's" wit
   third = creases_shown(tab)
   tab.visit("/?napkin=cocktail-1")
   steps.solve_first_napkin(tab)
-  text = tab.stored(:local, "napkins") else panic("nothing was saved")
-  tab.store(:local, "napkins", text.replace(`"number":1`, `"number":3`), is_heard: false)
+  text = tab.stored(:local, "napkins/cocktail-1") else panic("nothing was saved")
+  tab.store(:local, "napkins/cocktail-1", text.replace(`"number":1`, `"number":3`), is_heard: false)
   tab.visit("/?napkin=cocktail-3")
   expect creases_shown(tab) == third and done_counts(tab)[0] == "4 × 4" and notices(tab) == 1
 }

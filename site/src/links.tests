@@ -165,7 +165,7 @@ test "none of a damaged link is used, and the page says so" {
   set_time_limit(120s)
   tab = open_tab("/")
   label(tab, "A3–B3 valley")
-  saved = tab.stored(:local, "napkins")
+  saved = steps.all_stored(tab)
   tab.visit(
     each(
       the_link[..the_link.size - 1],
@@ -180,7 +180,7 @@ test "none of a damaged link is used, and the page says so" {
     )
   )
   test_tabs.wait(1m)
-  expect notices(tab) == [damage_notice] and tab.stored(:local, "napkins") == saved
+  expect notices(tab) == [damage_notice] and steps.all_stored(tab) == saved
   expect labeled(tab) == ["A3–B3: valley"] and progress(tab).starts_with("7 creases")
   expect tab.is_disabled("Undo") and tab.address() == plain_address
   tab.reload()
@@ -243,11 +243,11 @@ test "copying changes nothing, even in a trial with a hint on offer" {
   tab.click("Try it")
   label(tab, "C4–E4 ridge, D3–C4 valley, A3–B3 ridge")
   for button in ["Undo", "Hint"] { tab.click(button) }
-  before = (tab.screen(), tab.stored(:local, "napkins"))
+  before = (tab.screen(), steps.all_stored(tab))
   expect copy_link(tab) == trial_link
   tab.hover(css("h1"))
   test_tabs.wait(10s)
-  expect (tab.screen(), tab.stored(:local, "napkins")) == before
+  expect (tab.screen(), steps.all_stored(tab)) == before
 }
 
 test "copying again, with the button's tooltip showing, gives the napkin as it is then" {

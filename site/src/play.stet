@@ -5,25 +5,19 @@ import storage
 import extra/undo
 import widgets/toasts
 
-import ./drawer { Drawer }
 import ./logic/advice { Advice }
 import ./logic/game { Game, Work }
 import ./logic/grid { Direction }
 import ./logic/link
 import ./logic/rules { Label }
 import ./making/napkin { Kind, Napkin }
+import ./shelf { Place, Shelf, key_prefix }
 
-const storage_key = "napkins"
+var saved = Shelf(read_storage())
+live other_tabs = storage.watch(key_prefix, on.outside_change: follow_other_tab())
 
-live saved = storage.slot(
-  storage_key,
-  Drawer {},
-  from_text: text => some(Drawer.read(text)),
-  on.outside_change: follow_other_tab(),
-)
-
-// Damaged text waits here until there's room to keep it aside.
-var unread: Text? = none
+// Whether the player has been told that saving failed, since it last worked.
+var is_warned = false
 
 pub var on_table = opening_napkin()
 pub var current = resume(@on_table)
@@ -54,26 +48,24 @@ pub live hinted_crease: Int? = match @offered_hint {
 
 fn napkin_in_address() -> Napkin? { Napkin.named(router.query("napkin") else "") }
 
-fn opening_napkin() -> Napkin { napkin_in_address() else @saved.value.latest() }
+fn opening_napkin() -> Napkin { napkin_in_address() else @saved.drawer.latest() }
 
 fn resume(napkin: Napkin) -> Game {
   var game = Game(napkin.puzzle())
-  game.restore(@saved.value.work_of(napkin))
+  game.restore(@saved.drawer.work_of(napkin))
   game
 }
 
-// Every save goes through here, so that none writes over damage without a word.
-fn save(make_change: pure fn(edit Drawer)) {
-  (napkin, puzzle) = (@on_table, @current.puzzle)
-  text = Storage.get(:local, storage_key)
-  was_damaged = @saved.change(drawer => {
-    found = drawer.mend(napkin, puzzle)
-    make_change(edit drawer)
-    found
-  })
+fn read_storage() -> Map<Place, Text> {
+  Map.of_pairs(
+    Storage.keys(:local).filter_map(key => (try Place.with_key(key), try Storage.get(:local, key)))
+  )
+}
 
-  if was_damaged {
-    @unread = text
+// Every save goes through here, so that none writes over damage without a word.
+fn save(make_change: pure fn(edit Shelf)) {
+  @saved.catch_up(read_storage())
+  if @saved.mend(@on_table, @current.puzzle) {
     toasts.show(
       "Some saved work couldn’t be read, so that part starts afresh.",
       kind: :warning,
@@ -81,14 +73,39 @@ fn save(make_change: pure fn(edit Drawer)) {
     )
   }
 
-  if @unread is some(aside) and Storage.set(:local, "{storage_key}.unread", aside) {
-    @unread = none
+  make_change(edit @saved)
+  write_waiting()
+  show_saved_work()
+}
+
+// Work has the first call on any room. Damaged text has the last, and waits for it without a word.
+fn write_waiting() {
+  places = @saved.waiting.keys().sorted_by(place => (place is not :entry(_), place == :unread))
+  for place in places {
+    if Storage.set(:local, place.key(), @saved.waiting[place]) { @saved.mark_written(place) }
+  }
+
+  if @saved.waiting.all((place, _) => place == :unread) {
+    @is_warned = false
+    warn_of_failure.stop()
+  } else if not @is_warned {
+    @is_warned = true
+    warn_of_failure()
+  }
+}
+
+action warn_of_failure() {
+  skip if running
+
+  notice = "Your changes couldn't be saved on this device."
+  while await toasts.show_with_button(notice, "Try again", kind: :warning, duration: 0s) {
+    save(_ => {})
   }
 }
 
 // Damage is mended as soon as it's seen, so that the player isn't told again at the next visit.
 task mend_damage {
-  run while @saved.value.is_damaged(@on_table, @current.puzzle)
+  run while @saved.drawer.is_damaged(@on_table, @current.puzzle)
 
   save(_ => {})
 }
@@ -106,16 +123,21 @@ fn finish_change() {
   save(it => it.put(napkin, game))
 }
 
-// Undo is cleared, since it would erase the other tab's work.
 fn follow_other_tab() {
+  @saved.catch_up(read_storage())
+  show_saved_work()
+}
+
+// If another tab has changed this napkin, Undo is cleared, since it would erase that tab's work.
+fn show_saved_work() {
   before = @current.work()
-  @current.restore(@saved.value.work_of(@on_table))
+  @current.restore(@saved.drawer.work_of(@on_table))
   if @current.work() == before { return }
   @history.clear()
   withdraw_offers()
 }
 
-pub fn done_count(kind: Kind) -> Int { @saved.value.done_count(kind) }
+pub fn done_count(kind: Kind) -> Int { @saved.drawer.done_count(kind) }
 
 // This runs as the page opens too, so a napkin from a link is remembered like any other. A link's
 // labels are taken just once, since the address then loses them.
@@ -125,7 +147,7 @@ task remember_napkin {
   napkin = @on_table
   if router.query("labels") is some(letters) { open_link(letters) }
   router.replace("?napkin={napkin.name()}")
-  if @saved.value.latest() != napkin { save(it => it.open(napkin)) }
+  save(it => it.open(napkin))
 }
 
 // A whole link to the napkin as it stands.
@@ -165,7 +187,7 @@ pub fn open(napkin: Napkin) {
 }
 
 pub fn open_kind(kind: Kind) {
-  if kind != @on_table.kind { open(@saved.value.latest_of(kind)) }
+  if kind != @on_table.kind { open(@saved.drawer.latest_of(kind)) }
 }
 
 table next_label(label: Label, is_backward: Bool) -> Label {

@@ -164,8 +164,8 @@ test "labels that an earlier version saved come back on the same creases" {
 test "saved labels that don't fit the napkin are dropped" {
   tab = open_tab("/")
   tab.click(crease("A2–C2"))
-  text = tab.stored(:local, "napkins") else panic("nothing was saved")
-  tab.store(:local, "napkins", each("nonsense", text.replace("valley", "ridge")))
+  text = tab.stored(:local, "napkins/cocktail-1") else panic("nothing was saved")
+  tab.store(:local, "napkins/cocktail-1", each("nonsense", text.replace("valley", "ridge")))
   tab.reload()
   expect progress(tab) == "8 creases left · 0 of 4 points flat"
   expect state_of(tab, crease("C2–D3")) == "valley, pinned"

@@ -3,15 +3,11 @@
 // does it. None of this knows which keys the page uses.
 import test_tabs { BrowserTab, open_tab }
 
-import ./steps { creases_shown, done_counts, progress }
+import ./steps { all_stored, creases_shown, done_counts, progress }
 
 with test_tabs
 
 type Texts = Map<Text, Text>
-
-fn texts_in(tab: BrowserTab) -> Texts {
-  Map.of(tab.stored_keys(:local), key => (key, tab.stored(:local, key) else panic("no text")))
-}
 
 fn open_over(texts: Texts, browser: Str, address: Str) -> BrowserTab {
   tab = test_tabs.open_blank_tab(browser: browser)
@@ -46,7 +42,7 @@ fn texts_after(past: Past, damage: Damage) -> Texts {
   if past == :played_since {
     tab = open_over(texts, "past", "/?napkin=cocktail-1")
     tab.click(steps.crease("D1–D3"))
-    texts = texts_in(tab)
+    texts = all_stored(tab)
   }
 
   for _, edit text in texts {
@@ -101,7 +97,7 @@ test "whatever two tabs do at once, each napkin is as its own tab left it" (
     tab = open_over(before, "tab {at}", "/?napkin=cocktail-{at + 1}")
     if play(tab, own_acts, finished_links[at]) { done += 1 }
     expected.push(creases_shown(tab))
-    written.push(texts_in(tab))
+    written.push(all_stored(tab))
   }
 
   if is_first_later { written.reverse() }

@@ -122,3 +122,7 @@ pub fn with_trial(text: Str, letters: Str, guess: Int) -> Text {
   pencil = json.encode(labels_of(letters))
   text[..text.size - 1] + `,"pencil":` + pencil + `,"guess":` + "{guess}" + `}`
 }
+
+pub fn all_stored(tab: BrowserTab) -> Map<Text, Text> {
+  Map.of(tab.stored_keys(:local), key => (key, tab.stored(:local, key) else panic("no text")))
+}

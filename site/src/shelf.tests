@@ -1,0 +1,111 @@
+import test_tabs { BrowserTab, css, open_tab }
+
+import ./steps { all_stored, crease, creases_shown, done_counts, napkin_name, progress, state_of }
+
+test "each place has a key of its own, and no other key is a place" {
+  napkins = Kind.all.flat_map(kind => List.filled_by(100, at => Napkin { kind, number: at + 1 }))
+  var places: List<Place> = [:latest, :earlier, :unread]
+  for kind in Kind.all { places.push(:latest_of(kind)) }
+  for napkin in napkins { places.extend([:entry(napkin), :told(napkin)]) }
+  for place in places { expect Place.with_key(place.key()) == place }
+  for key in ["", "x0", "napkins/", "napkins/dinner", "napkins/dinner-07", "forks/dinner-7"] {
+    expect Place.with_key(key) is none
+  }
+}
+
+// These two are just as the page wrote them, and players have texts like them.
+const last_whole_drawer = `{"sheets":[{"napkin":{"kind":"cocktail","number":1},`
+  + `"labels":["valley","ridge","ridge","valley","valley","valley","ridge","valley","ridge",`
+  + `"ridge","valley","ridge"],"is_solved":true,"name":"cocktail-1"},{"napkin":{"kind":"cocktail",`
+  + `"number":2},"labels":["blank","blank","ridge","ridge","blank","valley","blank","ridge",`
+  + `"blank","blank","blank","blank","blank","blank","blank","ridge","blank","ridge","valley",`
+  + `"blank","blank","blank","ridge","blank"],"is_solved":false,"name":"cocktail-2",`
+  + `"pencil":["ridge","blank","blank","blank","blank","blank","blank","blank","blank","blank",`
+  + `"blank","blank","blank","blank","blank","blank","blank","blank","blank","blank","blank",`
+  + `"blank","blank","blank"],"guess":0}]}`
+
+const first_entry = `{"napkin":{"kind":"cocktail","number":1},"labels":["valley","ridge","ridge",`
+  + `"valley","valley","valley","ridge","valley","ridge","ridge","valley","ridge"],`
+  + `"is_solved":true,"name":"cocktail-1"}`
+
+fn open_with(key: Str, text: Str) -> BrowserTab {
+  tab = test_tabs.open_blank_tab()
+  tab.store(:local, key, text)
+  tab.visit("/")
+  tab
+}
+
+test "a drawer that was saved whole opens with its trial and its done mark" with test_tabs {
+  tab = open_with("napkins", last_whole_drawer)
+  expect napkin_name(tab) == "Cocktail No. 2" and done_counts(tab)[0] == "1 done"
+  expect steps.pencil_shown(tab) == ["A1–B2: ridge, in pencil, the guess"]
+  expect tab.count(css(".toast")) == 0
+  tab.click("Keep")
+  tab.reload()
+  expect state_of(tab, crease("A1–B2")) == "ridge" and tab.is_enabled("Try it")
+  tab.click("Previous napkin")
+  expect progress(tab).starts_with("0 creases") and done_counts(tab)[0] == "1 done"
+  expect tab.stored(:local, "napkins") == last_whole_drawer
+}
+
+test "a napkin's own entry opens with its labels and its done mark" with test_tabs {
+  tab = open_with("napkins/cocktail-1", first_entry)
+  expect progress(tab).starts_with("0 creases") and done_counts(tab)[0] == "1 done"
+}
+
+test "an earlier version's later save counts, but doesn't replace work done here" with test_tabs {
+  tab = open_tab("/")
+  tab.click(crease("A2–C2"))
+  tab.store(:local, "napkins", last_whole_drawer)
+  tab.visit("/?napkin=cocktail-1")
+  expect progress(tab).starts_with("7 creases") and done_counts(tab)[0] == "1 done"
+  tab.click("Next napkin")
+  expect steps.pencil_shown(tab).size == 1
+}
+
+test "looking at napkins writes only which ones were looked at" with test_tabs {
+  tab = open_with("napkins", last_whole_drawer)
+  tab.click(crease("A1–B2"))
+  before = all_stored(tab)
+  for button in ["Previous napkin", "Previous napkin"] { tab.click(button) }
+  tab.visit("/?napkin=dinner-7")
+  expect all_stored(tab).filter((key, _) => not key.starts_with("napkins.latest")) == before
+}
+
+// The first three can't be read, the fourth is another napkin's, and the last doesn't fit.
+const damaged_entries: List<Text> = [
+  "",
+  first_entry[..first_entry.size - 1],
+  first_entry.replace(`"number":1`, `"number":3`),
+  first_entry.replace("1", "3"),
+  first_entry.replace(`["valley",`, "["),
+]
+
+test "damage to an entry is told once, kept aside, and costs just its napkin" with test_tabs {
+  set_time_limit(120s)
+  text = damaged_entries[each(0..damaged_entries.size)]
+  is_heard = each(false, true)
+  tab = open_tab("/?napkin=cocktail-3")
+  tab.click(css(".board > :nth-child(1 of .crease.blank)"))
+  third = creases_shown(tab)
+  tab.visit("/?napkin=cocktail-1")
+
+  // The same damage is news again once the napkin has been played.
+  for _ in 0..2 {
+    tab.store(:local, "napkins/cocktail-1", text, is_heard: is_heard)
+    if not is_heard { tab.reload() }
+    for notices in [1, 0] {
+      expect tab.count(css(".toast"), showing: "couldn’t be read") == notices
+      expect progress(tab).starts_with("8 creases") and done_counts(tab)[0] == "4 × 4"
+      expect tab.stored(:local, "napkins.unread") == text
+      tab.reload()
+    }
+
+    tab.click(crease("A2–C2"))
+    tab.reload()
+    expect progress(tab).starts_with("7 creases") and done_counts(tab)[0] == "4 × 4"
+  }
+
+  tab.visit("/?napkin=cocktail-3")
+  expect creases_shown(tab) == third and tab.count(css(".toast")) == 0
+}
