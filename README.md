@@ -25,6 +25,12 @@ If a napkin's saved entry can't be read, that napkin starts afresh and isn't don
 keep their work. The page says so once, and keeps the damaged text in the browser's storage under
 "napkins.unread". Labels or a trial that don't fit their napkin count as damage too.
 
+If a save fails, as when storage is full, the page says so, and keeps the work for as long as the tab
+is open. Once there's room, the tab's next move saves all of it, on every napkin, and so does opening
+a napkin there or pressing "Try again". The notice then goes. If it's dismissed, it comes back only
+for a failure after saving has worked again. **If another tab saves the same napkin meanwhile, the
+saved labels replace the unsaved ones,** though a napkin that was finished stays done.
+
 It's written in Stet, whose pages are experimental. It has only been tried in Chromium.
 
     stet run --watch                  # serves the page, and needs Node 22.15 or later
@@ -51,6 +57,7 @@ It's written in Stet, whose pages are experimental. It has only been tried in Ch
 13. Opening a link never changes the player's work on another napkin.
 14. What the player does in one tab never costs them work on another napkin, however close together
     the tabs act. Just looking at a napkin changes no work, even its own.
+15. Every move is saved, or the player has been told that saving has failed since it last worked.
 
 The two crease rules don't quite guarantee that a point folds flat. With wedges of 45°, 45°, 135°
 and 135°, for one, they allow a labeling whose cloth would pass through itself. The page says that

@@ -47,6 +47,71 @@ test "the next move saves what couldn't be saved, and keeps what another tab sav
   expect state_of(fresh, crease("A1–B2")) == "ridge" and progress(fresh).starts_with("15 creases")
 }
 
+test "a failure is told once until saving works, in any tab, and then it's told again" {
+  tab = after_a_failed_save()
+  tab.set_storage_full(true)
+  tab.click(crease("D1–D3"))
+  expect not is_warned(tab)
+  tab.set_storage_full(false)
+  match each("here", "in another tab") {
+    "here" => tab.click(crease("C4–C5"))
+    else => open_tab("/?napkin=cocktail-2").click(crease("A1–B2"))
+  }
+
+  tab.set_storage_full(true)
+  tab.click("Try it")
+  expect is_warned(tab)
+}
+
+test "the warning stays until “Try again” works, and covers no tab or crease" {
+  set_time_limit(120s)
+  tab = test_tabs.open_blank_tab()
+  tab.add_touch_screen()
+  tab.visit("/")
+  tab.set_storage_full(true)
+  tab.click(crease("A2–C2"))
+  tab.click("Try again")
+  test_tabs.wait(1m)
+  for (width, height) in [(1280, 800), (390, 780)] {
+    tab.resize(width, height)
+    toast = tab.bounding_box(css(".toast"))
+    expect not tab.bounding_boxes(css(".kind, .board .crease")).any(it => it.overlaps(toast))
+  }
+
+  tab.set_storage_full(false)
+  tab.click("Try again")
+  expect not is_warned(tab)
+  tab.reload()
+  expect state_of(tab, crease("A2–C2")) == "ridge"
+}
+
+test "another tab's saved labels replace unsaved ones, but a finished napkin stays done" {
+  tab = open_tab("/")
+  tab.set_storage_full(true)
+  steps.solve_first_napkin(tab)
+  tab.set_storage_full(false)
+  other = open_tab("/")
+  other.click(crease("D1–D3"))
+  expect progress(tab).starts_with("7 creases") and done_counts(tab)[0] == "1 done"
+  other.click(crease("C4–C5"))
+  tab.click("Next napkin")
+  tab.click(crease("A1–B2"))
+  other.reload()
+  expect progress(other).starts_with("6 creases") and done_counts(other)[0] == "1 done"
+}
+
+test "unsaved work outlasts the loss of its napkin's entry, or damage to it" {
+  tab = open_tab("/")
+  tab.click(crease("A2–C2"))
+  tab.set_storage_full(true)
+  tab.click("Try it")
+  tab.set_storage_full(false)
+  tab.store(:local, "napkins/cocktail-1", each<Text?>(none, "nonsense"))
+  tab.click("Next napkin")
+  tab.visit("/?napkin=cocktail-1")
+  expect state_of(tab, crease("A2–C2")) == "ridge, sure"
+}
+
 type Side = Int where 0 <= it < 2
 
 // Each tab goes back and forth between the first two napkins, and clicks one crease of each.

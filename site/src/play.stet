@@ -62,9 +62,14 @@ fn read_storage() -> Map<Place, Text> {
   )
 }
 
+// If another tab has saved something, saving has worked, so the next failure is news.
+fn catch_up() {
+  if @saved.catch_up(read_storage()) { @is_warned = false }
+}
+
 // Every save goes through here, so that none writes over damage without a word.
 fn save(make_change: pure fn(edit Shelf)) {
-  @saved.catch_up(read_storage())
+  catch_up()
   if @saved.mend(@on_table, @current.puzzle) {
     toasts.show(
       "Some saved work couldn’t be read, so that part starts afresh.",
@@ -82,7 +87,9 @@ fn save(make_change: pure fn(edit Shelf)) {
 fn write_waiting() {
   places = @saved.waiting.keys().sorted_by(place => (place is not :entry(_), place == :unread))
   for place in places {
-    if Storage.set(:local, place.key(), @saved.waiting[place]) { @saved.mark_written(place) }
+    if not Storage.set(:local, place.key(), @saved.waiting[place]) { continue }
+    @saved.mark_written(place)
+    if place is :entry(_) { @is_warned = false }
   }
 
   if @saved.waiting.all((place, _) => place == :unread) {
@@ -124,7 +131,7 @@ fn finish_change() {
 }
 
 fn follow_other_tab() {
-  @saved.catch_up(read_storage())
+  catch_up()
   show_saved_work()
 }
 

@@ -76,11 +76,35 @@ pub fn Shelf.mark_written(edit self, place: Place) {
   if written is some(text) { @stored[place] = text } else { @stored.swap_remove(place) }
 }
 
-// Takes in what other tabs have written.
-pub fn Shelf.catch_up(edit self, stored: Map<Place, Text>) {
-  if stored == @stored { return }
-  @stored = stored
+// Takes in what other tabs have written, and returns whether there was anything.
+pub fn Shelf.catch_up(edit self, stored: Map<Place, Text>) -> ignorable Bool {
+  // What's waiting goes on waiting, unless another tab has written to that very place.
+  claim every place: Place {
+    is_written = stored.has(place) and stored.get(place) != old @stored.get(place)
+    is_written or @waiting.get(place) == old @waiting.get(place)
+  }
+
+  if stored == @stored { return false }
+  before = replace(edit @stored, stored)
+  for place, text in stored {
+    if @waiting.has(place) and text != before.get(place) { @give_way(place, text) }
+  }
+
   @drawer = @read_drawer()
+  true
+}
+
+// What another tab has saved stands over what this one couldn't, unless it's damaged. A napkin that
+// was finished here is still done.
+fn Shelf.give_way(edit self, place: Place, text: Str) {
+  if place is :entry(napkin) {
+    theirs = Sheet.read(text, napkin) else return
+    if @drawer.is_done(napkin) and not theirs.is_done {
+      return @set(place, json.encode(Sheet { ..theirs, is_done: true }))
+    }
+  }
+
+  @waiting.swap_remove(place)
 }
 
 fn Shelf.entries(self) -> List<(Napkin, Text)> {
