@@ -122,3 +122,30 @@ test "undo and redo go on while their keys are held" {
   hold(tab, "z", 2)
   expect progress(tab).starts_with("5 creases")
 }
+
+test "after a click on a size, Right moves to the next point, and Undo is kept" {
+  tab = open_tab("/?napkin=cocktail-1")
+  steps.choose_kind(tab, "Luncheon")
+  for key in ["2", "right"] { tab.press(key) }
+  expect napkin_name(tab) == "Luncheon No. 1" and state_of(tab, crease("B2–B3")) == "ridge"
+  expect progress(tab).starts_with("21 creases") and tab.is_enabled("Undo")
+  expect tab.texts(css(".close-up h2")) == ["Point F2"]
+}
+
+test "Left and Right change the size once the Tab key has reached it, even after a click" {
+  tab = open_tab("/?napkin=cocktail-1")
+  if each(false, true) {
+    steps.choose_kind(tab, "Cocktail")
+    tab.press("tab")
+    while not tab.is_focused(css("[role=tab][aria-selected=true]")) { tab.press("shift+tab") }
+  } else {
+    tab.press("tab")
+  }
+
+  for (key, kind) in [
+    ("right", "Luncheon"), ("enter", "Luncheon"), ("right", "Dinner"), ("left", "Luncheon"),
+  ] {
+    tab.press(key)
+    expect napkin_name(tab) == "{kind} No. 1"
+  }
+}
