@@ -149,3 +149,38 @@ test "Left and Right change the size once the Tab key has reached it, even after
     expect napkin_name(tab) == "{kind} No. 1"
   }
 }
+
+type Pointer = mouse | finger | mouse_that_slips_off
+
+// The napkin and the point that each of the four arrows leads to, in turn.
+fn tour(tab: test_tabs.BrowserTab) -> List<Text> {
+  var stops = List<Text>()
+  for key in ["right", "down", "left", "up"] {
+    tab.press(key)
+    stops.extend([napkin_name(tab)] + tab.texts(css(".close-up h2")))
+  }
+
+  stops
+}
+
+test "whichever control a mouse or a finger has pressed, all four arrows move between points" {
+  set_time_limit(120s)
+  sizes = List.filled_by(4, at => css("[role=tab]:nth-child({at + 1})"))
+  controls = sizes + ["Next napkin", "Try it", "Copy link"]
+  control = controls[each(0..controls.size)]
+  tab = open_tab("/?napkin=cocktail-1")
+  if each(false, true) { tab.press("tab") }
+  match Pointer.all[each(0..Pointer.all.size)] {
+    :mouse => tab.click(control)
+    :finger => tab.tap(control)
+    :mouse_that_slips_off => {
+      tab.hover(control)
+      tab.pointer_down()
+      tab.point_at(css("h1"), 5.0, 5.0)
+      tab.pointer_up()
+    }
+  }
+
+  expected = tour(open_tab(tab.address(), browser: "untouched"))
+  expect tour(tab) == expected and expected[1] != expected[3]
+}
