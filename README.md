@@ -14,7 +14,7 @@ sizes.
 - **Press "Copy link"** to send the napkin as it stands, as [Links](#links) explains.
 - **With a keyboard,** the arrows move between points, 1 to 8 label creases, and H gives a hint. T
   begins a trial, and R, K and C rub it out, keep it and conclude. Only the arrows, undo and redo
-  repeat while they're held.
+  repeat while they're held. If you reach the sizes by the Tab key, Left and Right change the size.
 
 Your labels are kept in the browser, and each size opens at the napkin that you last had there. The
 address names the napkin, and carries none of your labels. Once you've finished a napkin it stays

@@ -48,7 +48,10 @@ pub view Help(on.close) {
       "nothing about the whole napkin, whose distant layers might get in each other’s way."
     </p>
     <h3>"Keys"</h3>
-    <p>"The arrows move between points, and 1 to 8 label the creases in the close-up."</p>
+    <p>
+      "The arrows move between points, and 1 to 8 label the creases in the close-up. If you reach "
+      "the sizes by the Tab key, Left and Right change the size."
+    </p>
     <shortcuts.Sheet commands={commands.named_keys()}/>
     <footer><button class="primary" on.click={on.close()}>"Back to the table"</button></footer>
   </dialog.Dialog>

@@ -52,3 +52,10 @@ test "the help says what Copy link does" {
       + "and all. Opening it replaces the opener’s labels on that napkin, and Undo brings theirs back.",
   ]
 }
+
+test "the help says when the arrows change the size" {
+  expect open_help().texts(css(".help h3 + p", showing: "arrows")) == [
+    "The arrows move between points, and 1 to 8 label the creases in the close-up. If you reach "
+      + "the sizes by the Tab key, Left and Right change the size.",
+  ]
+}

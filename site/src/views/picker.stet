@@ -1,9 +1,17 @@
 // The controls that choose a napkin.
+import browser
 import icons { Icon }
 import widgets/tabs
 
 import ../making/napkin { Kind }
 import ../play
+
+// The tabs take Left and Right while they have the focus, so a mouse or a finger gives it to the
+// napkin instead. Scrolling would take the tab from under the pointer before its click.
+fn focus_napkin() {
+  panel = document.get_element_by_id("kinds-panel") else panic("the tabs have no panel")
+  panel.focus(prevent_scroll: true)
+}
 
 pub view KindTabs() {
   <tabs.Tabs
@@ -12,6 +20,7 @@ pub view KindTabs() {
     items={Kind.all}
     selected={play.on_table.kind}
     on.select={play.open_kind(value)}
+    on.mousedown.prevent={focus_napkin()}
   >
     view label(kind) {
       done = play.done_count(kind)

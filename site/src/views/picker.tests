@@ -48,3 +48,11 @@ test "a point that's selected on a large napkin doesn't outlive it" {
   choose_kind(tab, "Cocktail")
   expect tab.texts(css(".close-up h2")) == ["Point C2"]
 }
+
+test "in a short window, a click on a size chooses it and doesn't scroll" {
+  tab = open_tab("/")
+  tab.resize(780, 390)
+  before = tab.bounding_box(css("h1"))
+  choose_kind(tab, "Luncheon")
+  expect napkin_name(tab) == "Luncheon No. 1" and tab.bounding_box(css("h1")) == before
+}
