@@ -75,6 +75,15 @@ test "the buttons stay under the finger through a trial, beside the napkin or be
   }
 }
 
+fn expect_all_in_view(tab: BrowserTab) {
+  boxes = tab.bounding_boxes(css(".board, .remark, .toolbar button"))
+  expect boxes.size == 12
+  for box in boxes {
+    expect box.x >= 0.0 and box.x + box.width <= 390.0
+    expect box.y >= 0.0 and box.y + box.height <= 780.0
+  }
+}
+
 test "a phone shows the whole napkin, the head waiter's words and the buttons together" {
   set_time_limit(120s)
   tab = steps.open_stall()
@@ -82,13 +91,28 @@ test "a phone shows the whole napkin, the head waiter's words and the buttons to
   disc = tab.bounding_box(css(".disc"))
   for key in trial_keys.words() {
     tab.press(key)
-    boxes = tab.bounding_boxes(css(".board, .remark, .toolbar button"))
-    expect boxes.size == 12 and tab.bounding_box(css(".disc")) == disc
-    for box in boxes {
-      expect box.x >= 0.0 and box.x + box.width <= 390.0
-      expect box.y >= 0.0 and box.y + box.height <= 780.0
-    }
+    expect_all_in_view(tab)
+    expect tab.bounding_box(css(".disc")) == disc
   }
+}
+
+fn open_phone(has_touch: Bool) -> BrowserTab {
+  tab = test_tabs.open_blank_tab()
+  if has_touch { tab.add_touch_screen() }
+  tab.resize(390, 780)
+  tab
+}
+
+test "on a touch screen, each hint and the closing words are in view" {
+  set_time_limit(240s)
+  tab = open_phone(true)
+  tab.visit("/?napkin={each("cocktail-1", "banquet-5")}")
+  while tab.texts(css(main_button)) != ["Another napkin"] {
+    tab.press("h")
+    expect_all_in_view(tab)
+  }
+
+  expect tab.has_text(css(".remark"), "isn’t checked")
 }
 
 // A touch screen has larger buttons, and "Another napkin" is the widest main one.
