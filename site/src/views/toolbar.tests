@@ -115,6 +115,42 @@ test "on a touch screen, each hint and the closing words are in view" {
   expect tab.has_text(css(".remark"), "isn’t checked")
 }
 
+const stall_letters = steps.stall.lower_ascii().replace(".", "b")
+
+// An address, some keys, and what he then says. Between them, they have each kind of remark.
+const scenes: List<(Text, Text, Text)> = [
+  ("cocktail-1", "", "Click a crease"),
+  ("banquet-5", "", "A banquet fold"),
+  ("cocktail-1&labels=nrrrvvrrrrrrr", "", "not every point is happy"),
+  ("cocktail-1&labels=nvrrvvvrvrrvr", "", "isn’t checked"),
+  ("cocktail-1", "1 1 4 h", "needs one of each"),
+  ("cocktail-1", "h", "must match"),
+  ("cocktail-1", "1 t right 4 h", "Mending it"),
+  ("cocktail-1", "1 t right 4", "even without the pencil"),
+  ("cocktail-1", "t", "writing in pencil"),
+  ("cocktail-1", "t 1 1", "Your guess"),
+  ("cocktail-1", "t 1", "You may conclude"),
+  ("cocktail-1", "t 1 h", "So C1–C2 is"),
+  ("cocktail-1", "t 1 1 4 4", "isn’t forced"),
+  ("cocktail-1&labels=tQrrvvvrvrrvr", "h", "Keep your pencil"),
+  ("luncheon-3&labels=tvrbbrbbbbbbbbvbbbrrbbbrbvbvbbbrrbvrrbPqb", "h", "Unforced pencil aside"),
+  ("banquet-5&labels=n{stall_letters}", "h", "No single point"),
+  ("banquet-5&labels=t{stall_letters.replace("bbrb", "bbrP")}", "h", "settles nothing"),
+]
+
+// The spare line is for longer names, and for a phone whose typeface is wider.
+test "whatever the head waiter says fits a phone with a line to spare, by touch or mouse" {
+  set_time_limit(120s)
+  tab = open_phone(each(false, true))
+  (napkin, keys, words) = scenes[each(0..scenes.size)]
+  tab.visit("/?napkin={napkin}")
+  for key in keys.words() { tab.press(key) }
+  expect tab.has_text(css(".remark"), words)
+  expect_all_in_view(tab)
+  remark = tab.bounding_box(css(".remark"))
+  expect remark.y + remark.height + 21.0 <= 780.0
+}
+
 // A touch screen has larger buttons, and "Another napkin" is the widest main one.
 test "on a phone, the tools share one row with the main button, and don't overlap" {
   set_time_limit(120s)
