@@ -51,3 +51,7 @@ body {
 
 /* A warning stays until it's dismissed, so it covers the title and not the tabs. */
 .toasts:has([data-kind="warning"]) { --toasts-inset: 0.75rem auto auto 0.75rem }
+
+@media (width < 36rem) {
+  .toasts:has([data-kind="warning"]) { --toasts-inset: 0.25rem auto auto 0.75rem }
+}

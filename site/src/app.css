@@ -76,7 +76,13 @@ footer {
   .menu-card { grid-template-rows: none; gap: 0.5rem; padding-block-start: 1rem }
 }
 
+/* On a phone, the words round the napkin close up, to leave room for all that the head waiter says.
+   The progress takes two lines beside the napkin's name, and not a row of its own. */
 @media (width < 36rem) {
-  main { row-gap: 0.25rem }
+  main { row-gap: 0.25rem; padding-block-start: 0.5rem }
   header { row-gap: 0.25rem }
+  hgroup p { font-size: 0.95rem; line-height: 1.25 }
+  footer { column-gap: 0.25rem }
+  .progress { flex: 1 1 7.5rem; font-size: 0.9rem; line-height: 1.1 }
+  .progress span { display: inline-block }
 }

@@ -46,5 +46,7 @@ view Progress() {
   blanks = play.current.blanks().with_noun("crease", "creases")
   flat = play.sure_standings.count(standing => standing == :flat)
 
-  <p class="progress">"{blanks} left · {flat} of {play.standings.size} points flat"</p>
+  <p class="progress">
+    "{blanks} left · " <span>"{flat} of {play.standings.size} points flat"</span>
+  </p>
 }

@@ -81,8 +81,9 @@ pub fn pencil_shown(tab: BrowserTab) -> List<Text> {
 
 // Banquet No. 5 with every label that single points force. Its answer makes I6–J6 and J6–J7 ridges,
 // and I6–J7 and J6–K6 valleys.
-pub const stall = "VVVRVRRRRVVVRRRRVVVRRVVVVVRVVVVVRRVRVVVRRVVRVRVVVRVRVRVRVRRRRVVVRRVRRRV..R.V.RRVRRRR"
-  + "VRRRRRVRVRRVRRVRVVRRVRVRVVRVRVVVRVVR"
+pub const stall =
+  "VVVRVRRRRVVVRRRRVVVRRVVVVVRVVVVVRRVRVVVRRVVRVRVVVRVRVRVRVRRRRVVVRRVRRRV..R.V.RRVRRRR"
+    + "VRRRRRVRVRRVRRVRVVRRVRVRVVRVRVVVRVVR"
 
 pub const progress_at_stall = "4 creases left · 42 of 45 points flat"
 

@@ -133,7 +133,11 @@ const scenes: List<(Text, Text, Text)> = [
   ("cocktail-1", "t 1 h", "So C1–C2 is"),
   ("cocktail-1", "t 1 1 4 4", "isn’t forced"),
   ("cocktail-1&labels=tQrrvvvrvrrvr", "h", "Keep your pencil"),
-  ("luncheon-3&labels=tvrbbrbbbbbbbbvbbbrrbbbrbvbvbbbrrbvrrbPqb", "h", "Unforced pencil aside"),
+  (
+    "luncheon-3&labels=tvrbbrbbbbbbbbvbbbrrbbbrbvbvbbbrrbvrrbPqb",
+    "down down right h",
+    "Unforced pencil aside",
+  ),
   ("banquet-5&labels=n{stall_letters}", "h", "No single point"),
   ("banquet-5&labels=t{stall_letters.replace("bbrb", "bbrP")}", "h", "settles nothing"),
 ]

@@ -27,3 +27,7 @@ small { display: block; margin-top: 0.25rem; color: var(--faded); font-size: 0.9
   .waiter { order: -1; min-height: 7.5rem; border-block-end: 1px solid var(--rule) }
   h2 { display: none }
 }
+
+@media (width < 36rem) {
+  .remark { font-size: 1rem; line-height: 1.2 }
+}
