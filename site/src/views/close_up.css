@@ -35,3 +35,8 @@ text { fill: var(--faded); font-size: 26px; text-anchor: middle; dominant-baseli
   .figures { width: min(100%, max(17.5rem, 41dvh)); margin-inline: auto }
   .promise { padding: 0.5rem }
 }
+
+/* A high-contrast theme replaces the card behind these numbers, but not the wedges behind the angles. */
+@media (forced-colors: active) {
+  .key { fill: CanvasText }
+}

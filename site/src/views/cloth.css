@@ -9,3 +9,8 @@ text { fill: var(--chalk); font-size: 24px; text-anchor: middle; dominant-baseli
 @media (width < 36rem) {
   text { font-size: 32px }
 }
+
+/* A high-contrast theme replaces the tablecloth, but no color in an SVG. */
+@media (forced-colors: active) {
+  text { fill: CanvasText }
+}
