@@ -39,8 +39,8 @@ fn Sheet.work(self) -> Work {
   Work { labels: @labels, trial: Trial { pencil: @pencil else [], guess: @guess } }
 }
 
-// There's one sheet for each napkin that has been opened, with the latest last. `is_salvaged` says
-// that they're what could be read of a damaged text.
+// There's at most one sheet for each napkin, with the latest that was opened last. `is_salvaged`
+// says that some text was damaged, and they're what could be read.
 pub data Drawer { sheets: List<Sheet> = [], is_salvaged: Bool = false }
 
 // A drawer is mended before it's saved, so that mark is never written.

@@ -165,7 +165,11 @@ pub fn Shelf.mend(edit self, napkin: Napkin, puzzle: Puzzle) -> Bool {
 // The first versions didn't name their sheets, so damage could pass one off as another's.
 fn Shelf.name_earlier_sheets(edit self) {
   text = @get(:earlier) else return
-  if not text.contains(`"name"`) { @set(:earlier, json.encode(Drawer.read(text))) }
+  if text.contains(`"name"`) { return }
+  earlier = Drawer.read(text)
+  if earlier.sheets.any(sheet => not sheet.labels.is_empty()) {
+    @set(:earlier, json.encode(earlier))
+  }
 }
 
 pub fn Shelf.open(edit self, napkin: Napkin) {

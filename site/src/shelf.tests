@@ -72,6 +72,13 @@ test "looking at napkins writes only which ones were looked at" with test_tabs {
   expect all_stored(tab).filter((key, _) => not key.starts_with("napkins.latest")) == before
 }
 
+// A tab that runs the last version may be about to make its first move.
+test "an earlier save with no work in it is left alone" with test_tabs {
+  text = steps.save_of([steps.entry("cocktail", 2, "", false)])
+  tab = open_with("napkins", text)
+  expect napkin_name(tab) == "Cocktail No. 2" and tab.stored(:local, "napkins") == text
+}
+
 // The first three can't be read, the fourth is another napkin's, and the last doesn't fit.
 const damaged_entries: List<Text> = [
   "",
