@@ -25,11 +25,11 @@ If a napkin's saved entry can't be read, that napkin starts afresh and isn't don
 keep their work. The page says so once, and keeps the damaged text in the browser's storage under
 "napkins.unread". Labels or a trial that don't fit their napkin count as damage too.
 
-If a save fails, as when storage is full, the page says so, and keeps the work for as long as the tab
-is open. Once there's room, the tab's next move saves all of it, on every napkin, and so does opening
-a napkin there or pressing "Try again". The notice then goes. If it's dismissed, it comes back only
-for a failure after saving has worked again. **If another tab saves the same napkin meanwhile, the
-saved labels replace the unsaved ones,** though a napkin that was finished stays done.
+If a save fails, as when storage is full, the page says so, and keeps the work until the tab is
+closed or reloaded. Once there's room, the tab's next move saves all of it, on every napkin, and so
+does opening a napkin there or pressing "Try again". The notice then goes. If it's dismissed, it
+comes back only for a failure after saving has worked again. **If another tab saves the same napkin
+meanwhile, the saved labels replace the unsaved ones,** though a finished napkin stays done.
 
 It's written in Stet, whose pages are experimental. It has only been tried in Chromium.
 
@@ -146,8 +146,8 @@ rely on these letters.
 - Hints reach a break with no pencil to spare, but not always by the shortest way that there is.
 - An earlier version doesn't see work that this one saved. If a tab still runs one, its work on a
   napkin shows here only until this version has changed that napkin. Its done marks always count,
-  even if this version's entry is damaged. A version from before trials drops the trials that other
-  earlier versions saved.
+  even if this version's entry is damaged. Mending damage to its save can undo a move that it makes
+  at that very moment. A version from before trials drops the trials that other earlier ones saved.
 - Work that a link displaced is kept only for Undo, so it's gone once that history is cleared.
 - Damage that leaves a possible link isn't noticed, such as another napkin's number if the labels
   fit its pins too. A link that's cut before the end of "&labels" is a plain address.
@@ -198,14 +198,19 @@ means what [Trials](#trials) means by it is only tested. Rule 9 doesn't depend o
 
 **Saving**
 
-These are about one tab's list of saved napkins. Reading that list from the browser, writing it back
-and counting the done napkins are only tested. Nothing proves that one tab's save keeps another's.
+These are about one tab's list of saved napkins, and what it has waiting to be written. Reading from
+the browser, writing to it, warning of a failure and counting the done napkins are only tested.
 - Saving one napkin leaves every other napkin's labels and trial as they were. Remembering which
   napkin was opened last changes no labels or trial.
 - Saving a napkin's answer marks it as done. No other save gives or takes away that mark, unless
   the napkin starts afresh.
 - A napkin whose saved labels or trial don't fit starts afresh, and every other keeps its work and
   its mark. That never happens to one whose labels and trial fit.
+- A move queues a write of no other napkin's entry, and opening a napkin or mending damage queues
+  none at all. The rest of rule 14 is only tested: that entries have different keys, and that
+  mending sets aside only what's damaged.
+- Taking in other tabs' saves leaves unsaved work waiting, unless one of them changed that same
+  napkin's entry. What happens then is only tested, and so is rule 15.
 
 **Links**
 - A link's letters read back as just the sender's sure labels, pencil and guess. The rest of rule 12
@@ -257,16 +262,24 @@ never panics.
 - That hints finish all 100 banquets, and that a slow model of a trial refuses Conclude without any
   one label that they penciled. The same goes for hints that start from a player's own pencil.
 - Clicks, keys, trials, links, undo, the count of done napkins, and saving in the browser. Two tabs
-  are compared with a plain model.
+  are compared with a plain model, and again while storage fills and empties (rule 15).
+- Rule 14. Two tabs play without seeing each other's writes, which are then merged in either order.
+  test/two_tabs.mjs races real tabs in Chromium.
+- That earlier versions' saves open, with their trials and done marks.
+- That all four arrows move between points after a mouse or a finger has pressed a size.
+- That text has at least 4.5 to 1 in Chromium's light and dark high-contrast themes, apart from
+  disabled buttons. test/contrast.mjs reads the pixels of six screens.
 - The notices about links. test/refused_copy.mjs has Chromium refuse to copy.
-- Rule 8, and the notice. Each character of five entries is lost or changed, and a save is cut short
-  at every length.
+- Rule 8, and the notice. In an earlier version's save, each character of six entries is lost or
+  changed, and the save is cut short at every length. An entry under its own key is damaged in five
+  ways.
 - That the mouse finds the middle half of the shortest creases, on one napkin of each size, and that
   a point still takes a click on its dot and a tap in its halo.
 - That the napkin gets its share of the window, and that the buttons stay put. Where the window is
   very short, they can still shift.
 - That at 390×780, the whole napkin, the head waiter's words and the buttons are in view together,
-  and that the tools share a row with the hint button from 320 pixels up, on a touch screen too.
+  with touch or a mouse. Each kind of remark leaves a line to spare, for a wider typeface.
+- That the tools share a row with the hint button from 320 pixels up, on a touch screen too.
 - That two wedges of a swatch overlap as the crease between them says, and that every swatch ends in
   an order that real cloth could take, with its face on top just when ridges outnumber valleys.
 
