@@ -41,7 +41,7 @@ await withBrowser(async openTab => {
   async function forgetEverything() {
     for (const tab of tabs) await tab.visit("/icon.svg")
     for (const tab of tabs) await tab.run(() => localStorage.clear())
-    for (const tab of tabs) await tab.send("Page.navigate", { url: "about:blank" })
+    for (const tab of tabs) await tab.visit("about:blank")
   }
 
   for (const delay of [0, 50, 100]) {

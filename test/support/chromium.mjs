@@ -40,7 +40,7 @@ function connect(chromium) {
   }
 }
 
-// `use` gets a function that opens a blank tab. A tab has `visit`, which starts loading an address,
+// `use` gets a function that opens a blank tab. A tab has `visit`, which loads an address,
 // `run`, which calls a function in the page, `screenshot`, which gives base64, and `send`, which
 // makes any other call of the protocol.
 export async function withBrowser(use) {
@@ -65,8 +65,6 @@ export async function withBrowser(use) {
     const send = (method, params = {}) => call(method, params, sessionId)
     const screen = { width: 1280, height: 800, deviceScaleFactor: 3, mobile: false }
     await send("Emulation.setDeviceMetricsOverride", screen)
-    const visit = address =>
-      send("Page.navigate", { url: `http://127.0.0.1:${server.address().port}${address}` })
 
     async function run(action, ...values) {
       const expression = `(${action})(...${JSON.stringify(values)})`
@@ -74,6 +72,14 @@ export async function withBrowser(use) {
         await send("Runtime.evaluate", { expression, awaitPromise: true, returnByValue: true })
       if (exceptionDetails) throw new Error(result.description)
       return result.value
+    }
+
+    // This waits for the page, since Chromium may never answer a visit that overtakes another.
+    async function visit(address) {
+      await send("Page.navigate", { url: new URL(address, `http://127.0.0.1:${server.address().port}`) })
+      await run(async () => {
+        while (document.readyState !== "complete") await new Promise(resolve => setTimeout(resolve, 10))
+      })
     }
 
     return { visit, run, send, screenshot: async () => (await send("Page.captureScreenshot")).data }
