@@ -151,6 +151,8 @@ pub fn Shelf.mend(edit self, napkin: Napkin, puzzle: Puzzle) -> Bool {
   }
 
   for (owner, text) in @entries() {
+    invariant every other: Napkin { @agrees_with(old self, other) }
+
     is_misfit = owner == napkin and @drawer.has_misfit(napkin, puzzle)
     if (is_misfit or Sheet.read(text, owner) is none) and @get(:told(owner)) != text {
       @set(:told(owner), text)
