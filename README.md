@@ -153,6 +153,8 @@ rely on these letters.
   fit its pins too. A link that's cut before the end of "&labels" is a plain address.
 - With both a mouse and a touch screen, a finger may get the mouse's smaller target at the one point
   that the mouse came to last.
+- In a narrow window, once a key has been pressed, the notice of a failed save can cover the sizes
+  until it's dismissed.
 
 ## What's proved
 
