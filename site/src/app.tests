@@ -36,6 +36,15 @@ test "a right click goes the other way" {
   }
 }
 
+test "a click with Shift held goes the other way too" {
+  tab = open_tab("/")
+  tab.key_down("shift")
+  for expected in ["valley", "ridge", "blank"] {
+    tab.click(crease("C1–C2"))
+    expect state_of(tab, crease("C1–C2")) == expected
+  }
+}
+
 test "a pinned crease doesn't change, and the page says why" {
   tab = open_tab("/")
   tab.click(crease("C2–D3"))

@@ -55,6 +55,14 @@ test "up and down go to the nearest point, and left and right go in reading orde
   }
 }
 
+test "up and down stop at the edge, and left and right go round" {
+  tab = open_tab("/")
+  for (key, name) in [("up", "C2"), ("left", "C4"), ("down", "C4"), ("right", "C2")] {
+    tab.press(key)
+    expect tab.texts(css(".close-up h2")) == ["Point {name}"]
+  }
+}
+
 test "an arrow key on the tabs changes the napkin, and doesn't move the close-up too" {
   tab = open_tab("/")
   tab.press_in(css("[role=tab][aria-selected=true]"), "right")

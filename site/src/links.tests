@@ -206,6 +206,14 @@ test "a link opens over a damaged save, which is told and kept aside" {
   expect_the_link_shown(tab)
 }
 
+test "a damaged link over a damaged save brings both notices" {
+  tab = test_tabs.open_blank_tab()
+  tab.store(:local, "napkins/cocktail-1", "nonsense")
+  tab.visit("{plain_address}&labels=x")
+  expect notices(tab)
+    == [damage_notice, "Some saved work couldn’t be read, so that part starts afresh."]
+}
+
 test "a link opens when nothing can be saved" {
   tab = test_tabs.open_blank_tab()
   tab.set_storage_full(true)

@@ -116,3 +116,41 @@ test "damage to an entry is told once, kept aside, and costs just its napkin" wi
   tab.visit("/?napkin=cocktail-3")
   expect creases_shown(tab) == third and tab.count(css(".toast")) == 0
 }
+
+test "damage to the note of the latest napkin costs no work, and brings no notice" with test_tabs {
+  tab = open_tab("/?napkin=cocktail-2")
+  tab.click(crease("A1–B2"))
+  tab.store(:local, "napkins.latest", "nonsense", is_heard: false)
+  tab.visit("/")
+  expect napkin_name(tab) == "Cocktail No. 1" and tab.count(css(".toast")) == 0
+  tab.click("Next napkin")
+  expect napkin_name(tab) == "Cocktail No. 2" and state_of(tab, crease("A1–B2")) == "ridge"
+  expect progress(tab).starts_with("15 creases left")
+}
+
+test "an earlier save's done mark outlasts damage to the napkin's entry" with test_tabs {
+  tab = test_tabs.open_blank_tab()
+  tab.store(:local, "napkins", steps.save_of([steps.entry("cocktail", 1, "VRRVVVRVRRVR", true)]))
+  tab.store(:local, "napkins/cocktail-1", "nonsense")
+  tab.visit("/")
+  for notices in [1, 0] {
+    expect napkin_name(tab) == "Cocktail No. 1" and progress(tab).starts_with("8 creases left")
+    expect done_counts(tab)[0] == "1 done" and tab.stored(:local, "napkins.unread") == "nonsense"
+    expect tab.count(css(".toast"), showing: "couldn’t be read") == notices
+    tab.reload()
+  }
+}
+
+// These keys are spelled out, since players have them.
+test "damage that has been told isn't told again, and each size opens where it was" with test_tabs {
+  tab = test_tabs.open_blank_tab()
+  tab.store(:local, "napkins/cocktail-1", "nonsense")
+  tab.store(:local, "napkins.told/cocktail-1", "nonsense")
+  tab.store(:local, "napkins.latest", "dinner-7")
+  tab.store(:local, "napkins.latest/dinner", "dinner-7")
+  tab.store(:local, "napkins.latest/luncheon", "luncheon-3")
+  tab.visit("/")
+  expect napkin_name(tab) == "Dinner No. 7" and tab.count(css(".toast")) == 0
+  steps.choose_kind(tab, "Luncheon")
+  expect napkin_name(tab) == "Luncheon No. 3"
+}

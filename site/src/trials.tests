@@ -57,6 +57,20 @@ test "a sure label can't be changed during a trial, and rubbing out leaves it as
   expect not is_in_trial(tab)
 }
 
+test "a pin and a sure label are each explained once, and again when that notice has gone" {
+  tab = open_tab("/")
+  label(tab, "A2–C2 ridge")
+  tab.click("Try it")
+  for _ in 0..2 {
+    for name in ["C2–D3", "A2–C2", "C2–D3", "A2–C2"] { tab.click(crease(name)) }
+    expect tab.count(css(".toast")) == 2
+    expect tab.is_visible("That crease is pinned. It was labeled before you began.")
+    expect tab.is_visible("That label is sure. It can’t be changed until the trial ends.")
+    test_tabs.wait(4s)
+    expect tab.count(css(".toast")) == 0
+  }
+}
+
 test "the answer in pencil gives every point its tick, but finishes nothing until it's kept" {
   tab = open_stall()
   tab.click("Try it")

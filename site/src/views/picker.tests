@@ -42,6 +42,14 @@ test "a mistyped address opens the first napkin" {
   expect napkin_name(open_tab("/?napkin={name}")) == "Cocktail No. 1"
 }
 
+test "an address is put in its plain form, and one that names no napkin opens the latest" {
+  tab = open_tab("/?napkin=dinner-07")
+  expect napkin_name(tab) == "Dinner No. 7" and tab.address() == "/?napkin=dinner-7"
+  tab.visit("/?napkin=supper-1")
+  expect napkin_name(tab) == "Dinner No. 7" and tab.address() == "/?napkin=dinner-7"
+  expect tab.count(css(".toast")) == 0
+}
+
 test "a point that's selected on a large napkin doesn't outlive it" {
   tab = open_tab("/?napkin=banquet-1")
   tab.click(css(".point:last-of-type"))

@@ -38,6 +38,14 @@ test "separate presses go from the last hint to the next napkin, and on to its f
   expect napkin_name(tab) == "Cocktail No. 2" and tab.is_visible("Label it")
 }
 
+test "after the last napkin of a size, “Another napkin” opens the first" {
+  tab = open_tab("/?napkin=cocktail-100")
+  while not tab.is_visible("Another napkin") { tab.press("h") }
+  tab.click("Another napkin")
+  expect napkin_name(tab) == "Cocktail No. 1" and steps.progress(tab).starts_with("8 creases left")
+  expect steps.done_counts(tab)[0] == "1 done"
+}
+
 test "on a tablet, “Label it” appears just where “Hint” was" {
   tab = open_tab("/")
   tab.resize(1024, 1366)
