@@ -1,25 +1,19 @@
 import test_tabs { BrowserTab, css }
 
-import ./steps { creases_shown, done_counts, entry, napkin_name, progress, save_of, with_trial }
+import ./earlier_texts { earlier_save_of, earlier_sheet, with_trial }
+import ./steps { creases_shown, done_counts, napkin_name, open_with, progress }
 
-const first_cocktail = entry("cocktail", 1, "VRRVVVRVRRVR", true)
-const second_cocktail = entry("cocktail", 2, "RVRRVVRRVVRVRVVRVRVRVVRR", true)
-const first_luncheon = entry("luncheon", 1, "VRVR.....V.R.......V.RR..V.RV.VR.", false)
+const first_cocktail = earlier_sheet("cocktail", 1, "VRRVVVRVRRVR", true)
+const second_cocktail = earlier_sheet("cocktail", 2, "RVRRVVRRVVRVRVVRVRVRVVRR", true)
+const first_luncheon = earlier_sheet("luncheon", 1, "VRVR.....V.R.......V.RR..V.RV.VR.", false)
 
-const begun_cocktail = entry("cocktail", 1, "..RVV.R.R...", false)
-const sound_save = save_of([first_cocktail, second_cocktail, first_luncheon])
+const begun_cocktail = earlier_sheet("cocktail", 1, "..RVV.R.R...", false)
+const sound_save = earlier_save_of([first_cocktail, second_cocktail, first_luncheon])
 const misspelled_save = sound_save.replace(`["valley","ridge","ridge"`, `["valley","rigde","ridge"`)
 
 const notice = "Some saved work couldn’t be read, so that part starts afresh."
 
 fn notices(tab: BrowserTab) -> Int { tab.count(css(".toast"), showing: notice) }
-
-fn open_with(save: Str, address: Str = "/") -> BrowserTab {
-  tab = test_tabs.open_blank_tab()
-  tab.store(:local, "napkins", save)
-  tab.visit(address)
-  tab
-}
 
 fn own_labels(tab: BrowserTab) -> List<Text> {
   creases_shown(tab).filter(it => it.ends_with("ridge") or it.ends_with("valley"))
@@ -34,7 +28,7 @@ fn expect_other_napkins_kept(tab: BrowserTab) {
 }
 
 test "an earlier version's save opens with all its labels and done marks" with test_tabs {
-  tab = open_with(sound_save)
+  tab = open_with([("napkins", sound_save)])
   expect napkin_name(tab) == "Luncheon No. 1" and tab.count(css(".toast")) == 0
   expect done_counts(tab) == ["2 done", "6 × 6", "8 × 8", "10 × 10"]
   tab.visit("/?napkin=cocktail-1")
@@ -44,7 +38,7 @@ test "an earlier version's save opens with all its labels and done marks" with t
 }
 
 test "a misspelled entry costs just its own napkin, and the player is told once" with test_tabs {
-  tab = open_with(misspelled_save)
+  tab = open_with([("napkins", misspelled_save)])
   expect napkin_name(tab) == "Luncheon No. 1" and done_counts(tab)[0] == "1 done"
   expect notices(tab) == 1
   tab.visit("/?napkin=cocktail-1")
@@ -59,7 +53,7 @@ test "a misspelled entry costs just its own napkin, and the player is told once"
 
 test "if nothing can be read, everything starts afresh, and the text is kept aside" with test_tabs {
   text = each(`{`, "", "nonsense", "[]")
-  tab = open_with(text)
+  tab = open_with([("napkins", text)])
   expect napkin_name(tab) == "Cocktail No. 1" and progress(tab).starts_with("8 creases")
   expect notices(tab) == 1 and tab.stored(:local, "napkins.unread") == text
   tab.reload()
@@ -67,7 +61,7 @@ test "if nothing can be read, everything starts afresh, and the text is kept asi
 }
 
 test "the notice stays until it's dismissed, and covers no tab or crease" with test_tabs {
-  tab = open_with(misspelled_save)
+  tab = open_with([("napkins", misspelled_save)])
   test_tabs.wait(1m)
   for (width, height) in [(1280, 800), (390, 800)] {
     tab.resize(width, height)
@@ -85,9 +79,9 @@ const entries: List<Text> = [
   first_cocktail,
   second_cocktail,
   first_luncheon,
-  with_trial(entry("cocktail", 5, "R.V.", false), ".V.R", 3),
-  entry("cocktail", 4, "", false),
-  entry("cocktail", 3, "RR..V..V...R", false),
+  with_trial(earlier_sheet("cocktail", 5, "R.V.", false), ".V.R", 3),
+  earlier_sheet("cocktail", 4, "", false),
+  earlier_sheet("cocktail", 3, "RR..V..V...R", false),
 ]
 
 fn sheet_of(text: Str) -> Sheet {
@@ -97,7 +91,7 @@ fn sheet_of(text: Str) -> Sheet {
 
 fn expect_others_kept(at: Int, damaged: Str) {
   others = (entries[..at] + entries[at + 1..]).map(it => sheet_of(it))
-  found = Drawer.read(save_of(entries[..at] + ["{damaged}"] + entries[at + 1..])).sheets
+  found = Drawer.read(earlier_save_of(entries[..at] + ["{damaged}"] + entries[at + 1..])).sheets
   for other in others.filter(it => not it.labels.is_empty()) {
     expect found.filter(it => it.napkin == other.napkin) == [other]
   }
@@ -127,7 +121,7 @@ test "whatever takes the place of a stretch of an entry, the other napkins are k
 }
 
 test "a save that's cut short keeps every entry before the cut" {
-  whole = save_of(entries)
+  whole = earlier_save_of(entries)
   for size in 0..whole.size {
     text = whole[..size]
     expect Drawer.read(text).sheets
@@ -137,7 +131,7 @@ test "a save that's cut short keeps every entry before the cut" {
 
 test "damage outside the entries costs no napkin" {
   (sound, damaged) = each(("sheets", "shets"), (`},{`, `}{`), (`}]}`, `}]}}`), (`{"sheets"`, ""))
-  expect Drawer.read(save_of(entries).replace(sound, damaged)).sheets
+  expect Drawer.read(earlier_save_of(entries).replace(sound, damaged)).sheets
     == entries.map(it => sheet_of(it))
 }
 
@@ -147,8 +141,8 @@ const damaged_entries: List<Text> = [
   first_cocktail.replace("is_solved", "is_slved"),
   first_cocktail.replace(`"labels":[`, `"labels:{`),
   first_cocktail.replace(`"number":1`, `"number":2`),
-  entry("cocktail", 1, "VRRVVVRVRRV", true),
-  entry("cocktail", 1, "VRRRVVRVRRVR", true),
+  earlier_sheet("cocktail", 1, "VRRVVVRVRRV", true),
+  earlier_sheet("cocktail", 1, "VRRRVVRVRRVR", true),
 ]
 
 // These have pencil on a sure label, a guess that's blank or no crease, too little pencil, pencil
@@ -166,7 +160,8 @@ const damaged_trials: List<Text> = [
 
 test "a saved trial opens with its guess, even when another entry is damaged" with test_tabs {
   in_trial = with_trial(begun_cocktail, ".........VR.", 10)
-  tab = open_with(save_of([each(second_cocktail, second_cocktail[1..]), in_trial]))
+  text = earlier_save_of([each(second_cocktail, second_cocktail[1..]), in_trial])
+  tab = open_with([("napkins", text)])
   expect steps.pencil_shown(tab)
     == ["D3–C4: valley, in pencil", "C4–E4: ridge, in pencil, the guess"]
   expect progress(tab).starts_with("7 creases")
@@ -174,8 +169,9 @@ test "a saved trial opens with its guess, even when another entry is damaged" wi
 
 test "a trial that doesn't fit its napkin is damage, and costs no other napkin" with test_tabs {
   set_time_limit(120s)
-  text = save_of([second_cocktail, first_luncheon, damaged_trials[each(0..damaged_trials.size)]])
-  tab = open_with(text)
+  text =
+    earlier_save_of([second_cocktail, first_luncheon, damaged_trials[each(0..damaged_trials.size)]])
+  tab = open_with([("napkins", text)])
   expect progress(tab).starts_with("8 creases") and tab.is_enabled("Try it")
   expect notices(tab) == 1 and tab.stored(:local, "napkins.unread") == text
   expect_other_napkins_kept(tab)
@@ -185,9 +181,14 @@ type Arrival = before_opening | while_open | unheard
 
 test "however damage comes, it's told once, kept aside, and costs one napkin" with test_tabs {
   set_time_limit(120s)
-  text = save_of([damaged_entries[each(0..damaged_entries.size)], second_cocktail, first_luncheon])
+  text = earlier_save_of([
+    damaged_entries[each(0..damaged_entries.size)],
+    second_cocktail,
+    first_luncheon,
+  ])
   arrival = Arrival.all[each(0..Arrival.all.size)]
-  tab = open_with(if arrival == :before_opening { text } else { sound_save }, "/?napkin=cocktail-1")
+  at_first = if arrival == :before_opening { text } else { sound_save }
+  tab = open_with([("napkins", at_first)], "/?napkin=cocktail-1")
   if arrival != :before_opening {
     tab.store(:local, "napkins", text, is_heard: arrival == :while_open)
   }
@@ -240,7 +241,7 @@ test "whichever napkin a newly saved entry is changed to name, it isn't read" (o
 }
 
 test "after any save, an earlier version's entries can't pass for another's either" with test_tabs {
-  tab = open_with(sound_save)
+  tab = open_with([("napkins", sound_save)])
   tab.click("Next napkin")
   text = tab.stored(:local, "napkins") else panic("nothing was saved")
   damaged = text.replace(`"cocktail","number":1`, `"cocktail","number":3`)
@@ -252,7 +253,7 @@ test "after any save, an earlier version's entries can't pass for another's eith
 }
 
 test "two tabs that hear of the same damage tell it once, and keep the same work" with test_tabs {
-  first = open_with(sound_save, "/?napkin=cocktail-1")
+  first = open_with([("napkins", sound_save)], "/?napkin=cocktail-1")
   second = test_tabs.open_tab("/?napkin=cocktail-1")
   first.store(:local, "napkins", misspelled_save)
   for tab in [first, second] {

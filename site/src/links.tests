@@ -2,8 +2,8 @@
 import test_tabs { BrowserTab, css, open_tab }
 
 import ./steps {
-  copy_link, crease, creases_shown, done_counts, label, napkin_name, pencil_shown, progress, remark,
-  state_of,
+  copy_link, crease, creases_shown, done_counts, label, napkin_name, open_with, pencil_shown,
+  progress, remark, state_of,
 }
 
 with test_tabs
@@ -197,9 +197,7 @@ test "a link never labels the napkin that was open before it, or the one that's 
 }
 
 test "a link opens over a damaged save, which is told and kept aside" {
-  tab = test_tabs.open_blank_tab()
-  tab.store(:local, "napkins", "nonsense")
-  tab.visit(the_link)
+  tab = open_with([("napkins", "nonsense")], the_link)
   expect notices(tab) == ["Some saved work couldn’t be read, so that part starts afresh."]
   expect tab.stored(:local, "napkins.unread") == "nonsense" and tab.is_enabled("Undo")
   tab.reload()
@@ -207,9 +205,7 @@ test "a link opens over a damaged save, which is told and kept aside" {
 }
 
 test "a damaged link over a damaged save brings both notices" {
-  tab = test_tabs.open_blank_tab()
-  tab.store(:local, "napkins/cocktail-1", "nonsense")
-  tab.visit("{plain_address}&labels=x")
+  tab = open_with([("napkins/cocktail-1", "nonsense")], "{plain_address}&labels=x")
   expect notices(tab)
     == [damage_notice, "Some saved work couldn’t be read, so that part starts afresh."]
 }

@@ -154,9 +154,7 @@ const earlier_save = `{"sheets":[{"napkin":{"kind":"cocktail","number":1},"is_so
   + `"blank","ridge"]}]}`
 
 test "labels that an earlier version saved come back on the same creases" {
-  tab = test_tabs.open_blank_tab()
-  tab.store(:local, "napkins", earlier_save)
-  tab.visit("/")
+  tab = steps.open_with([("napkins", earlier_save)])
   labeled = steps.creases_shown(tab).filter(it => it.ends_with("ridge") or it.ends_with("valley"))
   expect labeled == ["C1–C2: valley", "A2–C2: ridge", "C4–C5: ridge"]
 }

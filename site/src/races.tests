@@ -3,28 +3,22 @@
 // does it. None of this knows which keys the page uses.
 import test_tabs { BrowserTab, open_tab }
 
-import ./steps { all_stored, creases_shown, done_counts, progress }
+import ./earlier_texts { earlier_save_of, earlier_sheet, with_trial }
+import ./steps { all_stored, creases_shown, done_counts, open_with, progress }
 
 with test_tabs
 
 type Texts = Map<Text, Text>
 
-fn open_over(texts: Texts, browser: Str, address: Str) -> BrowserTab {
-  tab = test_tabs.open_blank_tab(browser: browser)
-  for key, text in texts { tab.store(:local, key, text) }
-  tab.visit(address)
-  tab
-}
-
 // The first napkin is begun, the second has a trial, and the third is finished.
-const earlier_save = steps.save_of([
-  steps.entry("cocktail", 1, "..RVV.R.R...", false),
-  steps.with_trial(
-    steps.entry("cocktail", 2, "..RR.V.R.......R.RV...R.", false),
+const earlier_save = earlier_save_of([
+  earlier_sheet("cocktail", 1, "..RVV.R.R...", false),
+  with_trial(
+    earlier_sheet("cocktail", 2, "..RR.V.R.......R.RV...R.", false),
     "R.......................",
     0,
   ),
-  steps.entry("cocktail", 3, "VRRVVRRVRVVR", true),
+  earlier_sheet("cocktail", 3, "VRRVVRRVRVVR", true),
 ])
 
 type Past = nothing | earlier_version | played_since
@@ -40,7 +34,7 @@ fn texts_after(past: Past, damage: Damage) -> Texts {
   var texts = Texts()
   if past != :nothing { texts["napkins"] = earlier_save }
   if past == :played_since {
-    tab = open_over(texts, "past", "/?napkin=cocktail-1")
+    tab = open_with(texts.into_list(), "/?napkin=cocktail-1", browser: "past")
     tab.click(steps.crease("D1–D3"))
     texts = all_stored(tab)
   }
@@ -94,7 +88,7 @@ test "whatever two tabs do at once, each napkin is as its own tab left it" (
   var done = if past == :nothing { 0 } else { 1 }
   var written = List<Texts>()
   for at, own_acts in [acts.0, acts.1] {
-    tab = open_over(before, "tab {at}", "/?napkin=cocktail-{at + 1}")
+    tab = open_with(before.into_list(), "/?napkin=cocktail-{at + 1}", browser: "tab {at}")
     if play(tab, own_acts, finished_links[at]) { done += 1 }
     expected.push(creases_shown(tab))
     written.push(all_stored(tab))
@@ -108,7 +102,7 @@ test "whatever two tabs do at once, each napkin is as its own tab left it" (
     }
   }
 
-  tab = open_over(after, "afterward", "/?napkin=cocktail-1")
+  tab = open_with(after.into_list(), "/?napkin=cocktail-1", browser: "afterward")
   for creases in expected {
     expect creases_shown(tab) == creases
     tab.click("Next napkin")

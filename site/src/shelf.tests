@@ -1,6 +1,9 @@
 import test_tabs { BrowserTab, css, open_tab }
 
-import ./steps { all_stored, crease, creases_shown, done_counts, napkin_name, progress, state_of }
+import ./earlier_texts { earlier_save_of, earlier_sheet }
+import ./steps {
+  all_stored, crease, creases_shown, done_counts, napkin_name, open_with, progress, state_of,
+}
 
 test "each place has a key of its own, and no other key is a place" {
   napkins = Kind.all.flat_map(kind => List.filled_by(100, at => Napkin { kind, number: at + 1 }))
@@ -28,15 +31,8 @@ const first_entry = `{"napkin":{"kind":"cocktail","number":1},"labels":["valley"
   + `"valley","valley","valley","ridge","valley","ridge","ridge","valley","ridge"],`
   + `"is_solved":true,"name":"cocktail-1"}`
 
-fn open_with(key: Str, text: Str) -> BrowserTab {
-  tab = test_tabs.open_blank_tab()
-  tab.store(:local, key, text)
-  tab.visit("/")
-  tab
-}
-
 test "a drawer that was saved whole opens with its trial and its done mark" with test_tabs {
-  tab = open_with("napkins", last_whole_drawer)
+  tab = open_with([("napkins", last_whole_drawer)])
   expect napkin_name(tab) == "Cocktail No. 2" and done_counts(tab)[0] == "1 done"
   expect steps.pencil_shown(tab) == ["A1–B2: ridge, in pencil, the guess"]
   expect tab.count(css(".toast")) == 0
@@ -49,7 +45,7 @@ test "a drawer that was saved whole opens with its trial and its done mark" with
 }
 
 test "a napkin's own entry opens with its labels and its done mark" with test_tabs {
-  tab = open_with("napkins/cocktail-1", first_entry)
+  tab = open_with([("napkins/cocktail-1", first_entry)])
   expect progress(tab).starts_with("0 creases") and done_counts(tab)[0] == "1 done"
 }
 
@@ -64,7 +60,7 @@ test "an earlier version's later save counts, but doesn't replace work done here
 }
 
 test "looking at napkins writes only which ones were looked at" with test_tabs {
-  tab = open_with("napkins", last_whole_drawer)
+  tab = open_with([("napkins", last_whole_drawer)])
   tab.click(crease("A1–B2"))
   before = all_stored(tab)
   for button in ["Previous napkin", "Previous napkin"] { tab.click(button) }
@@ -74,8 +70,8 @@ test "looking at napkins writes only which ones were looked at" with test_tabs {
 
 // A tab that runs the last version may be about to make its first move.
 test "an earlier save with no work in it is left alone" with test_tabs {
-  text = steps.save_of([steps.entry("cocktail", 2, "", false)])
-  tab = open_with("napkins", text)
+  text = earlier_save_of([earlier_sheet("cocktail", 2, "", false)])
+  tab = open_with([("napkins", text)])
   expect napkin_name(tab) == "Cocktail No. 2" and tab.stored(:local, "napkins") == text
 }
 
@@ -129,10 +125,8 @@ test "damage to the note of the latest napkin costs no work, and brings no notic
 }
 
 test "an earlier save's done mark outlasts damage to the napkin's entry" with test_tabs {
-  tab = test_tabs.open_blank_tab()
-  tab.store(:local, "napkins", steps.save_of([steps.entry("cocktail", 1, "VRRVVVRVRRVR", true)]))
-  tab.store(:local, "napkins/cocktail-1", "nonsense")
-  tab.visit("/")
+  finished = earlier_save_of([earlier_sheet("cocktail", 1, "VRRVVVRVRRVR", true)])
+  tab = open_with([("napkins", finished), ("napkins/cocktail-1", "nonsense")])
   for notices in [1, 0] {
     expect napkin_name(tab) == "Cocktail No. 1" and progress(tab).starts_with("8 creases left")
     expect done_counts(tab)[0] == "1 done" and tab.stored(:local, "napkins.unread") == "nonsense"
@@ -143,13 +137,13 @@ test "an earlier save's done mark outlasts damage to the napkin's entry" with te
 
 // These keys are spelled out, since players have them.
 test "damage that has been told isn't told again, and each size opens where it was" with test_tabs {
-  tab = test_tabs.open_blank_tab()
-  tab.store(:local, "napkins/cocktail-1", "nonsense")
-  tab.store(:local, "napkins.told/cocktail-1", "nonsense")
-  tab.store(:local, "napkins.latest", "dinner-7")
-  tab.store(:local, "napkins.latest/dinner", "dinner-7")
-  tab.store(:local, "napkins.latest/luncheon", "luncheon-3")
-  tab.visit("/")
+  tab = open_with([
+    ("napkins/cocktail-1", "nonsense"),
+    ("napkins.told/cocktail-1", "nonsense"),
+    ("napkins.latest", "dinner-7"),
+    ("napkins.latest/dinner", "dinner-7"),
+    ("napkins.latest/luncheon", "luncheon-3"),
+  ])
   expect napkin_name(tab) == "Dinner No. 7" and tab.count(css(".toast")) == 0
   steps.choose_kind(tab, "Luncheon")
   expect napkin_name(tab) == "Luncheon No. 3"

@@ -5,7 +5,10 @@
 import json
 import test_tabs { BrowserTab, css, open_tab }
 
+import ./drawer { Sheet }
 import ./logic/helpers { labels_of }
+import ./logic/rules { Label }
+import ./making/napkin { Napkin }
 
 pub const first_ridges: List<Text> = ["A2–C2", "D1–D3", "D3–C4", "C4–C5"]
 pub const first_valleys: List<Text> = ["C1–C2", "A3–B3", "B3–B5", "C4–E4"]
@@ -88,40 +91,22 @@ pub const stall =
 pub const progress_at_stall = "4 creases left · 42 of 45 points flat"
 
 pub fn open_stall() -> BrowserTab {
-  tab = test_tabs.open_blank_tab()
-  labels = json.encode(labels_of(stall))
-  sheet = `{"napkin":{"kind":"banquet","number":5},"is_solved":false,"labels":` + labels + `}`
-  tab.store(:local, "napkins", `{"sheets":[` + sheet + `]}`)
-  tab.visit("/")
+  open_labeled(Napkin { kind: :banquet, number: 5 }, labels_of(stall))
+}
+
+// Opens the page in a browser that has these keys and texts in its storage.
+pub fn open_with(stored: [(Text, Text)], address: Str = "/", browser: Str = "tab") -> BrowserTab {
+  tab = test_tabs.open_blank_tab(browser: browser)
+  for (key, text) in stored { tab.store(:local, key, text) }
+  tab.visit(address)
   tab
 }
 
-// An earlier version's entry. It's spelled out, and not saved by the test, since players already
-// have text of this shape.
-pub fn entry(kind: Str, number: Int, letters: Str, is_solved: Bool) -> Text {
-  labels = letters.bytes.map(letter => match letter {
-    'R' => `"ridge"`
-    'V' => `"valley"`
-    else => `"blank"`
-  })
-
-  `{"napkin":{"kind":"`
-    + kind
-    + `","number":`
-    + "{number}"
-    + `},"labels":[`
-    + labels.join(",")
-    + `],"is_solved":`
-    + "{is_solved}"
-    + `}`
-}
-
-pub fn save_of(texts: [Text]) -> Text { `{"sheets":[` + texts.join(",") + `]}` }
-
-// Gives an entry a trial.
-pub fn with_trial(text: Str, letters: Str, guess: Int) -> Text {
-  pencil = json.encode(labels_of(letters))
-  text[..text.size - 1] + `,"pencil":` + pencil + `,"guess":` + "{guess}" + `}`
+// Opens a napkin whose entry has these labels.
+pub fn open_labeled(napkin: Napkin, labels: [Label]) -> BrowserTab {
+  name = napkin.name()
+  sheet = Sheet { napkin, labels, is_done: not labels.has(:blank), name }
+  open_with([("napkins/{name}", json.encode(sheet))], "/?napkin={name}")
 }
 
 pub fn all_stored(tab: BrowserTab) -> Map<Text, Text> {

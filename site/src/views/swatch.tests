@@ -1,8 +1,5 @@
-import json
 import test_tabs { BrowserTab, css, open_tab, wait }
 
-import ../drawer { Drawer }
-import ../logic/game { Game, Work }
 import ../making/napkin { Napkin }
 import ../steps { crease }
 
@@ -63,24 +60,13 @@ test "a cross of three valleys ends up with its back outward" {
   expect tab.count(css(".swatch polygon:last-of-type[fill^='hsl(152 ']")) == 1
 }
 
-fn open_finished(name: Str) -> BrowserTab {
-  napkin = Napkin.named(name) else panic("no such napkin")
-  puzzle = napkin.puzzle()
-  var game = Game(puzzle), drawer = Drawer {}
-  game.restore(Work { labels: puzzle.answer })
-  drawer.put(napkin, game)
-  tab = test_tabs.open_blank_tab()
-  tab.store(:local, "napkins", json.encode(drawer))
-  tab.visit("/")
-  tab
-}
-
 test "where six or eight creases meet, the commoner kind decides which side ends on top" {
   set_time_limit(120s)
   (green, cream) = (152, 42)
   (name, spot, ridges, valleys, hue) =
     each(("luncheon-22", "D5", 2, 4, green), ("dinner-3", "E5", 5, 3, cream))
-  tab = open_finished(name)
+  napkin = Napkin.named(name) else panic("no such napkin")
+  tab = steps.open_labeled(napkin, napkin.puzzle().answer)
   tab.click(steps.point(spot))
   expect (tab.count(css(".disc .ridge")), tab.count(css(".disc .valley"))) == (ridges, valleys)
   tab.type(slider, "100")
