@@ -1,7 +1,10 @@
 import test_tabs { BrowserTab, css }
 
 import ./earlier_texts { earlier_save_of, earlier_sheet, with_trial }
-import ./steps { creases_shown, done_counts, napkin_name, open_with, progress }
+import ./steps {
+  creases_shown, damaged_save_notice, done_counts, labeled, napkin_name, notices, open_with,
+  progress,
+}
 
 const first_cocktail = earlier_sheet("cocktail", 1, "VRRVVVRVRRVR", true)
 const second_cocktail = earlier_sheet("cocktail", 2, "RVRRVVRRVVRVRVVRVRVRVVRR", true)
@@ -11,25 +14,17 @@ const begun_cocktail = earlier_sheet("cocktail", 1, "..RVV.R.R...", false)
 const sound_save = earlier_save_of([first_cocktail, second_cocktail, first_luncheon])
 const misspelled_save = sound_save.replace(`["valley","ridge","ridge"`, `["valley","rigde","ridge"`)
 
-const notice = "Some saved work couldn’t be read, so that part starts afresh."
-
-fn notices(tab: BrowserTab) -> Int { tab.count(css(".toast"), showing: notice) }
-
-fn own_labels(tab: BrowserTab) -> List<Text> {
-  creases_shown(tab).filter(it => it.ends_with("ridge") or it.ends_with("valley"))
-}
-
 // This visits the second cocktail and the first luncheon, which are as the sound save has them.
 fn expect_other_napkins_kept(tab: BrowserTab) {
   tab.visit("/?napkin=cocktail-2")
-  expect tab.has_text(css(".remark"), "Impeccable") and notices(tab) == 0
+  expect tab.has_text(css(".remark"), "Impeccable") and notices(tab) == []
   tab.visit("/?napkin=luncheon-1")
-  expect own_labels(tab) == ["B3–A4: ridge", "C4–B5: valley", "C5–B6: valley"] and notices(tab) == 0
+  expect labeled(tab) == ["B3–A4: ridge", "C4–B5: valley", "C5–B6: valley"] and notices(tab) == []
 }
 
 test "an earlier version's save opens with all its labels and done marks" with test_tabs {
   tab = open_with([("napkins", sound_save)])
-  expect napkin_name(tab) == "Luncheon No. 1" and tab.count(css(".toast")) == 0
+  expect napkin_name(tab) == "Luncheon No. 1" and notices(tab) == []
   expect done_counts(tab) == ["2 done", "6 × 6", "8 × 8", "10 × 10"]
   tab.visit("/?napkin=cocktail-1")
   expect progress(tab) == "0 creases left · 4 of 4 points flat"
@@ -40,12 +35,12 @@ test "an earlier version's save opens with all its labels and done marks" with t
 test "a misspelled entry costs just its own napkin, and the player is told once" with test_tabs {
   tab = open_with([("napkins", misspelled_save)])
   expect napkin_name(tab) == "Luncheon No. 1" and done_counts(tab)[0] == "1 done"
-  expect notices(tab) == 1
+  expect notices(tab) == [damaged_save_notice]
   tab.visit("/?napkin=cocktail-1")
-  expect progress(tab).starts_with("8 creases") and notices(tab) == 0
+  expect progress(tab).starts_with("8 creases") and notices(tab) == []
   tab.click(steps.crease("A2–C2"))
   tab.reload()
-  expect own_labels(tab) == ["A2–C2: ridge"] and notices(tab) == 0
+  expect labeled(tab) == ["A2–C2: ridge"] and notices(tab) == []
   expect_other_napkins_kept(tab)
   expect done_counts(tab)[0] == "1 done"
   expect tab.stored(:local, "napkins.unread") == misspelled_save
@@ -55,22 +50,17 @@ test "if nothing can be read, everything starts afresh, and the text is kept asi
   text = each(`{`, "", "nonsense", "[]")
   tab = open_with([("napkins", text)])
   expect napkin_name(tab) == "Cocktail No. 1" and progress(tab).starts_with("8 creases")
-  expect notices(tab) == 1 and tab.stored(:local, "napkins.unread") == text
+  expect notices(tab) == [damaged_save_notice] and tab.stored(:local, "napkins.unread") == text
   tab.reload()
-  expect notices(tab) == 0 and tab.stored(:local, "napkins.unread") == text
+  expect notices(tab) == [] and tab.stored(:local, "napkins.unread") == text
 }
 
 test "the notice stays until it's dismissed, and covers no tab or crease" with test_tabs {
   tab = open_with([("napkins", misspelled_save)])
   test_tabs.wait(1m)
-  for (width, height) in [(1280, 800), (390, 800)] {
-    tab.resize(width, height)
-    toast = tab.bounding_box(css(".toast"))
-    expect not tab.bounding_boxes(css(".kind, .board .crease")).any(it => it.overlaps(toast))
-  }
-
+  steps.expect_notice_covers_no_tab_or_crease(tab)
   tab.click("Dismiss")
-  expect test_tabs.becomes_true(2s, () => notices(tab) == 0)
+  expect test_tabs.becomes_true(2s, () => notices(tab) == [])
 }
 
 // These are finished, begun, in a trial, and only looked at. The last has a slip, and the first
@@ -173,7 +163,7 @@ test "a trial that doesn't fit its napkin is damage, and costs no other napkin" 
     earlier_save_of([second_cocktail, first_luncheon, damaged_trials[each(0..damaged_trials.size)]])
   tab = open_with([("napkins", text)])
   expect progress(tab).starts_with("8 creases") and tab.is_enabled("Try it")
-  expect notices(tab) == 1 and tab.stored(:local, "napkins.unread") == text
+  expect notices(tab) == [damaged_save_notice] and tab.stored(:local, "napkins.unread") == text
   expect_other_napkins_kept(tab)
 }
 
@@ -193,11 +183,15 @@ test "however damage comes, it's told once, kept aside, and costs one napkin" wi
     tab.store(:local, "napkins", text, is_heard: arrival == :while_open)
   }
 
-  if arrival == :unheard { tab.click("Start over") } else { expect notices(tab) == 1 }
+  if arrival == :unheard {
+    tab.click("Start over")
+  } else {
+    expect notices(tab) == [damaged_save_notice]
+  }
 
   expect progress(tab).starts_with("8 creases") and done_counts(tab)[0] == "1 done"
   tab.click(steps.crease("A2–C2"))
-  expect notices(tab) == 1
+  expect notices(tab) == [damaged_save_notice]
   expect_other_napkins_kept(tab)
   expect tab.stored(:local, "napkins.unread") == text
 }
@@ -208,10 +202,13 @@ test "damage that's found while storage is full is kept aside once there's room"
   tab.set_storage_full(true)
   tab.visit("/?napkin=cocktail-1")
   tab.click(steps.crease("A2–C2"))
-  expect notices(tab) == 1 and done_counts(tab)[0] == "1 done"
+  expect notices(tab).count(it => it == damaged_save_notice) == 1
+    and done_counts(tab)[0] == "1 done"
   tab.set_storage_full(false)
   tab.click(steps.crease("A2–C2"))
-  expect notices(tab) == 1 and tab.stored(:local, "napkins.unread") == misspelled_save
+  test_tabs.wait(1s)
+  expect notices(tab) == [damaged_save_notice]
+    and tab.stored(:local, "napkins.unread") == misspelled_save
   expect_other_napkins_kept(tab)
 }
 
@@ -228,7 +225,9 @@ test "a saved entry whose number is damaged can't pass for another napkin's" wit
   text = tab.stored(:local, "napkins/cocktail-1") else panic("nothing was saved")
   tab.store(:local, "napkins/cocktail-1", text.replace(`"number":1`, `"number":3`), is_heard: false)
   tab.visit("/?napkin=cocktail-3")
-  expect creases_shown(tab) == third and done_counts(tab)[0] == "4 × 4" and notices(tab) == 1
+  expect creases_shown(tab) == third
+    and done_counts(tab)[0] == "4 × 4"
+    and notices(tab) == [damaged_save_notice]
 }
 
 test "whichever napkin a newly saved entry is changed to name, it isn't read" (other: Napkin) {
@@ -248,7 +247,7 @@ test "after any save, an earlier version's entries can't pass for another's eith
   tab.store(:local, "napkins", damaged, is_heard: false)
   tab.visit("/?napkin=cocktail-3")
   expect progress(tab).starts_with("8 creases") and done_counts(tab)[0] == "1 done"
-  expect notices(tab) == 1
+  expect notices(tab) == [damaged_save_notice]
   expect_other_napkins_kept(tab)
 }
 
@@ -260,7 +259,7 @@ test "two tabs that hear of the same damage tell it once, and keep the same work
     expect progress(tab).starts_with("8 creases") and done_counts(tab)[0] == "1 done"
   }
 
-  expect notices(first) + notices(second) == 1
+  expect notices(first) + notices(second) == [damaged_save_notice]
   expect first.stored(:local, "napkins.unread") == misspelled_save
   expect_other_napkins_kept(second)
 }

@@ -72,12 +72,7 @@ test "the warning stays until “Try again” works, and covers no tab or crease
   tab.click(crease("A2–C2"))
   tab.click("Try again")
   test_tabs.wait(1m)
-  for (width, height) in [(1280, 800), (390, 780)] {
-    tab.resize(width, height)
-    toast = tab.bounding_box(css(".toast"))
-    expect not tab.bounding_boxes(css(".kind, .board .crease")).any(it => it.overlaps(toast))
-  }
-
+  steps.expect_notice_covers_no_tab_or_crease(tab)
   tab.set_storage_full(false)
   tab.click("Try again")
   expect not is_warned(tab)

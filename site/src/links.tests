@@ -2,8 +2,8 @@
 import test_tabs { BrowserTab, css, open_tab }
 
 import ./steps {
-  copy_link, crease, creases_shown, done_counts, label, napkin_name, open_with, pencil_shown,
-  progress, remark, state_of,
+  copy_link, crease, creases_shown, damaged_save_notice, done_counts, label, labeled, napkin_name,
+  notices, open_with, pencil_shown, progress, remark, state_of,
 }
 
 with test_tabs
@@ -14,18 +14,8 @@ const the_link = "{plain_address}&labels=nvbrvvbrbrbrb"
 const trial_link = "{plain_address}&labels=tbbrvvbrbrqPb"
 const finished_link = "{plain_address}&labels=nvrrvvvrvrrvr"
 
-const damage_notice = "That link was damaged, so its labels weren’t used."
+const damaged_link_notice = "That link was damaged, so its labels weren’t used."
 const displaced_notice = "The link replaced your work. Undo brings it back."
-
-// What each toast says, without its buttons.
-fn notices(tab: BrowserTab) -> List<Text> {
-  tab.texts(css(".toast")).map(it => "{it.replace("×", "").replace("Undo it", "").trim()}")
-}
-
-// The creases that have a label and no pin.
-fn labeled(tab: BrowserTab) -> List<Text> {
-  creases_shown(tab).filter(it => not it.ends_with("blank") and not it.ends_with("pinned"))
-}
 
 fn expect_the_link_shown(tab: BrowserTab) {
   expect labeled(tab) == ["C1–C2: valley", "A2–C2: ridge", "C4–E4: ridge"]
@@ -116,12 +106,7 @@ test "a link's notices cover no tab or crease, and dismissing one changes nothin
   tab.visit(each(the_link, the_link[..the_link.size - 1]))
   shown = creases_shown(tab)
   test_tabs.wait(1s)
-  for (width, height) in [(1280, 800), (390, 780)] {
-    tab.resize(width, height)
-    toast = tab.bounding_box(css(".toast"))
-    expect not tab.bounding_boxes(css(".kind, .board .crease")).any(it => it.overlaps(toast))
-  }
-
+  steps.expect_notice_covers_no_tab_or_crease(tab)
   tab.click("Dismiss")
   expect test_tabs.becomes_true(2s, () => notices(tab) == []) and creases_shown(tab) == shown
 }
@@ -180,7 +165,7 @@ test "none of a damaged link is used, and the page says so" {
     )
   )
   test_tabs.wait(1m)
-  expect notices(tab) == [damage_notice] and steps.all_stored(tab) == saved
+  expect notices(tab) == [damaged_link_notice] and steps.all_stored(tab) == saved
   expect labeled(tab) == ["A3–B3: valley"] and progress(tab).starts_with("7 creases")
   expect tab.is_disabled("Undo") and tab.address() == plain_address
   tab.reload()
@@ -198,7 +183,7 @@ test "a link never labels the napkin that was open before it, or the one that's 
 
 test "a link opens over a damaged save, which is told and kept aside" {
   tab = open_with([("napkins", "nonsense")], the_link)
-  expect notices(tab) == ["Some saved work couldn’t be read, so that part starts afresh."]
+  expect notices(tab) == [damaged_save_notice]
   expect tab.stored(:local, "napkins.unread") == "nonsense" and tab.is_enabled("Undo")
   tab.reload()
   expect_the_link_shown(tab)
@@ -206,8 +191,7 @@ test "a link opens over a damaged save, which is told and kept aside" {
 
 test "a damaged link over a damaged save brings both notices" {
   tab = open_with([("napkins/cocktail-1", "nonsense")], "{plain_address}&labels=x")
-  expect notices(tab)
-    == [damage_notice, "Some saved work couldn’t be read, so that part starts afresh."]
+  expect notices(tab) == [damaged_link_notice, damaged_save_notice]
 }
 
 test "a link opens when nothing can be saved" {
@@ -273,15 +257,8 @@ test "a banquet goes from a desk to a phone, where all is in view together" {
   desk = open_tab("/?napkin=banquet-5")
   for _ in 0..76 * 2 { desk.press("h") }
   expect progress(desk) == steps.progress_at_stall
-  phone = test_tabs.open_blank_tab(browser: "phone")
-  phone.add_touch_screen()
-  phone.resize(390, 780)
+  phone = steps.open_phone(true)
   phone.visit(copy_link(desk))
   expect creases_shown(phone).size == 120 and creases_shown(phone) == creases_shown(desk)
-  boxes = phone.bounding_boxes(css(".board, .remark, .toolbar button"))
-  expect boxes.size == 12 and boxes.has(phone.bounding_box("Copy link"))
-  for box in boxes {
-    expect box.x >= 0.0 and box.x + box.width <= 390.0
-    expect box.y >= 0.0 and box.y + box.height <= 780.0
-  }
+  steps.expect_all_in_view(phone)
 }

@@ -155,8 +155,7 @@ const earlier_save = `{"sheets":[{"napkin":{"kind":"cocktail","number":1},"is_so
 
 test "labels that an earlier version saved come back on the same creases" {
   tab = steps.open_with([("napkins", earlier_save)])
-  labeled = steps.creases_shown(tab).filter(it => it.ends_with("ridge") or it.ends_with("valley"))
-  expect labeled == ["C1–C2: valley", "A2–C2: ridge", "C4–C5: ridge"]
+  expect steps.labeled(tab) == ["C1–C2: valley", "A2–C2: ridge", "C4–C5: ridge"]
 }
 
 test "saved labels that don't fit the napkin are dropped" {

@@ -2,7 +2,8 @@ import test_tabs { BrowserTab, css, open_tab }
 
 import ./earlier_texts { earlier_save_of, earlier_sheet }
 import ./steps {
-  all_stored, crease, creases_shown, done_counts, napkin_name, open_with, progress, state_of,
+  all_stored, crease, creases_shown, damaged_save_notice, done_counts, napkin_name, notices,
+  open_with, progress, state_of,
 }
 
 test "each place has a key of its own, and no other key is a place" {
@@ -35,7 +36,7 @@ test "a drawer that was saved whole opens with its trial and its done mark" with
   tab = open_with([("napkins", last_whole_drawer)])
   expect napkin_name(tab) == "Cocktail No. 2" and done_counts(tab)[0] == "1 done"
   expect steps.pencil_shown(tab) == ["A1–B2: ridge, in pencil, the guess"]
-  expect tab.count(css(".toast")) == 0
+  expect notices(tab) == []
   tab.click("Keep")
   tab.reload()
   expect state_of(tab, crease("A1–B2")) == "ridge" and tab.is_enabled("Try it")
@@ -97,8 +98,8 @@ test "damage to an entry is told once, kept aside, and costs just its napkin" wi
   for _ in 0..2 {
     tab.store(:local, "napkins/cocktail-1", text, is_heard: is_heard)
     if not is_heard { tab.reload() }
-    for notices in [1, 0] {
-      expect tab.count(css(".toast"), showing: "couldn’t be read") == notices
+    for is_news in [true, false] {
+      expect notices(tab) == if is_news { [damaged_save_notice] } else { [] }
       expect progress(tab).starts_with("8 creases") and done_counts(tab)[0] == "4 × 4"
       expect tab.stored(:local, "napkins.unread") == text
       tab.reload()
@@ -110,7 +111,7 @@ test "damage to an entry is told once, kept aside, and costs just its napkin" wi
   }
 
   tab.visit("/?napkin=cocktail-3")
-  expect creases_shown(tab) == third and tab.count(css(".toast")) == 0
+  expect creases_shown(tab) == third and notices(tab) == []
 }
 
 test "damage to the note of the latest napkin costs no work, and brings no notice" with test_tabs {
@@ -118,7 +119,7 @@ test "damage to the note of the latest napkin costs no work, and brings no notic
   tab.click(crease("A1–B2"))
   tab.store(:local, "napkins.latest", "nonsense", is_heard: false)
   tab.visit("/")
-  expect napkin_name(tab) == "Cocktail No. 1" and tab.count(css(".toast")) == 0
+  expect napkin_name(tab) == "Cocktail No. 1" and notices(tab) == []
   tab.click("Next napkin")
   expect napkin_name(tab) == "Cocktail No. 2" and state_of(tab, crease("A1–B2")) == "ridge"
   expect progress(tab).starts_with("15 creases left")
@@ -127,10 +128,10 @@ test "damage to the note of the latest napkin costs no work, and brings no notic
 test "an earlier save's done mark outlasts damage to the napkin's entry" with test_tabs {
   finished = earlier_save_of([earlier_sheet("cocktail", 1, "VRRVVVRVRRVR", true)])
   tab = open_with([("napkins", finished), ("napkins/cocktail-1", "nonsense")])
-  for notices in [1, 0] {
+  for is_news in [true, false] {
     expect napkin_name(tab) == "Cocktail No. 1" and progress(tab).starts_with("8 creases left")
     expect done_counts(tab)[0] == "1 done" and tab.stored(:local, "napkins.unread") == "nonsense"
-    expect tab.count(css(".toast"), showing: "couldn’t be read") == notices
+    expect notices(tab) == if is_news { [damaged_save_notice] } else { [] }
     tab.reload()
   }
 }
@@ -144,7 +145,7 @@ test "damage that has been told isn't told again, and each size opens where it w
     ("napkins.latest/dinner", "dinner-7"),
     ("napkins.latest/luncheon", "luncheon-3"),
   ])
-  expect napkin_name(tab) == "Dinner No. 7" and tab.count(css(".toast")) == 0
+  expect napkin_name(tab) == "Dinner No. 7" and notices(tab) == []
   steps.choose_kind(tab, "Luncheon")
   expect napkin_name(tab) == "Luncheon No. 3"
 }

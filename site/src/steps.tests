@@ -70,11 +70,24 @@ pub fn label(tab: BrowserTab, labels: Str) {
   }
 }
 
+pub const damaged_save_notice = "Some saved work couldn’t be read, so that part starts afresh."
+
+// What each toast says, without its buttons. The newest comes first.
+pub fn notices(tab: BrowserTab) -> List<Text> {
+  tab.texts(css(".toast"))
+    .map(it => "{it.replace("×", "").replace("Undo it", "").replace("Try again", "").trim()}")
+}
+
 // Returns the link without its site, which is how a test's tab takes an address.
 pub fn copy_link(tab: BrowserTab) -> Text {
   tab.click(test_tabs.role(:button, "Copy link"))
   rest = tab.copied()?.cut_text("://").1 else panic("no whole link was copied")
   "/{rest.cut('/').1 else panic("no path")}"
+}
+
+// The creases that have a label and no pin.
+pub fn labeled(tab: BrowserTab) -> List<Text> {
+  creases_shown(tab).filter(it => not it.ends_with("blank") and not it.ends_with("pinned"))
 }
 
 // The creases that are in pencil, as in "C4–E4: ridge, in pencil".
@@ -111,4 +124,30 @@ pub fn open_labeled(napkin: Napkin, labels: [Label]) -> BrowserTab {
 
 pub fn all_stored(tab: BrowserTab) -> Map<Text, Text> {
   Map.of(tab.stored_keys(:local), key => (key, tab.stored(:local, key) else panic("no text")))
+}
+
+pub fn expect_notice_covers_no_tab_or_crease(tab: BrowserTab) {
+  for (width, height) in [(1280, 800), (390, 800), (390, 780)] {
+    tab.resize(width, height)
+    toast = tab.bounding_box(css(".toast"))
+    expect not tab.bounding_boxes(css(".kind, .board .crease")).any(it => it.overlaps(toast))
+  }
+}
+
+// A blank tab, in a browser of its own.
+pub fn open_phone(has_touch: Bool) -> BrowserTab {
+  tab = test_tabs.open_blank_tab(browser: "phone")
+  if has_touch { tab.add_touch_screen() }
+  tab.resize(390, 780)
+  tab
+}
+
+// The napkin, the head waiter's words and all ten buttons are within a phone's window.
+pub fn expect_all_in_view(tab: BrowserTab) {
+  boxes = tab.bounding_boxes(css(".board, .remark, .toolbar button"))
+  expect boxes.size == 12 and boxes.has(tab.bounding_box(css("[aria-label='Copy link']")))
+  for box in boxes {
+    expect box.x >= 0.0 and box.x + box.width <= 390.0
+    expect box.y >= 0.0 and box.y + box.height <= 780.0
+  }
 }

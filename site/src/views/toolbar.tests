@@ -1,6 +1,6 @@
 import test_tabs { BrowserTab, css, open_tab }
 
-import ../steps { napkin_name }
+import ../steps { expect_all_in_view, napkin_name, open_phone }
 
 with test_tabs
 
@@ -83,15 +83,6 @@ test "the buttons stay under the finger through a trial, beside the napkin or be
   }
 }
 
-fn expect_all_in_view(tab: BrowserTab) {
-  boxes = tab.bounding_boxes(css(".board, .remark, .toolbar button"))
-  expect boxes.size == 12
-  for box in boxes {
-    expect box.x >= 0.0 and box.x + box.width <= 390.0
-    expect box.y >= 0.0 and box.y + box.height <= 780.0
-  }
-}
-
 test "a phone shows the whole napkin, the head waiter's words and the buttons together" {
   set_time_limit(120s)
   tab = steps.open_stall()
@@ -102,13 +93,6 @@ test "a phone shows the whole napkin, the head waiter's words and the buttons to
     expect_all_in_view(tab)
     expect tab.bounding_box(css(".disc")) == disc
   }
-}
-
-fn open_phone(has_touch: Bool) -> BrowserTab {
-  tab = test_tabs.open_blank_tab()
-  if has_touch { tab.add_touch_screen() }
-  tab.resize(390, 780)
-  tab
 }
 
 test "on a touch screen, each hint and the closing words are in view" {
