@@ -4,18 +4,11 @@ import assert from "node:assert/strict"
 import { setTimeout as sleep } from "node:timers/promises"
 
 import { withPage } from "./support/chromium.mjs"
+import { click, onNapkin } from "./support/page.mjs"
 
-const onNapkin = name => `.board .crease[aria-label^="${name}:"]`
 const copyButton = `[aria-label="Copy link"]`
 
-// These three run in the page.
-async function click(selector) {
-  while (!document.querySelector(selector)) await new Promise(requestAnimationFrame)
-  document.querySelector(selector).focus()
-  document.querySelector(selector).dispatchEvent(new MouseEvent("click", { bubbles: true }))
-  await new Promise(requestAnimationFrame)
-}
-
+// These two run in the page.
 async function napkinShown() {
   while (!document.querySelector(".progress")) await new Promise(requestAnimationFrame)
   await new Promise(requestAnimationFrame)
@@ -53,8 +46,9 @@ await withPage("/?napkin=cocktail-1", async ({ run, send }) => {
     await run(() => new Promise(requestAnimationFrame))
   }
 
+  const focusAndClick = selector => run(click, selector, { takesFocus: true })
   const isDialogOpen = () => run(() => document.querySelector("dialog[open]") !== null)
-  for (const name of ["A2–C2", "C1–C2", "C1–C2", "C4–E4"]) await run(click, onNapkin(name))
+  for (const name of ["A2–C2", "C1–C2", "C1–C2", "C4–E4"]) await focusAndClick(onNapkin(name))
 
   // Stet tries the older way of copying too, so both have to refuse.
   await run(() => {
@@ -62,7 +56,7 @@ await withPage("/?napkin=cocktail-1", async ({ run, send }) => {
     document.execCommand = () => false
   })
 
-  await run(click, copyButton)
+  await focusAndClick(copyButton)
   const link = await run(selectedLink)
   assert.equal(link, `${await run(() => location.href)}&labels=nvbrvvbrbrbrb`)
 
@@ -82,9 +76,9 @@ await withPage("/?napkin=cocktail-1", async ({ run, send }) => {
 
   // A page that isn't served by https has only the older way.
   await run(() => { delete Navigator.prototype.clipboard })
-  await run(click, copyButton)
+  await focusAndClick(copyButton)
   assert.equal(await run(selectedLink), link)
-  await run(click, "dialog button")
+  await focusAndClick("dialog button")
   assert.equal(await isDialogOpen(), false)
 
   await run(() => localStorage.clear())

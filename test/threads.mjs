@@ -5,8 +5,8 @@
 import assert from "node:assert/strict"
 
 import { withPage } from "./support/chromium.mjs"
+import { click, onNapkin } from "./support/page.mjs"
 
-const onNapkin = name => `.board .crease[aria-label^="${name}:"]`
 const inCloseUp = direction => `.disc .crease[aria-label*=", ${direction}:"]`
 
 // On Cocktail No. 1, B3–C4 and C2–B3 are pinned. The player labels A3–B3 and B3–B5.
@@ -28,15 +28,8 @@ const inTrial = [
   [[onNapkin("A3–B3"), inCloseUp("northwest")], "solid red", "plain"],
 ]
 
-// These two run in the page.
-async function click(selector) {
-  while (!document.querySelector(selector)) await new Promise(requestAnimationFrame)
-  document.querySelector(selector).dispatchEvent(new MouseEvent("click", { bubbles: true }))
-  await new Promise(requestAnimationFrame)
-}
-
-// It leaves out a line's ends, where the points are, and the place of any pin. `aside` is a distance
-// from the line, in the drawing's units.
+// This runs in the page. It leaves out a line's ends, where the points are, and the place of any pin.
+// `aside` is a distance from the line, in the drawing's units.
 async function pixelsAlong(selectors, png, aside = 0) {
   const picture = await createImageBitmap(new Blob([Uint8Array.from(atob(png), c => c.charCodeAt())]))
   const pen = new OffscreenCanvas(picture.width, picture.height).getContext("2d")

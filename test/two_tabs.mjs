@@ -5,22 +5,19 @@ import assert from "node:assert/strict"
 import { setTimeout as sleep } from "node:timers/promises"
 
 import { withBrowser } from "./support/chromium.mjs"
+import { click, onNapkin } from "./support/page.mjs"
 
 const links = [
   ["/?napkin=cocktail-2&labels=nrbrrvvrrvbrbbbbrbrvbbbrb", 11],
   ["/?napkin=dinner-7&labels=nrvrbvrbbrvbrbbrvvrbrbbvbbbbbbvbvbrbrbbvbbbvbbbbbbbrbbrvbrrbb", 35],
 ]
 
-const crease = `.board .crease[aria-label^="A1–B2:"]`
+const crease = onNapkin("A1–B2")
 
-// These three run in the page.
+// These two run in the page.
 async function creasesLeft() {
   while (!document.querySelector(".progress")) await new Promise(requestAnimationFrame)
   return parseInt(document.querySelector(".progress").textContent)
-}
-
-function click(selector) {
-  document.querySelector(selector).dispatchEvent(new MouseEvent("click", { bubbles: true }))
 }
 
 function stateOf(selector) {
