@@ -11,7 +11,8 @@ import ./logic/grid { Direction }
 import ./logic/link
 import ./logic/rules { Label }
 import ./making/napkin { Kind, Napkin }
-import ./shelf { Place, Shelf, key_prefix }
+import ./shelf { Shelf }
+import ./texts { StorageKey, key_prefix }
 
 var saved = Shelf(read_storage())
 live other_tabs = storage.watch(key_prefix, on.outside_change: follow_other_tab())
@@ -56,9 +57,10 @@ fn resume(napkin: Napkin) -> Game {
   game
 }
 
-fn read_storage() -> Map<Place, Text> {
+fn read_storage() -> Map<StorageKey, Text> {
   Map.of_pairs(
-    Storage.keys(:local).filter_map(key => (try Place.with_key(key), try Storage.get(:local, key)))
+    Storage.keys(:local)
+      .filter_map(name => (try StorageKey.named(name), try Storage.get(:local, name)))
   )
 }
 
@@ -85,14 +87,14 @@ fn save(make_change: pure fn(edit Shelf)) {
 
 // Work has the first call on any room. Damaged text has the last, and waits for it without a word.
 fn write_waiting() {
-  places = @saved.waiting.keys().sorted_by(place => (place is not :entry(_), place == :unread))
-  for place in places {
-    if not Storage.set(:local, place.key(), @saved.waiting[place]) { continue }
-    @saved.mark_written(place)
-    if place is :entry(_) { @is_warned = false }
+  keys = @saved.texts.waiting.keys().sorted_by(key => (key is not :entry(_), key == :unread))
+  for key in keys {
+    if not Storage.set(:local, key.name(), @saved.texts.waiting[key]) { continue }
+    @saved.mark_written(key)
+    if key is :entry(_) { @is_warned = false }
   }
 
-  if @saved.waiting.all((place, _) => place == :unread) {
+  if @saved.texts.waiting.all((key, _) => key == :unread) {
     @is_warned = false
     warn_of_failure.stop()
   } else if not @is_warned {

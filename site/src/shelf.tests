@@ -6,17 +6,6 @@ import ./steps {
   open_with, progress, state_of,
 }
 
-test "each place has a key of its own, and no other key is a place" {
-  napkins = Kind.all.flat_map(kind => List.filled_by(100, at => Napkin { kind, number: at + 1 }))
-  var places: List<Place> = [:latest, :earlier, :unread]
-  for kind in Kind.all { places.push(:latest_of(kind)) }
-  for napkin in napkins { places.extend([:entry(napkin), :told(napkin)]) }
-  for place in places { expect Place.with_key(place.key()) == place }
-  for key in ["", "x0", "napkins/", "napkins/dinner", "napkins/dinner-07", "forks/dinner-7"] {
-    expect Place.with_key(key) is none
-  }
-}
-
 // These two are just as the page wrote them, and players have texts like them.
 const last_whole_drawer = `{"sheets":[{"napkin":{"kind":"cocktail","number":1},`
   + `"labels":["valley","ridge","ridge","valley","valley","valley","ridge","valley","ridge",`
