@@ -78,6 +78,8 @@ fn save(make_change: pure fn(edit Shelf)) {
       kind: :warning,
       duration: 0s,
     )
+  } else {
+    @saved.name_earlier_sheets()
   }
 
   make_change(edit @saved)
@@ -114,7 +116,7 @@ action warn_of_failure() {
 
 // Damage is mended as soon as it's seen, so that the player isn't told again at the next visit.
 task mend_damage {
-  run while @saved.drawer.is_damaged(@on_table, @current.puzzle)
+  run while @saved.is_damaged(@on_table, @current.puzzle)
 
   save(_ => {})
 }

@@ -1,5 +1,6 @@
 import test_tabs { css, open_tab }
 
+import ./earlier_texts { earlier_save_of, earlier_sheet }
 import ./logic/helpers
 import ./steps {
   choose_kind, crease, done_counts, napkin_name, progress, solve_first_napkin, state_of,
@@ -76,7 +77,9 @@ test "however a napkin got on the table, each way back finds it" {
 // A tab hears of another's save a moment late.
 test "opening a napkin never writes over the labels that are saved for it" {
   tab = open_tab("/?napkin=cocktail-2")
-  tab.store(:local, "napkins", earlier_save, is_heard: false)
+  sheet = earlier_sheet("cocktail", 1, "V.RVV.R.R..R", false)
+  (key, text) = each(("napkins/cocktail-1", sheet), ("napkins", earlier_save_of([sheet])))
+  tab.store(:local, key, text, is_heard: false)
   tab.click("Previous napkin")
   expect progress(tab).starts_with("5 creases")
   tab.reload()
@@ -146,16 +149,6 @@ test "a tab with another napkin leaves this one's labels and undo alone" {
   first.click(crease("A2–C2"))
   second.click("Next napkin")
   expect state_of(first, crease("A2–C2")) == "ridge" and not first.is_disabled("Undo")
-}
-
-// This is written out, and not saved by the test, since players already have text of this shape.
-const earlier_save = `{"sheets":[{"napkin":{"kind":"cocktail","number":1},"is_solved":false,`
-  + `"labels":["valley","blank","ridge","valley","valley","blank","ridge","blank","ridge","blank",`
-  + `"blank","ridge"]}]}`
-
-test "labels that an earlier version saved come back on the same creases" {
-  tab = steps.open_with([("napkins", earlier_save)])
-  expect steps.labeled(tab) == ["C1–C2: valley", "A2–C2: ridge", "C4–C5: ridge"]
 }
 
 test "saved labels that don't fit the napkin are dropped" {

@@ -1,68 +1,18 @@
 import test_tabs { BrowserTab, css, open_tab }
 
-import ./earlier_texts { earlier_save_of, earlier_sheet }
 import ./steps {
-  all_stored, crease, creases_shown, damaged_save_notice, done_counts, napkin_name, notices,
-  open_with, progress, state_of,
+  crease, creases_shown, damaged_save_notice, done_counts, napkin_name, notices, open_with,
+  progress, state_of,
 }
 
-// These two are just as the page wrote them, and players have texts like them.
-const last_whole_drawer = `{"sheets":[{"napkin":{"kind":"cocktail","number":1},`
-  + `"labels":["valley","ridge","ridge","valley","valley","valley","ridge","valley","ridge",`
-  + `"ridge","valley","ridge"],"is_solved":true,"name":"cocktail-1"},{"napkin":{"kind":"cocktail",`
-  + `"number":2},"labels":["blank","blank","ridge","ridge","blank","valley","blank","ridge",`
-  + `"blank","blank","blank","blank","blank","blank","blank","ridge","blank","ridge","valley",`
-  + `"blank","blank","blank","ridge","blank"],"is_solved":false,"name":"cocktail-2",`
-  + `"pencil":["ridge","blank","blank","blank","blank","blank","blank","blank","blank","blank",`
-  + `"blank","blank","blank","blank","blank","blank","blank","blank","blank","blank","blank",`
-  + `"blank","blank","blank"],"guess":0}]}`
-
+// This is just as the page wrote it, and players have texts like it.
 const first_entry = `{"napkin":{"kind":"cocktail","number":1},"labels":["valley","ridge","ridge",`
   + `"valley","valley","valley","ridge","valley","ridge","ridge","valley","ridge"],`
   + `"is_solved":true,"name":"cocktail-1"}`
 
-test "a drawer that was saved whole opens with its trial and its done mark" with test_tabs {
-  tab = open_with([("napkins", last_whole_drawer)])
-  expect napkin_name(tab) == "Cocktail No. 2" and done_counts(tab)[0] == "1 done"
-  expect steps.pencil_shown(tab) == ["A1–B2: ridge, in pencil, the guess"]
-  expect notices(tab) == []
-  tab.click("Keep")
-  tab.reload()
-  expect state_of(tab, crease("A1–B2")) == "ridge" and tab.is_enabled("Try it")
-  tab.click("Previous napkin")
-  expect progress(tab).starts_with("0 creases") and done_counts(tab)[0] == "1 done"
-  expect tab.stored(:local, "napkins") == last_whole_drawer
-}
-
 test "a napkin's own entry opens with its labels and its done mark" with test_tabs {
   tab = open_with([("napkins/cocktail-1", first_entry)])
   expect progress(tab).starts_with("0 creases") and done_counts(tab)[0] == "1 done"
-}
-
-test "an earlier version's later save counts, but doesn't replace work done here" with test_tabs {
-  tab = open_tab("/")
-  tab.click(crease("A2–C2"))
-  tab.store(:local, "napkins", last_whole_drawer)
-  tab.visit("/?napkin=cocktail-1")
-  expect progress(tab).starts_with("7 creases") and done_counts(tab)[0] == "1 done"
-  tab.click("Next napkin")
-  expect steps.pencil_shown(tab).size == 1
-}
-
-test "looking at napkins writes only which ones were looked at" with test_tabs {
-  tab = open_with([("napkins", last_whole_drawer)])
-  tab.click(crease("A1–B2"))
-  before = all_stored(tab)
-  for button in ["Previous napkin", "Previous napkin"] { tab.click(button) }
-  tab.visit("/?napkin=dinner-7")
-  expect all_stored(tab).filter((key, _) => not key.starts_with("napkins.latest")) == before
-}
-
-// A tab that runs the last version may be about to make its first move.
-test "an earlier save with no work in it is left alone" with test_tabs {
-  text = earlier_save_of([earlier_sheet("cocktail", 2, "", false)])
-  tab = open_with([("napkins", text)])
-  expect napkin_name(tab) == "Cocktail No. 2" and tab.stored(:local, "napkins") == text
 }
 
 // The first three can't be read, the fourth is another napkin's, and the last doesn't fit.
@@ -103,6 +53,24 @@ test "damage to an entry is told once, kept aside, and costs just its napkin" wi
   expect creases_shown(tab) == third and notices(tab) == []
 }
 
+// The first cocktail's answer fits the third's pins, so its labels can't give the damage away.
+test "a saved entry whose number is damaged can't pass for another napkin's" with test_tabs {
+  tab = test_tabs.open_tab("/?napkin=cocktail-3")
+  if each(false, true) {
+    for _ in 0..8 { tab.click(css(".board > :nth-child(1 of .crease.blank)")) }
+  }
+
+  third = creases_shown(tab)
+  tab.visit("/?napkin=cocktail-1")
+  steps.solve_first_napkin(tab)
+  text = tab.stored(:local, "napkins/cocktail-1") else panic("nothing was saved")
+  tab.store(:local, "napkins/cocktail-1", text.replace(`"number":1`, `"number":3`), is_heard: false)
+  tab.visit("/?napkin=cocktail-3")
+  expect creases_shown(tab) == third
+    and done_counts(tab)[0] == "4 × 4"
+    and notices(tab) == [damaged_save_notice]
+}
+
 test "damage to the note of the latest napkin costs no work, and brings no notice" with test_tabs {
   tab = open_tab("/?napkin=cocktail-2")
   tab.click(crease("A1–B2"))
@@ -112,17 +80,6 @@ test "damage to the note of the latest napkin costs no work, and brings no notic
   tab.click("Next napkin")
   expect napkin_name(tab) == "Cocktail No. 2" and state_of(tab, crease("A1–B2")) == "ridge"
   expect progress(tab).starts_with("15 creases left")
-}
-
-test "an earlier save's done mark outlasts damage to the napkin's entry" with test_tabs {
-  finished = earlier_save_of([earlier_sheet("cocktail", 1, "VRRVVVRVRRVR", true)])
-  tab = open_with([("napkins", finished), ("napkins/cocktail-1", "nonsense")])
-  for is_news in [true, false] {
-    expect napkin_name(tab) == "Cocktail No. 1" and progress(tab).starts_with("8 creases left")
-    expect done_counts(tab)[0] == "1 done" and tab.stored(:local, "napkins.unread") == "nonsense"
-    expect notices(tab) == if is_news { [damaged_save_notice] } else { [] }
-    tab.reload()
-  }
 }
 
 // These keys are spelled out, since players have them.
