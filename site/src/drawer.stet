@@ -28,11 +28,15 @@ pub fn Sheet.blank(napkin: Napkin) -> Sheet { Sheet { napkin, labels: [], is_don
 
 // This is none if the text is damaged, or is another napkin's.
 pub fn Sheet.read(text: Str, napkin: Napkin) -> Sheet? {
+  claim every sheet: Sheet {
+    (result == sheet) == (json.means(text, sheet) and sheet.napkin == napkin)
+  }
+
   sheet = try json.try_decode<Sheet>(text)
   if sheet.napkin == napkin { sheet } else { none }
 }
 
-fn Sheet.work(self) -> Work {
+pub fn Sheet.work(self) -> Work {
   if @pencil is none and @guess is none { return Work { labels: @labels } }
 
   // A guess that has lost its pencil fits no napkin, and so counts as damage.
@@ -75,6 +79,15 @@ pub fn Drawer.put(edit self, napkin: Napkin, game: Game) {
 
 // Replaces one napkin's work, and keeps any mark that it's done.
 pub fn Drawer.lay(edit self, sheet: Sheet) {
+  claim @latest() == sheet.napkin
+  claim every other: Napkin {
+    @work_of(other) == if other == sheet.napkin { sheet.work() } else { (old self).work_of(other) }
+  }
+
+  claim every other: Napkin {
+    @is_done(other) == ((old self).is_done(other) or (other == sheet.napkin and sheet.is_done))
+  }
+
   is_done = sheet.is_done or @is_done(sheet.napkin)
   @sheets.retain(it => it.napkin != sheet.napkin)
   @sheets.push(Sheet { ..sheet, is_done })
@@ -107,4 +120,13 @@ pub fn Drawer.latest(self) -> Napkin { @sheets.last()?.napkin else @latest_of(:c
 
 pub fn Drawer.done_count(self, kind: Kind) -> Int {
   @sheets.count(sheet => sheet.is_done and sheet.napkin.kind == kind)
+}
+
+// Whether this napkin has the same work and the same mark in both.
+pub spec fn Drawer.matches(self, other: Drawer, napkin: Napkin) -> Bool {
+  @work_of(napkin) == other.work_of(napkin) and @is_done(napkin) == other.is_done(napkin)
+}
+
+pub spec fn Drawer.is_afresh(self, napkin: Napkin) -> Bool {
+  @work_of(napkin) == Work { labels: [] }
 }

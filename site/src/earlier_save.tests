@@ -105,6 +105,16 @@ test "an earlier save's done mark outlasts damage to the napkin's entry" with te
   }
 }
 
+test "a mark on earlier work that doesn't fit goes once there's damage to mend" with test_tabs {
+  tab = open_tab("/")
+  tab.click(crease("A2–C2"))
+  tab.store(:local, "napkins", earlier_save_of([earlier_sheet("cocktail", 1, "VRR", true)]))
+  expect done_counts(tab)[0] == "1 done" and notices(tab) == []
+  tab.store(:local, "napkins/dinner-7", "nonsense")
+  expect done_counts(tab)[0] == "4 × 4" and notices(tab) == [damaged_save_notice]
+  expect labeled(tab) == ["A2–C2: ridge"]
+}
+
 test "a misspelled sheet costs just its own napkin, and the player is told once" with test_tabs {
   tab = open_with([("napkins", misspelled_save)])
   expect napkin_name(tab) == "Luncheon No. 1" and done_counts(tab)[0] == "1 done"

@@ -1,15 +1,13 @@
 // What one tab reads from storage, and writes to it. Each napkin has an entry, which only a move on
 // that napkin writes. A tab sees other tabs' writes late, so it would undo them if it wrote more.
-//
-// An earlier save, if the player has one, lies under the entries. It gives its work to napkins that
-// have no entry, and its done marks to all.
 import json
 
 import ./drawer { Drawer, Sheet }
 import ./earlier_save
 import ./logic/game { Game }
 import ./logic/puzzle { Puzzle }
-import ./making/napkin { Kind, Napkin }
+import ./making/napkin { Napkin }
+import ./reading { read_drawer }
 import ./texts { StorageKey, Texts }
 
 // `drawer` is read from `texts`. `has_unreadable` says that some text couldn't be read, and hasn't
@@ -19,38 +17,15 @@ pub type Shelf {
   pub readonly drawer: Drawer = Drawer {},
   has_unreadable: Bool = false,
 }
+  // The tab has each napkin just as a reload would find it, once all that's waiting is written.
+  claim if earlier_save.reading_returns(@texts) { reading.is_as_saved(@drawer, @texts) }
+  // No text that can't be read is overlooked.
+  claim if reading.has_unreadable(@texts) { @has_unreadable }
 
 pub fn Shelf.new(stored: Map<StorageKey, Text>) -> Shelf {
   var shelf = Shelf {}
   shelf.catch_up(stored)
   shelf
-}
-
-// The sheet that an entry gives its napkin, which is blank once the entry has been set aside. It's
-// none for damage that the player has yet to hear of.
-fn sheet_in(texts: Texts, napkin: Napkin, entry: Text) -> Sheet? {
-  if texts.get(:told(napkin)) == entry { Sheet.blank(napkin) } else { Sheet.read(entry, napkin) }
-}
-
-fn napkin_at(texts: Texts, key: StorageKey) -> Napkin? { Napkin.named(try texts.get(key)) }
-
-// Returns the drawer, and whether some text couldn't be read.
-fn read_drawer(texts: Texts) -> (Drawer, Bool) {
-  earlier = earlier_save.read(texts)
-  under = earlier.drawer()
-  var drawer = under, has_unreadable = earlier.is_salvaged
-  for (napkin, entry) in texts.entries() {
-    sheet = sheet_in(texts, napkin, entry)
-    if sheet is none { has_unreadable = true }
-    drawer.lay(sheet else Sheet.blank(napkin))
-  }
-
-  for kind in Kind.all {
-    drawer.open(napkin_at(texts, :latest_of(kind)) else under.latest_of(kind))
-  }
-
-  drawer.open(napkin_at(texts, :latest) else under.latest())
-  (drawer, has_unreadable)
 }
 
 // Whether the same is waiting to be written for this napkin in both.
@@ -59,7 +34,9 @@ spec fn Shelf.agrees_with(self, other: Shelf, napkin: Napkin) -> Bool {
 }
 
 pub fn Shelf.open(edit self, napkin: Napkin) {
-  claim every other: Napkin { @agrees_with(old self, other) }
+  claim every other: Napkin {
+    @agrees_with(old self, other) and @drawer.matches(old @drawer, other)
+  }
 
   if @drawer.latest() == napkin { return }
   @drawer.open(napkin)
@@ -68,7 +45,12 @@ pub fn Shelf.open(edit self, napkin: Napkin) {
 }
 
 pub fn Shelf.put(edit self, napkin: Napkin, game: Game) {
-  claim every other: Napkin { other == napkin or @agrees_with(old self, other) }
+  claim @drawer.work_of(napkin) == game.work()
+  claim @drawer.is_done(napkin)
+    == ((old @drawer).is_done(napkin) or game.labels == game.puzzle.answer)
+  claim every other: Napkin {
+    other == napkin or (@agrees_with(old self, other) and @drawer.matches(old @drawer, other))
+  }
 
   @open(napkin)
   @drawer.put(napkin, game)
@@ -118,22 +100,66 @@ pub fn Shelf.is_damaged(self, napkin: Napkin, puzzle: Puzzle) -> Bool {
 // Sets aside what can't be read, and this napkin's work if it doesn't fit. It returns whether there
 // was any such damage.
 pub fn Shelf.mend(edit self, napkin: Napkin, puzzle: Puzzle) -> Bool {
-  claim result == (old self).is_damaged(napkin, puzzle)
+  spec before = old @drawer
+  spec earlier = earlier_save.drawer_in(old @texts)
+  claim result == (old self).is_damaged(napkin, puzzle) and not @is_damaged(napkin, puzzle)
+  claim if not result { identical(self, old self) }
+
+  // Work that fits is kept, and work that doesn't starts afresh. No other napkin loses anything.
+  claim if before.work_of(napkin).fits(puzzle) {
+    @drawer.work_of(napkin) == before.work_of(napkin)
+  } else {
+    @drawer.is_afresh(napkin)
+  }
+
+  claim every other: Napkin { other == napkin or @drawer.matches(before, other) }
   claim every other: Napkin { @agrees_with(old self, other) }
+
+  // A mark goes with the work that doesn't fit, whether that's in the entry or in an earlier save.
+  claim if before.has_misfit(napkin, puzzle) {
+    @drawer.is_done(napkin) == (earlier.is_done(napkin) and not earlier.has_misfit(napkin, puzzle))
+  } else {
+    @drawer.matches(before, napkin)
+      or (earlier.has_misfit(napkin, puzzle) and earlier.is_done(napkin))
+  }
 
   if not @is_damaged(napkin, puzzle) { return false }
   earlier_save.mend(edit @texts, napkin, puzzle)
-  set_entries_aside(
-    edit @texts,
-    misfit: if @drawer.has_misfit(napkin, puzzle) { napkin } else { none },
-  )
+  misfit = if @drawer.has_misfit(napkin, puzzle) { napkin } else { none }
+  set_entries_aside(edit @texts, misfit)
   (@drawer, @has_unreadable) = read_drawer(@texts)
   true
 }
 
+// What a napkin's `:told` key has to hold once its entry has been looked at.
+spec fn told_once_mended(texts: Texts, napkin: Napkin, misfit: Napkin?) -> Text? {
+  if texts.get(:entry(napkin)) is some(entry)
+      and (napkin == misfit or not reading.is_readable(entry, napkin)) {
+    entry
+  } else {
+    texts.get(:told(napkin))
+  }
+}
+
 // Sets aside each entry that can't be read, and that of the napkin whose work doesn't fit, if any.
 fn set_entries_aside(edit texts: Texts, misfit: Napkin?) {
-  for (napkin, entry) in texts.entries() {
+  claim every key: StorageKey { key is :told(_) | :unread or texts.matches(old texts, key) }
+  claim every napkin: Napkin {
+    texts.get(:told(napkin)) == told_once_mended(old texts, napkin, misfit)
+  }
+
+  entries = texts.entries()
+  for at, (napkin, entry) in entries {
+    invariant every key: StorageKey { key is :told(_) | :unread or texts.matches(old texts, key) }
+    invariant every it: Napkin {
+      texts.get(:told(it))
+        == if entries[..at].any(done => done.0 == it) {
+          told_once_mended(old texts, it, misfit)
+        } else {
+          (old texts).get(:told(it))
+        }
+    }
+
     is_damaged = napkin == misfit or Sheet.read(entry, napkin) is none
     if is_damaged and texts.get(:told(napkin)) != entry {
       texts.set(:told(napkin), entry)

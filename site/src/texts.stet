@@ -48,16 +48,31 @@ pub fn Texts.get(self, key: StorageKey) -> Text? {
   if @waiting.get(key) is some(text) { text } else { @stored.get(key) }
 }
 
+// Whether this key holds the same in both, and has the same waiting to be written.
+pub spec fn Texts.matches(self, other: Texts, key: StorageKey) -> Bool {
+  @get(key) == other.get(key) and @waiting.get(key) == other.waiting.get(key)
+}
+
 pub fn Texts.set(edit self, key: StorageKey, text: Text?) {
+  claim @get(key) == text
+  claim every other: StorageKey { other == key or @matches(old self, other) }
+
   if text == @stored.get(key) { @waiting.swap_remove(key) } else { @waiting[key] = text }
 }
 
 pub fn Texts.mark_written(edit self, key: StorageKey) {
+  claim every other: StorageKey { @get(other) == (old self).get(other) }
+
   written = @waiting.swap_remove(key) else return
   if written is some(text) { @stored[key] = text } else { @stored.swap_remove(key) }
 }
 
 pub fn Texts.entries(self) -> List<(Napkin, Text)> {
+  claim every (napkin, entry) in result { @get(:entry(napkin)) == entry }
+  claim every napkin: Napkin {
+    if @get(:entry(napkin)) is some(entry) { result.has((napkin, entry)) }
+  }
+
   keys = @stored.keys() + @waiting.keys().filter(key => not @stored.has(key))
   keys.filter_map(key => if key is :entry(napkin) { (napkin, try @get(key)) } else { none })
 }
