@@ -3,7 +3,6 @@ import browser
 import router
 import storage
 import extra/undo
-import widgets/toasts
 
 import ./logic/advice { Advice }
 import ./logic/game { Game, Work }
@@ -11,6 +10,7 @@ import ./logic/grid { Direction }
 import ./logic/link
 import ./logic/rules { Label }
 import ./making/napkin { Kind, Napkin }
+import ./notices
 import ./shelf { Shelf }
 import ./texts { StorageKey, key_prefix }
 
@@ -73,11 +73,7 @@ fn catch_up() {
 fn save(make_change: pure fn(edit Shelf)) {
   catch_up()
   if @saved.mend(@on_table, @current.puzzle) {
-    toasts.show(
-      "Some saved work couldn’t be read, so that part starts afresh.",
-      kind: :warning,
-      duration: 0s,
-    )
+    notices.tell_of_damaged_save()
   } else {
     @saved.name_earlier_sheets()
   }
@@ -108,8 +104,7 @@ fn write_waiting() {
 action warn_of_failure() {
   skip if running
 
-  notice = "Your changes couldn't be saved on this device."
-  while await toasts.show_with_button(notice, "Try again", kind: :warning, duration: 0s) {
+  while await notices.offer_to_save_again() {
     save(_ => {})
   }
 }
@@ -171,7 +166,7 @@ pub fn link_to_work() -> Text {
 fn open_link(letters: Str) {
   found = if napkin_in_address() == @on_table { link.read(letters, @current.puzzle) } else { none }
   work = found else {
-    toasts.show("That link was damaged, so its labels weren’t used.", kind: :warning, duration: 0s)
+    notices.tell_of_damaged_link()
     return
   }
 
@@ -180,12 +175,10 @@ fn open_link(letters: Str) {
   if is_displacing { offer_displaced_work() }
 }
 
-// This doesn't time out, since a link may be opened in a tab that isn't looked at until later.
 action offer_displaced_work() {
   skip if running
 
-  notice = "The link replaced your work. Undo brings it back."
-  if await toasts.show_with_button(notice, "Undo it", kind: :warning, duration: 0s) { undo_step() }
+  if await notices.offer_to_undo_link() { undo_step() }
 }
 
 pub fn open(napkin: Napkin) {
@@ -223,34 +216,11 @@ fn bring_into_close_up(crease: Int) {
   @selected = fullest else return
 }
 
-// This waits for its toast to go, so that a double click doesn't show two.
-action explain_pin() {
-  skip if running
-
-  toasts.show("That crease is pinned. It was labeled before you began.", duration: 3s)
-  await sleep(3s)
-}
-
-action explain_sure_label() {
-  skip if running
-
-  toasts.show("That label is sure. It can’t be changed until the trial ends.", duration: 3s)
-  await sleep(3s)
-}
-
 pub fn cycle(crease: Int, is_backward: Bool = false) {
   bring_into_close_up(crease)
   if @is_solved { return }
-  if @current.is_given(crease) {
-    explain_pin()
-    return
-  }
-
-  if @current.is_held(crease) {
-    explain_sure_label()
-    return
-  }
-
+  if @current.is_given(crease) { return notices.explain(:pinned) }
+  if @current.is_held(crease) { return notices.explain(:sure) }
   label = next_label(@all_labels[crease], is_backward)
   change(game => game.label(crease, label))
 }

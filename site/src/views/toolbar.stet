@@ -1,7 +1,7 @@
 import icons { Icon }
-import widgets/toasts
 
 import ../logic/advice { Advice }
+import ../notices
 import ../play
 import ./help { Help }
 import ./uncopied { Uncopied }
@@ -31,11 +31,7 @@ pub view Toolbar() {
 
   fn copy_link() {
     link = play.link_to_work()
-    if await Clipboard.write(link) {
-      toasts.show("Link copied.", kind: :success, duration: 3s)
-    } else {
-      @uncopied_link = link
-    }
+    if await Clipboard.write(link) { notices.tell_of_copied_link() } else { @uncopied_link = link }
   }
 
   <div class="toolbar">
