@@ -5,6 +5,7 @@ import widgets/tooltips
 
 import ./commands
 import ./play
+import ./saving
 import ./views/board { Board }
 import ./views/close_up { CloseUp }
 import ./views/picker { KindTabs, NumberStepper }
@@ -12,7 +13,7 @@ import ./views/toolbar { Toolbar }
 import ./views/waiter { Waiter }
 
 // Nothing is written to the browser's storage unless it has waited on the shelf.
-claim never uses Storage.set except [play.write_waiting]
+claim never uses Storage.set except [saving.write_waiting]
 
 view Page() {
   var listener = shortcuts.Listener()

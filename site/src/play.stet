@@ -1,7 +1,6 @@
 // The game that's on the table, and all that the player can do to it.
 import browser
 import router
-import storage
 import extra/undo
 
 import ./logic/advice { Advice }
@@ -11,14 +10,7 @@ import ./logic/link
 import ./logic/rules { Label }
 import ./making/napkin { Kind, Napkin }
 import ./notices
-import ./shelf { Shelf }
-import ./texts { StorageKey, key_prefix }
-
-var saved = Shelf(read_storage())
-live other_tabs = storage.watch(key_prefix, on.outside_change: follow_other_tab())
-
-// Whether the player has been told that saving failed, since it last worked.
-var is_warned = false
+import ./saving
 
 pub var on_table = opening_napkin()
 pub var current = resume(@on_table)
@@ -49,71 +41,12 @@ pub live hinted_crease: Int? = match @offered_hint {
 
 fn napkin_in_address() -> Napkin? { Napkin.named(router.query("napkin") else "") }
 
-fn opening_napkin() -> Napkin { napkin_in_address() else @saved.drawer.latest() }
+fn opening_napkin() -> Napkin { napkin_in_address() else saving.saved.drawer.latest() }
 
 fn resume(napkin: Napkin) -> Game {
   var game = Game(napkin.puzzle())
-  game.restore(@saved.drawer.work_of(napkin))
+  game.restore(saving.saved.drawer.work_of(napkin))
   game
-}
-
-fn read_storage() -> Map<StorageKey, Text> {
-  Map.of_pairs(
-    Storage.keys(:local)
-      .filter_map(name => (try StorageKey.named(name), try Storage.get(:local, name)))
-  )
-}
-
-// If another tab has saved something, saving has worked, so the next failure is news.
-fn catch_up() {
-  if @saved.catch_up(read_storage()) { @is_warned = false }
-}
-
-// Every save goes through here, so that none writes over damage without a word.
-fn save(make_change: pure fn(edit Shelf)) {
-  catch_up()
-  if @saved.mend(@on_table, @current.puzzle) {
-    notices.tell_of_damaged_save()
-  } else {
-    @saved.name_earlier_sheets()
-  }
-
-  make_change(edit @saved)
-  write_waiting()
-  show_saved_work()
-}
-
-// Work has the first call on any room. Damaged text has the last, and waits for it without a word.
-fn write_waiting() {
-  keys = @saved.texts.waiting.keys().sorted_by(key => (key is not :entry(_), key == :unread))
-  for key in keys {
-    if not Storage.set(:local, key.name(), @saved.texts.waiting[key]) { continue }
-    @saved.mark_written(key)
-    if key is :entry(_) { @is_warned = false }
-  }
-
-  if @saved.texts.waiting.all((key, _) => key == :unread) {
-    @is_warned = false
-    warn_of_failure.stop()
-  } else if not @is_warned {
-    @is_warned = true
-    warn_of_failure()
-  }
-}
-
-action warn_of_failure() {
-  skip if running
-
-  while await notices.offer_to_save_again() {
-    save(_ => {})
-  }
-}
-
-// Damage is mended as soon as it's seen, so that the player isn't told again at the next visit.
-task mend_damage {
-  run while @saved.is_damaged(@on_table, @current.puzzle)
-
-  save(_ => {})
 }
 
 // A hint about the old labels may no longer make sense, and nor may an offer to undo a link.
@@ -125,35 +58,26 @@ fn withdraw_offers() {
 // Every change of the labels ends here.
 fn finish_change() {
   withdraw_offers()
-  (napkin, game) = (@on_table, @current)
-  save(it => it.put(napkin, game))
-}
-
-fn follow_other_tab() {
-  catch_up()
-  show_saved_work()
+  saving.save(:move)
 }
 
 // If another tab has changed this napkin, Undo is cleared, since it would erase that tab's work.
-fn show_saved_work() {
+pub fn show_saved_work() {
   before = @current.work()
-  @current.restore(@saved.drawer.work_of(@on_table))
+  @current.restore(saving.saved.drawer.work_of(@on_table))
   if @current.work() == before { return }
   @history.clear()
   withdraw_offers()
 }
-
-pub fn done_count(kind: Kind) -> Int { @saved.drawer.done_count(kind) }
 
 // This runs as the page opens too, so a napkin from a link is remembered like any other. A link's
 // labels are taken just once, since the address then loses them.
 task remember_napkin {
   restart on @on_table
 
-  napkin = @on_table
   if router.query("labels") is some(letters) { open_link(letters) }
-  router.replace("?napkin={napkin.name()}")
-  save(it => it.open(napkin))
+  router.replace("?napkin={@on_table.name()}")
+  saving.save(:napkin_opened)
 }
 
 // A whole link to the napkin as it stands.
@@ -191,7 +115,7 @@ pub fn open(napkin: Napkin) {
 }
 
 pub fn open_kind(kind: Kind) {
-  if kind != @on_table.kind { open(@saved.drawer.latest_of(kind)) }
+  if kind != @on_table.kind { open(saving.saved.drawer.latest_of(kind)) }
 }
 
 table next_label(label: Label, is_backward: Bool) -> Label {

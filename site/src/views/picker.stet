@@ -5,6 +5,7 @@ import widgets/tabs
 
 import ../making/napkin { Kind }
 import ../play
+import ../saving
 
 // The tabs take Left and Right while they have the focus, so a mouse or a finger gives it to the
 // napkin instead. Scrolling would take the tab from under the pointer before its click.
@@ -23,7 +24,7 @@ pub view KindTabs() {
     on.mousedown.prevent={focus_napkin()}
   >
     view label(kind) {
-      done = play.done_count(kind)
+      done = saving.saved.drawer.done_count(kind)
       <span class="kind">
         "{kind.title} "
         <small>
