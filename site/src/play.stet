@@ -1,18 +1,16 @@
 // The game that's on the table, and all that the player can do to it.
-import browser
-import router
 import extra/undo
 
+import ./address
 import ./logic/advice { Advice }
 import ./logic/game { Game, Work }
 import ./logic/grid { Direction }
-import ./logic/link
 import ./logic/rules { Label }
 import ./making/napkin { Kind, Napkin }
 import ./notices
 import ./saving
 
-pub var on_table = opening_napkin()
+pub var on_table = address.napkin_named() else saving.saved.drawer.latest()
 pub var current = resume(@on_table)
 
 // The position of the point that the close-up shows.
@@ -39,10 +37,6 @@ pub live hinted_crease: Int? = match @offered_hint {
   else => none
 }
 
-fn napkin_in_address() -> Napkin? { Napkin.named(router.query("napkin") else "") }
-
-fn opening_napkin() -> Napkin { napkin_in_address() else saving.saved.drawer.latest() }
-
 fn resume(napkin: Napkin) -> Game {
   var game = Game(napkin.puzzle())
   game.restore(saving.saved.drawer.work_of(napkin))
@@ -68,41 +62,6 @@ pub fn show_saved_work() {
   if @current.work() == before { return }
   @history.clear()
   withdraw_offers()
-}
-
-// This runs as the page opens too, so a napkin from a link is remembered like any other. A link's
-// labels are taken just once, since the address then loses them.
-task remember_napkin {
-  restart on @on_table
-
-  if router.query("labels") is some(letters) { open_link(letters) }
-  router.replace("?napkin={@on_table.name()}")
-  saving.save(:napkin_opened)
-}
-
-// A whole link to the napkin as it stands.
-pub fn link_to_work() -> Text {
-  page = window.location.origin + window.location.pathname
-  "{page}?napkin={@on_table.name()}&labels={link.write(@current.work())}"
-}
-
-// If the link names no napkin, the one on the table isn't the one that its labels were meant for.
-fn open_link(letters: Str) {
-  found = if napkin_in_address() == @on_table { link.read(letters, @current.puzzle) } else { none }
-  work = found else {
-    notices.tell_of_damaged_link()
-    return
-  }
-
-  is_displacing = work.displaces(@current.work())
-  change(game => game.restore(work))
-  if is_displacing { offer_displaced_work() }
-}
-
-action offer_displaced_work() {
-  skip if running
-
-  if await notices.offer_to_undo_link() { undo_step() }
 }
 
 pub fn open(napkin: Napkin) {
@@ -163,6 +122,18 @@ pub fn rub_out() { change(game => game.rub_out()) }
 pub fn keep() { change(game => game.keep()) }
 
 pub fn conclude() { change(game => game.conclude()) }
+
+pub fn take_linked_work(work: Work) {
+  is_displacing = work.displaces(@current.work())
+  change(game => game.restore(work))
+  if is_displacing { offer_displaced_work() }
+}
+
+action offer_displaced_work() {
+  skip if running
+
+  if await notices.offer_to_undo_link() { undo_step() }
+}
 
 // Makes a change that Undo can take back. A key that doesn't apply just now makes none.
 fn change(make: fn(edit Game)) {

@@ -1,5 +1,6 @@
 import icons { Icon }
 
+import ../address
 import ../logic/advice { Advice }
 import ../notices
 import ../play
@@ -30,7 +31,7 @@ pub view Toolbar() {
   }
 
   fn copy_link() {
-    link = play.link_to_work()
+    link = address.link_to_work()
     if await Clipboard.write(link) { notices.tell_of_copied_link() } else { @uncopied_link = link }
   }
 
