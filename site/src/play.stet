@@ -2,9 +2,9 @@
 import extra/undo
 
 import ./address
-import ./logic/advice { Advice }
 import ./logic/game { Game, Work }
 import ./logic/grid { Direction }
+import ./logic/hint { Hint }
 import ./logic/rules { Label }
 import ./making/napkin { Kind, Napkin }
 import ./notices
@@ -16,7 +16,7 @@ pub var current = resume(@on_table)
 // The position of the point that the close-up shows.
 pub var selected = 0
 
-pub var offered_hint: Advice? = none
+pub var offered_hint: Hint? = none
 var history = undo.History<Work>.new()
 
 pub live can_undo = @history.can_undo()
@@ -32,7 +32,8 @@ pub live sure_standings = if @is_in_trial { @current.standings() } else { @stand
 pub live is_solved = @current.is_solved()
 
 pub live hinted_crease: Int? = match @offered_hint {
-  some(:label(next) | :guess(next) | :pencil(next)) => next.step.crease
+  some(:label(clue) | :pencil(clue)) => clue.step.crease
+  some(:guess(step)) => step.crease
   some(:conclude(_)) => @current.trial?.guess
   else => none
 }
@@ -174,15 +175,16 @@ pub fn ask_for_hint() {
   }
 
   if @current.trial is some(trial) and trial.guess is none { rub_out() }
-  advice = Advice.next(@current, @selected) else return
-  match advice {
-    :label(next) | :guess(next) | :pencil(next) => match next.reason {
+  hint = Hint.next(@current, @selected) else return
+  match hint {
+    :label(clue) | :pencil(clue) => match clue.reason {
       :narrow_wedge(at) | :wedge_cancels(at) | :counting(at) => select(at)
-      :mistake | :dead_end | :told => bring_into_close_up(next.step.crease)
+      :mistake | :told => bring_into_close_up(clue.step.crease)
     }
+    :guess(step) => bring_into_close_up(step.crease)
     :conclude(at) => select(at)
     :keep | :rub_out => {}
   }
 
-  @offered_hint = advice
+  @offered_hint = hint
 }

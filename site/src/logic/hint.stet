@@ -1,146 +1,147 @@
-// The next thing for a stuck player to do, and why.
+// A hint: what the head waiter offers next, in a trial or out of one, and what taking it does. The
+// searches that it draws on are in clue.stet.
+import ./clue { Clue, helps, is_on_track }
 import ./deduction { Step }
+import ./forcing
 import ./game { Game }
-import ./pattern { Pattern, Point }
-import ./rules
+import ./trial { Trial }
 
-pub type Reason =
-  | mistake
-  // The crease is one side of a narrow wedge, whose other side is labeled.
-  | narrow_wedge(point: Int)
-  // The point has a narrow wedge elsewhere, which adds nothing to the difference.
-  | wedge_cancels(point: Int)
-  | counting(point: Int)
-  // The other label would force labels that break a rule.
-  | dead_end
-  // This reads the answer. It's a last resort, which none of the napkins on offer needs.
-  | told
+pub type Hint =
+  // A sure label. In a trial with a guess, this only ever mends a slip.
+  | label(Clue)
+  // Begin a trial with this guess, which will break a point.
+  | guess(Step)
+  | pencil(Clue)
+  | conclude(point: Int)
+  | keep
+  | rub_out
 
-pub data Hint { step: Step, reason: Reason }
-
-pub fn reason_at(at: Int, point: Point, crease: Int) -> Reason {
-  (a, b) = rules.narrow_sides(point.wedges).first() else return :counting(at)
-  if crease == point.creases[a] or crease == point.creases[b] {
-    :narrow_wedge(at)
-  } else {
-    :wedge_cancels(at)
+// Whether this hint is sound for the game as it stands.
+spec fn Hint.suits(self, game: Game) -> Bool {
+  match self {
+    :label(next) => 0 <= next.step.crease < game.labels.size
+      and helps(game, next.step)
+      and not game.is_penciled(next.step.crease)
+    :guess(step) => clue.is_wrong_guess(game, step) and game.trial?.guess is none
+    :pencil(_) => game.trial is not none
+    :conclude(at) => game.finding() == some(:conclusive(at))
+    :keep => game.all_labels() == game.puzzle.answer
+    :rub_out => true
   }
 }
 
-// Whether a step changes a crease that isn't right yet to what the answer has.
-pub spec fn helps(game: Game, step: Step) -> Bool {
-  step.label == game.puzzle.answer[step.crease] and step.label != game.labels[step.crease]
-}
-
-pub spec fn is_on_track(game: Game) -> Bool { rules.extends(game.puzzle.answer, game.labels) }
-
-spec fn is_stuck(game: Game) -> Bool {
-  every point in game.puzzle.pattern.points { deduction.forced_at(point, game.labels) is none }
-}
-
-// Whether following up this step leaves a point that can't obey both rules.
-spec fn is_dead_end(game: Game, step: Step) -> Bool {
-  then = deduction.suppose(game.puzzle.pattern, game.labels, step)
-  any point in game.puzzle.pattern.points { not rules.can_obey(point.wedges, point.labels(then)) }
-}
-
-// Whether the reason is true. Which of the two rules it credits at a point is left to the tests.
-spec fn is_justified(game: Game, hint: Hint) -> Bool {
-  points = game.puzzle.pattern.points
-  match hint.reason {
-    :mistake => game.labels[hint.step.crease] != :blank
-    :narrow_wedge(at) | :wedge_cancels(at) | :counting(at) =>
-      0 <= at < points.size and deduction.forced_at(points[at], game.labels) == hint.step
-    :dead_end => is_stuck(game)
-      and is_dead_end(game, Step { crease: hint.step.crease, label: rules.other(hint.step.label) })
-    :told => is_stuck(game)
+// Whether what a hint says is true, where there's no guess to follow up.
+spec fn Hint.is_justified(self, game: Game) -> Bool {
+  match self {
+    // Nobody is accused of a slip that they haven't made, or left to build on one.
+    :label(next) =>
+      clue.is_justified(game, next) and (next.reason == :mistake) == not is_on_track(game)
+    :guess(step) => is_on_track(game) and clue.is_stuck(game) and clue.is_dead_end(game, step)
+    else => false
   }
 }
 
-pub fn first_mistake(game: Game) -> Hint? {
-  claim if result is some(hint) { helps(game, hint.step) } else { is_on_track(game) }
-  claim if result is some(hint) { hint.reason == :mistake and is_justified(game, hint) }
+// The order of hints in a trial that has a guess, as README.md lists it under Trials.
+spec fn Hint.is_first_that_applies(self, game: Game) -> Bool {
+  if not is_on_track(game) { return self is :label(slip) and slip.reason == :mistake }
+  if game.finding() is some(:conclusive(at)) { return self == :conclude(at) }
+  if clue.forces_more(game.puzzle.pattern, game.grounded()) {
+    return self is :pencil(next) and clue.is_explained(game.puzzle.pattern, game.grounded(), next)
+  }
 
-  for crease, label in game.puzzle.answer {
-    if game.labels[crease] != :blank and game.labels[crease] != label {
-      return Hint { step: Step { crease, label }, reason: :mistake }
+  is_full = not game.all_labels().has(:blank)
+  self
+    == if is_full and not forcing.breaks(game.puzzle.pattern, game.all_labels()) {
+      :keep
+    } else {
+      :rub_out
     }
-  }
-
-  none
-}
-
-pub fn nearest_first(pattern: Pattern, near: Int) -> List<Int> {
-  proved require 0 <= near < pattern.points.size
-  claim never panics
-  claim every at: Int { result.has(at) == (0 <= at < pattern.points.size) }
-
-  List
-    .filled_by(pattern.points.size, at => at)
-    .sorted_by(at => pattern.points[at].spot.blocks_to(pattern.points[near].spot))
-}
-
-fn from_one_point(game: Game, near: Int) -> Hint? {
-  proved require is_on_track(game) and 0 <= near < game.puzzle.pattern.points.size
-  claim if result is some(hint) { helps(game, hint.step) }
-  claim if result is some(hint) { is_justified(game, hint) } else { is_stuck(game) }
-
-  for at in nearest_first(game.puzzle.pattern, near) {
-    point = game.puzzle.pattern.points[at]
-    step = deduction.forced_at(point, game.labels) else continue
-    return Hint { step, reason: reason_at(at, point, step.crease) }
-  }
-
-  none
-}
-
-// How many creases are labeled once all that this step forces has been followed up, even past a
-// broken point. It's none if no point breaks.
-fn length_of_dead_end(game: Game, step: Step) -> Int? {
-  claim (result is not none) == is_dead_end(game, step)
-
-  then = deduction.suppose(game.puzzle.pattern, game.labels, step)
-  if game.puzzle.pattern.points.all(it => rules.can_obey(it.wedges, it.labels(then))) {
-    return none
-  }
-
-  then.count(label => label != :blank)
-}
-
-// Picks the one that forces the fewest labels, since that's the easiest to follow.
-fn from_a_dead_end(game: Game) -> Hint? {
-  proved require is_stuck(game)
-  claim if result is some(hint) { helps(game, hint.step) }
-  claim if result is some(hint) { hint.reason == :dead_end and is_justified(game, hint) }
-
-  var best: Hint? = none, shortest = Int.max_value()
-  for crease, label in game.puzzle.answer {
-    if game.labels[crease] != :blank { continue }
-    length = length_of_dead_end(game, Step { crease, label: rules.other(label) }) else continue
-    if length < shortest {
-      best = Hint { step: Step { crease, label }, reason: :dead_end }
-      shortest = length
-    }
-  }
-
-  best
 }
 
 // A mistake comes first, since whatever is deduced from one may be wrong too.
+fn without_a_guess(game: Game, near: Int) -> Hint? {
+  proved require game.trial?.guess is none and 0 <= near < game.puzzle.pattern.points.size
+  claim never panics except ["deep recursion"]
+  claim terminates
+  claim (result is none) == (game.labels == game.puzzle.answer)
+  claim if result is some(hint) { hint.suits(game) and hint.is_justified(game) }
+
+  if clue.first_mistake(game) is some(slip) { return :label(slip) }
+  if clue.nearest_forced(game, near) is some(next) { return :label(next) }
+  if clue.doomed_guess(game) is some(step) { return :guess(step) }
+  crease = try game.labels.find(:blank)
+  :label(Clue { step: Step { crease, label: game.puzzle.answer[crease] }, reason: :told })
+}
+
+fn with_a_guess(game: Game, trial: Trial, guess: Int, near: Int) -> Hint {
+  proved require game.trial == trial and trial.guess == guess
+  proved require 0 <= near < game.puzzle.pattern.points.size
+  claim never panics except ["deep recursion"]
+  claim terminates
+  claim result.suits(game) and result.is_first_that_applies(game)
+
+  pattern = game.puzzle.pattern
+  if clue.first_mistake(game) is some(slip) { return :label(slip) }
+  finding = trial.finding(pattern, game.labels)
+  if finding is :conclusive(at) { return :conclude(at) }
+
+  known = trial.grounded(pattern, game.labels)
+  forced = clue.all_forced(pattern, known, near)
+  if forced.first() is some(nearest) {
+    way = clue.way_to_a_break(pattern, known, trial, guess)
+    return :pencil(forced.first_where(it => way.has(it.step)) else nearest)
+  }
+
+  proof forcing.an_answer_breaks_nothing(pattern, game.all_labels())
+
+  if finding == :no_break and not game.all_labels().has(:blank) { :keep } else { :rub_out }
+}
+
+// `near` is the point that the player is looking at. There's no hint once the napkin is solved.
 pub fn Hint.next(game: Game, near: Int) -> Hint? {
   require 0 <= near < game.puzzle.pattern.points.size
   claim never panics except ["deep recursion"]
   claim terminates
-  claim if result is some(hint) { helps(game, hint.step) }
   claim (result is none) == (game.labels == game.puzzle.answer)
-  claim if result is some(hint) { is_justified(game, hint) }
+  claim if result is some(hint) { hint.suits(game) }
+  claim if result is some(hint) {
+    if game.trial?.guess is none {
+      hint.is_justified(game)
+    } else {
+      hint.is_first_that_applies(game)
+    }
+  }
 
-  // Nobody is accused of a slip that they haven't made, or left to build on one.
-  claim if result is some(hint) { (hint.reason == :mistake) == not is_on_track(game) }
+  if game.trial is some(trial) and trial.guess is some(guess) {
+    return with_a_guess(game, trial, guess, near)
+  }
 
-  if first_mistake(game) is some(hint) { return hint }
-  if from_one_point(game, near) is some(hint) { return hint }
-  if from_a_dead_end(game) is some(hint) { return hint }
-  crease = try game.labels.find(:blank)
-  Hint { step: Step { crease, label: game.puzzle.answer[crease] }, reason: :told }
+  without_a_guess(game, near)
+}
+
+pub fn Hint.apply(self, edit game: Game) {
+  spec is_sound = @suits(old game)
+
+  // A hint never gives a wrong sure label to a player whose sure labels are right.
+  claim if is_sound and is_on_track(old game) { is_on_track(game) }
+
+  // Pencil only becomes sure by Keep.
+  claim if is_sound and self != :keep and old game.trial is some(trial) {
+    every step in trial.steps() { game.labels[step.crease] != step.label }
+  }
+
+  match self {
+    :label(next) => {
+      game.rub_out()
+      game.label(next.step.crease, next.step.label)
+    }
+    :guess(step) => {
+      game.begin_trial()
+      game.label(step.crease, step.label)
+    }
+    :pencil(next) => game.label(next.step.crease, next.step.label)
+    :conclude(_) => game.conclude()
+    :keep => game.keep()
+    :rub_out => game.rub_out()
+  }
 }

@@ -1,8 +1,12 @@
-import ../making/napkin { Napkin }
-import ./forcing
+import ../making/napkin { Napkin, last_number }
 import ./game { Work }
-import ./helpers { all_partial_labelings, foldable_points, labels_of, pattern_of, twin_points }
+import ./helpers {
+  all_partial_labelings, breaks_any_point, labels_of, may_conclude, pattern_of, twin_points,
+  with_forced,
+}
+import ./pattern { Pattern }
 import ./puzzle { Puzzle }
+import ./rules { Label }
 
 fn game_of(pattern: Pattern, givens: Str, labels: Str) -> Game {
   var game = Game(Puzzle.of(pattern, labels_of(givens)) else panic("not a puzzle"))
@@ -16,99 +20,38 @@ fn twin_hint(labels: Str, near: Int) -> Hint? {
 
 test "a hint starts at the point that the player is looking at" {
   expect twin_hint("R..R.V.", 0)
-    == Hint { step: Step { crease: 1, label: :valley }, reason: :narrow_wedge(0) }
-  expect twin_hint("R..R.V.", 1)?.step == Step { crease: 2, label: :valley }
+    == :label(Clue { step: Step { crease: 1, label: :valley }, reason: :narrow_wedge(0) })
+  expect twin_hint("R..R.V.", 1) is some(:label(next))
+    and next.step == Step { crease: 2, label: :valley }
 }
 
 test "a hint moves on when nothing more follows there" {
   expect twin_hint("RVVR.V.", 1)
-    == Hint { step: Step { crease: 4, label: :valley }, reason: :wedge_cancels(0) }
+    == :label(Clue { step: Step { crease: 4, label: :valley }, reason: :wedge_cancels(0) })
 }
 
 test "a wrong label comes first, even if no point is broken yet" {
   expect twin_hint("R..R.VR", 0)
-    == Hint { step: Step { crease: 6, label: :valley }, reason: :mistake }
+    == :label(Clue { step: Step { crease: 6, label: :valley }, reason: :mistake })
 }
 
 test "a point with no narrow wedge is settled by counting" {
-  expect Hint.next(game_of(pattern_of(2, "A2-C2 B1-B3"), "RRR.", "RRR."), 0)?.reason == :counting(0)
-}
-
-// Whether what the head waiter says for this reason is true. It uses none of the code for the
-// rules.
-fn is_true_reason(
-  reason: Reason,
-  wedges: [Int],
-  here: [rules.Label],
-  i: Int,
-  label: rules.Label,
-) -> Bool {
-  n = wedges.size
-  narrow = List
-    .filled_by(n, it => it)
-    .filter(it => wedges[it] < min(wedges[(it + 1) % n], wedges[(it + n - 1) % n]))
-  opposite = (if label == :ridge { rules.Label.valley } else { rules.Label.ridge })
-  match (reason, narrow) {
-    // The wedge's other side already has the other label.
-    (:narrow_wedge(_), [w]) =>
-      (i == w and here[(w + 1) % n] == opposite) or (i == (w + 1) % n and here[w] == opposite)
-    // There are just two other creases, and this is the one without the label yet.
-    (:wedge_cancels(_), [w]) => n == 4
-      and ((i == (w + 2) % 4 and here[(w + 3) % 4] == label)
-        or (i == (w + 3) % 4 and here[(w + 2) % 4] == label))
-    // With the other label, no way of filling the rest leaves the counts two apart.
-    (:counting(_), []) => {
-      lead = here.count(it => it == opposite) + 1 - here.count(it => it == label)
-      rest = here.count(it => it == :blank) - 1
-      every more in 0..=rest { (lead + more - (rest - more)).abs() != 2 }
-    }
-    else => false
-  }
-}
-
-test "a reason at one point is true, for every kind of point and every way to label it" {
-  points = foldable_points()
-  expect points.size == 31
-  for point in points {
-    var hints = 0
-    for labels in all_partial_labelings(point.creases.size) {
-      if forcing.is_broken(point, labels) { continue }
-
-      // In a trial, a hint may give any of the labels that a point forces, and not just the first.
-      for i, crease in point.creases {
-        for label in [rules.Label.ridge, :valley] {
-          if labels[crease] != :blank or not forcing.forces(point, labels, Step { crease, label }) {
-            continue
-          }
-
-          expect is_true_reason(
-            reason_at(0, point, crease),
-            point.wedges,
-            point.labels(labels),
-            i,
-            label,
-          )
-          hints += 1
-        }
-      }
-    }
-
-    expect hints > 0
-  }
+  game = game_of(pattern_of(2, "A2-C2 B1-B3"), "RRR.", "RRR.")
+  expect Hint.next(game, 0) is some(:label(next)) and next.reason == :counting(0)
 }
 
 test "a finished napkin has no hint" { expect twin_hint("RVVRVVV", 0) is none }
 
-test "where a hint says that the other label breaks a rule, following it up does" {
+test "where a hint says that a guess will break a rule, following it up does" {
   var game = Game(Napkin { kind: :banquet, number: each(1..=12) }.puzzle()), dead_ends = 0
   while Hint.next(game, 0) is some(hint) {
-    if hint.reason == :dead_end {
+    if hint is :guess(step) {
       dead_ends += 1
-      then = followed_up(game, hint.step.crease, rules.other(hint.step.label))
-      expect then.standings().has(:broken)
+      expect followed_up(game, step.crease, step.label).standings().has(:broken)
+      game.label(step.crease, rules.other(step.label))
+    } else {
+      hint.apply(edit game)
     }
-
-    game.label(hint.step.crease, hint.step.label)
   }
 
   expect dead_ends > 0
@@ -124,4 +67,134 @@ fn followed_up(game: Game, crease: Int, label: rules.Label) -> Game {
     step = steps.first() else return then
     then.label(step.crease, step.label)
   }
+}
+
+fn settled_banquet(number: Int) -> Game {
+  var game = Game(Napkin { kind: :banquet, number }.puzzle())
+  game.restore(Work { labels: deduction.settle(game.puzzle.pattern, game.labels) })
+  game
+}
+
+// Takes hints to the end of a trial whose guess will break, looking at another point each time. The
+// slow model then has to agree to Conclude, and to refuse it without any one label that they added.
+fn expect_walk_to_conclude(edit game: Game) {
+  (pattern, sure) = (game.puzzle.pattern, game.labels)
+  own = game.trial else panic("no trial")
+  guess = own.guess else panic("no guess")
+  var added = List<Int>()
+  while Hint.next(game, added.size * 17 % pattern.points.size) is some(:pencil(next)) {
+    expect not added.has(next.step.crease)
+    added.push(next.step.crease)
+    Hint.pencil(next).apply(edit game)
+  }
+
+  pencil = game.trial?.pencil else panic("the trial has ended")
+  expect may_conclude(pattern, sure, pencil, guess)
+  for crease in added {
+    expect not may_conclude(
+      pattern,
+      sure,
+      rules.relabeled(pencil, crease, own.pencil[crease]),
+      guess,
+    )
+  }
+
+  last = Hint.next(game, 0) else panic("no hint")
+  expect last is :conclude(_)
+  last.apply(edit game)
+  expect game.work() == Work { labels: rules.relabeled(sure, guess, game.puzzle.answer[guess]) }
+}
+
+test "hints finish every banquet, and pencil nothing that a break doesn't need" {
+  set_time_limit(120s)
+  var game = settled_banquet(each(1..=last_number)), trials = 0
+  while Hint.next(game, 0) is some(hint) {
+    expect hint is :label(_) | :guess(_)
+    hint.apply(edit game)
+    if hint is :guess(_) {
+      expect_walk_to_conclude(edit game)
+      trials += 1
+    }
+  }
+
+  expect game.is_solved() and trials > 0
+}
+
+test "hints go on from the player's own guess and pencil, and add only what's needed" (
+  number: napkin.Number,
+  pick: u8,
+  scribbles: List<(u8, Bool)>,
+) {
+  set_time_limit(120s)
+  var game = settled_banquet(number)
+  (puzzle, sure) = (game.puzzle, game.labels)
+  open = List.filled_by(sure.size, at => at).filter(at => sure[at] == :blank)
+  doomed = open
+    .map(crease => Step { crease, label: rules.other(puzzle.answer[crease]) })
+    .filter(step => {
+      breaks_any_point(puzzle.pattern, deduction.suppose(puzzle.pattern, sure, step))
+    })
+
+  guess = doomed[Int(pick) % doomed.size]
+  game.begin_trial()
+  game.label(guess.crease, guess.label)
+  for (at, is_ridge) in scribbles {
+    crease = open[Int(at) % open.size]
+    if crease != guess.crease {
+      game.label(crease, if is_ridge { :ridge } else { :valley })
+    }
+  }
+
+  expect_walk_to_conclude(edit game)
+}
+
+// Whether the opposite of this label would break a point, by the slow model.
+fn is_forced(pattern: Pattern, known: [Label], step: Step) -> Bool {
+  known[step.crease] == :blank
+    and breaks_any_point(pattern, rules.relabeled(known, step.crease, rules.other(step.label)))
+}
+
+fn expect_first_that_applies(game: Game, pencil: [Label], guess: Int) {
+  (pattern, answer) = (game.puzzle.pattern, game.puzzle.answer)
+  known = with_forced(pattern, game.labels, pencil, guess)
+  forced = List
+    .filled_by(2 * pencil.size, i => Step { crease: i / 2, label: Label.all[1 + i % 2] })
+    .filter(step => is_forced(pattern, known, step) and pencil[step.crease] != step.label)
+  hint = Hint.next(game, guess % pattern.points.size) else panic("no hint")
+  var then = copy game
+  hint.apply(edit then)
+  if not rules.extends(answer, game.labels) {
+    expect hint is :label(slip) and slip.reason == :mistake
+    expect then.trial is none and then.blanks() == game.blanks()
+  } else if may_conclude(pattern, game.labels, pencil, guess) {
+    expect hint is :conclude(_)
+    expect then.work() == Work { labels: rules.relabeled(game.labels, guess, answer[guess]) }
+  } else if not forced.is_empty() {
+    expect hint is :pencil(next) and forced.has(next.step) and then.labels == game.labels
+  } else if game.all_labels() == answer {
+    expect hint == :keep and then.is_solved()
+  } else {
+    expect hint == :rub_out and then.work() == Work { labels: game.labels }
+  }
+}
+
+test "a hint gives the first that applies, for every way to pencil a napkin's last creases" {
+  set_time_limit(120s)
+  var game =
+    each(settled_banquet(5), first_cocktail("V.RVV.R.R..R"), first_cocktail("V.RVV.R.R..V"))
+  sure = game.labels
+  open = List.filled_by(sure.size, at => at).filter(at => sure[at] == :blank)
+  for labels in all_partial_labelings(open.size) {
+    pencil = List.filled_by(sure.size, at => open.find(at).map(i => labels[i]) else Label.blank)
+    for guess in open.filter(at => pencil[at] != :blank) {
+      game.restore(Work { labels: sure, trial: Trial { pencil, guess } })
+      expect_first_that_applies(game, pencil, guess)
+    }
+  }
+}
+
+fn first_cocktail(labels: Str) -> Game {
+  var game = Game(Napkin { kind: :cocktail, number: 1 }.puzzle())
+  game.restore(Work { labels: labels_of(labels) })
+  game
 }

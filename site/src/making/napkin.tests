@@ -50,8 +50,12 @@ fn points_reached_by_arrows(pattern: Pattern) -> Int {
 fn expect_hints_reason_to_the_end(puzzle: Puzzle) {
   var game = Game(puzzle)
   while Hint.next(game, 0) is some(hint) {
-    expect hint.reason is not :told | :mistake
-    game.label(hint.step.crease, hint.step.label)
+    match hint {
+      :label(clue) if clue.reason is not :told | :mistake => hint.apply(edit game)
+      // hint.tests follows each trial to its conclusion.
+      :guess(step) => game.label(step.crease, rules.other(step.label))
+      else => panic("the hint isn't reasoned")
+    }
   }
 
   expect game.is_solved()

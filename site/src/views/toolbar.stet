@@ -1,15 +1,15 @@
 import icons { Icon }
 
 import ../address
-import ../logic/advice { Advice }
+import ../logic/hint { Hint }
 import ../notices
 import ../play
 import ./help { Help }
 import ./uncopied { Uncopied }
 
-fn hint_button_words(offered: Advice?) -> Str {
-  advice = offered else return "Hint"
-  match advice {
+fn hint_button_words(offered: Hint?) -> Str {
+  hint = offered else return "Hint"
+  match hint {
     :label(_) => "Label it"
     :guess(_) | :pencil(_) => "Pencil it"
     :conclude(_) => "Conclude it"

@@ -1,5 +1,5 @@
 // What the head waiter has to say: how to begin, a hint, or a word of praise.
-import ../logic/advice { Advice }
+import ../logic/clue { Clue }
 import ../logic/hint { Hint }
 import ../logic/rules
 import ../logic/trial { Finding }
@@ -7,10 +7,13 @@ import ../play
 import ./checklist { tally }
 import ./crease { Sleeve }
 
-fn advice_words(advice: Advice) -> Text {
-  match advice {
-    :label(hint) if play.is_in_trial => "{reasoning(hint)} Mending it rubs out the trial."
-    :label(hint) | :guess(hint) | :pencil(hint) => reasoning(hint)
+fn hint_words(hint: Hint) -> Text {
+  match hint {
+    :label(clue) if play.is_in_trial => "{reasoning(clue)} Mending it rubs out the trial."
+    :label(clue) | :pencil(clue) => reasoning(clue)
+    :guess(step) =>
+      "No single point helps now. Try {crease_name(step.crease)} as a {step.label.name} in "
+        + "pencil, and we’ll follow what that forces."
     :conclude(at) => {
       (crease, label) = the_guess() else panic("there's no guess to conclude from")
       "If {crease} is a {label.name}, {point_name(at)} breaks a rule. So {crease} is a {rules.other(label).name}."
@@ -20,19 +23,16 @@ fn advice_words(advice: Advice) -> Text {
   }
 }
 
-fn reasoning(hint: Hint) -> Text {
-  crease = crease_name(hint.step.crease)
-  conclusion = "{crease} is a {hint.step.label.name}"
-  match hint.reason {
-    :mistake => "A small slip, I’m afraid. {crease} should be a {hint.step.label.name}."
+fn reasoning(clue: Clue) -> Text {
+  crease = crease_name(clue.step.crease)
+  conclusion = "{crease} is a {clue.step.label.name}"
+  match clue.reason {
+    :mistake => "A small slip, I’m afraid. {crease} should be a {clue.step.label.name}."
     :narrow_wedge(at) => "The narrow wedge at {point_name(at)} needs one of each, so {conclusion}."
     :wedge_cancels(at) =>
       "The narrow wedge at {point_name(at)} takes one of each, so the other two creases there "
         + "must match: {conclusion}."
     :counting(at) => "{tally_at(at)}. They can only end up two apart if {conclusion}."
-    :dead_end =>
-      "No single point helps now. Try {crease} as a {rules.other(hint.step.label).name} in "
-        + "pencil, and we’ll follow what that forces."
     :told => "Between ourselves, {conclusion}."
   }
 }
@@ -80,8 +80,8 @@ pub view Waiter() {
         <small>
           "Whether the whole napkin folds flat at once is a harder question, and isn’t checked."
         </small>
-      } else if play.offered_hint is some(advice) {
-        <p>{advice_words(advice)}</p>
+      } else if play.offered_hint is some(hint) {
+        <p>{hint_words(hint)}</p>
       } else if play.finding is some(finding) {
         <p>{trial_remark(finding)}</p>
       } else if play.current.blanks() == 0 {
