@@ -105,8 +105,8 @@ pub fn is_real_stack(wedges: [Int], labels: [Label], layers: [Int]) -> Bool {
 //      5           6
 pub fn twin_points() -> Pattern { pattern_of(4, "A1-B2 B1-B2 D1-D2 E1-D2 B2-D2 B2-A3 D2-E3") }
 
-// This and the next three are a slow model of a trial, from the ticket's words. They use none of
-// the code for trials, and none for the rules but `obeys`.
+// This and the next three are a slow model of a trial, from the Trials section of README.md. They
+// use none of the code for trials, and none for the rules but `obeys`.
 pub fn breaks_point(point: Point, labels: [Label]) -> Bool {
   var ways: List<List<Label>> = [[]]
   for crease in point.creases {

@@ -5,10 +5,11 @@ import ../logic/rules { Label }
 import ./folding { Vector }
 import ./stacks { Stack }
 
-pub type Place = vectors.Vec2<F64>
+// Where something is in the picture.
+pub type Position = vectors.Vec2<F64>
 
 // One wedge, as it's seen. `rim` runs from its own crease to the next.
-pub data Leaf { wedge: Int, rim: List<Place>, is_face_up: Bool, brightness: F64 }
+pub data Leaf { wedge: Int, rim: List<Position>, is_face_up: Bool, brightness: F64 }
 
 const tilt = 0.55
 const rim_pieces = 32
@@ -97,11 +98,11 @@ pub fn leaves_of(tips: [Vector], labels: [Label], stack: [Int]) -> List<Leaf> {
 }
 
 // The middle and the side of a square that holds these leaves, and the point that they hang from.
-pub fn frame_round(leaves: [Leaf]) -> (Place, F64) {
+pub fn frame_round(leaves: [Leaf]) -> (Position, F64) {
   var low = vec2(0.0, 0.0), high = vec2(0.0, 0.0)
-  for place in leaves.flat_map(leaf => leaf.rim) {
-    low = low.min(place)
-    high = high.max(place)
+  for position in leaves.flat_map(leaf => leaf.rim) {
+    low = low.min(position)
+    high = high.max(position)
   }
 
   (low.mix(high, 0.5), (high - low).max_abs_component())

@@ -8,9 +8,10 @@ import ../play
 import ../saving
 
 // The tabs take Left and Right while they have the focus, so a mouse or a finger gives it to the
-// napkin instead. Scrolling would take the tab from under the pointer before its click.
+// napkin instead, which is in the page's one `tabs.Panel`. Scrolling would take the tab from under
+// the pointer before its click.
 fn focus_napkin() {
-  panel = document.get_element_by_id("kinds-panel") else panic("the tabs have no panel")
+  panel = document.query_selector("[role=tabpanel]") else panic("the tabs have no panel")
   panel.focus(prevent_scroll: true)
 }
 

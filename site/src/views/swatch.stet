@@ -2,13 +2,13 @@
 import ../logic/grid { Direction }
 import ../logic/rules { Label }
 import ../pictures/folding
-import ../pictures/leaves { Leaf, Place, final_stack, frame_round, leaves_of }
+import ../pictures/leaves { Leaf, Position, final_stack, frame_round, leaves_of }
 
 const radius = 200.0
 const folding_ms = 1600.0
 
-fn coordinates(place: Place) -> Text {
-  "{(place.x * radius).to_fixed(1)} {(place.y * radius).to_fixed(1)}"
+fn coordinates(position: Position) -> Text {
+  "{(position.x * radius).to_fixed(1)} {(position.y * radius).to_fixed(1)}"
 }
 
 pub view Swatch(directions: [Direction], wedges: [Int], labels: [Label]) {
@@ -60,13 +60,13 @@ view Layer(leaf: Leaf, labels: [Label]) {
   (hue, lightness) = if leaf.is_face_up { (42, 66.0) } else { (152, 48.0) }
 
   <polygon
-    points="0 0 {leaf.rim.map(place => coordinates(place)).join(" ")}"
+    points="0 0 {leaf.rim.map(position => coordinates(position)).join(" ")}"
     fill="hsl({hue} {if leaf.is_face_up { 50 } else { 22 }}% {lightness + 24.0 * leaf.brightness}%)"
   />
   <Edge label={labels[leaf.wedge]} tip={leaf.rim[0]}/>
   <Edge label={labels[rules.after(leaf.wedge, labels.size)]} tip={leaf.rim[leaf.rim.size - 1]}/>
 }
 
-view Edge(label: Label, tip: Place) {
+view Edge(label: Label, tip: Position) {
   <g class={label.name}><path class="thread" d="M0 0L{coordinates(tip)}"/></g>
 }
