@@ -65,6 +65,21 @@ test "a point shows when it's broken, and when it lies flat" {
   expect progress(tab) == "6 creases left · 1 of 4 points flat"
 }
 
+test "the example in README.md goes as shown" {
+  tab = open_tab("/?napkin=cocktail-1")
+  expect progress(tab) == "8 creases left · 0 of 4 points flat"
+  tab.click(crease("C1–C2"))
+  expect state_of(tab, crease("C1–C2")) == "ridge"
+  expect tab.texts(css(".close-up h2, .standing")) == ["Point C2", "breaks a rule"]
+  tab.click(crease("C1–C2"))
+  expect state_of(tab, crease("C1–C2")) == "valley"
+  tab.click(crease("A2–C2"))
+  expect tab.texts(css(".close-up h2, .standing")) == ["Point C2", "lies flat"]
+  expect progress(tab) == "6 creases left · 1 of 4 points flat"
+  tab.click("Hint")
+  expect steps.remark(tab) == "The narrow wedge at B3 needs one of each, so B3–B5 is a valley."
+}
+
 test "a stray click doesn't spoil a finished napkin" {
   tab = open_tab("/")
   solve_first_napkin(tab)

@@ -72,8 +72,8 @@ type Outcome = all_saved | some_saved | failed
 
 var last_outcome = Outcome.all_saved
 
-// The player is warned of the first failure since saving last worked, and the warning goes once
-// nothing is left unsaved.
+// This is rule 13 in README.md. The player is warned of the first failure since saving last worked,
+// and the warning goes once nothing is left unsaved.
 fn report(outcome: Outcome) {
   if outcome == :failed and @last_outcome != :failed { warn_of_failure() }
   if outcome == :all_saved { warn_of_failure.stop() }

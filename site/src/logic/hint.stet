@@ -41,7 +41,7 @@ spec fn Hint.is_justified(self, game: Game) -> Bool {
   }
 }
 
-// The order of hints in a trial that has a guess, as README.md lists it under Trials.
+// The order of hints in a trial that has a guess, as README.md lists it under Hints.
 spec fn Hint.is_first_that_applies(self, game: Game) -> Bool {
   if not is_on_track(game) { return self is :label(slip) and slip.reason == :mistake }
   if game.finding() is some(:conclusive(at)) { return self == :conclude(at) }
