@@ -222,7 +222,8 @@ run the proofs and the tests:
 - **Saving.** A tab has each napkin just as its entry and any earlier save give it, counting writes
   that are still waiting. A move saves its napkin's work, and marks it done if that's the answer. It
   changes no other work or mark, and writes no other entry. Opening a napkin changes no work or
-  mark, and writes no entry. Unsaved work goes on waiting unless another tab changes that entry.
+  mark, and writes no entry. Other tabs' saves leave unsaved work waiting, unless they change that
+  same entry.
 - **Mending.** The open napkin starts afresh, without its entry's mark, if its saved work doesn't
   fit. Work that fits is kept, and so is its mark, unless an earlier save has that napkin marked on
   work that doesn't fit. Every other napkin keeps its work and its mark, and no entry is written.

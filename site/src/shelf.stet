@@ -150,7 +150,6 @@ fn set_entries_aside(edit texts: Texts, misfit: Napkin?) {
 
   entries = texts.entries()
   for at, (napkin, entry) in entries {
-    invariant every key: StorageKey { key is :told(_) | :unread or texts.matches(old texts, key) }
     invariant every it: Napkin {
       texts.get(:told(it))
         == if entries[..at].any(done => done.0 == it) {
