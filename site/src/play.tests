@@ -74,7 +74,7 @@ test "however a napkin got on the table, each way back finds it" {
   expect napkin_name(tab) == left
 }
 
-// A tab hears of another's save a moment late.
+// A tab hears of another's save a moment late. That's the same sheet in either form of save.
 test "opening a napkin never writes over the labels that are saved for it" {
   tab = open_tab("/?napkin=cocktail-2")
   sheet = earlier_sheet("cocktail", 1, "V.RVV.R.R..R", false)
